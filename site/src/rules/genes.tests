@@ -1,0 +1,31 @@
+test "every gene changes at least two things, and every common one has a price" {
+  for gene in Gene.all {
+    // Weight is the one trait of which less is better.
+    gains = [gene.spring, gene.legs, gene.curl, gene.balance, -gene.weight]
+    expect gains.count(gain => gain != 0) >= 2
+    expect gene.is_rare or gains.any(gain => gain < 0)
+  }
+
+  expect rare_genes == Gene.all.filter(gene => gene.is_rare)
+}
+
+test "two carriers have children with none, one and two copies, in the ratio 1 : 2 : 1" {
+  carrier = Genome {}.with_copies(:coil, 1)
+  var tally = [0; 3]
+  for luck in 0..4000 { tally[cross(carrier, carrier, luck).copies(:coil)] += 1 }
+  expect 900 < tally[0] < 1100 and 1900 < tally[1] < 2100 and 900 < tally[2] < 1100
+}
+
+test "about one child in sixteen is rare, and every rare gene turns up" {
+  children = List.filled_by(3200, luck => conceive(Genome {}, Genome {}, luck))
+  expect 160 < children.count(child => not child.is_ordinary()) < 240
+  for gene in rare_genes { expect children.any(child => child.rarities() == [gene]) }
+}
+
+test "ordinary fleas differ, and have every common gene among them" {
+  strangers = List.filled_by(12, luck => ordinary(luck))
+  expect Set.of(strangers).size == 12
+  for gene in Gene.all {
+    expect strangers.any(genome => genome.copies(gene) > 0) == not gene.is_rare
+  }
+}
