@@ -1,0 +1,106 @@
+// The whole game: the fleas, the purse and the calendar. This file has the troupe's daily care.
+import json { Json }
+import ./flea { Flea, FleaId }
+import ./genes
+import ./jump { Jump, full_energy }
+
+part nursery
+
+pub const founders = 12
+pub const starting_purse = 40
+
+// Money is in pence, and this buys one drop of energy.
+pub const drop_price = 1
+
+pub type Circus {
+  seed: u32,
+  pub readonly day: Size = 1,
+  pub readonly purse: Size = starting_purse,
+
+  // Every flea that there has been, including those that have retired.
+  pub readonly fleas: List<Flea>,
+  pub readonly clutches_today: Size = 0,
+}
+  claim @fleas.size >= founders
+  claim every id, flea in @fleas { flea.id == id }
+  claim every flea in @fleas {
+    if flea.origin is :child(a, b) { a < flea.id and b < flea.id }
+  }
+
+  // Nothing that the owner does changes what any flea passes on, or the luck of the next clutch.
+  claim every method {
+    @seed == old @seed
+      and @fleas.size >= old @fleas.size
+      and every id, before in old @fleas { @fleas[id].genome == before.genome }
+  }
+
+pub Circus is Json
+
+pub fn Circus.new(seed: u32) -> Circus {
+  claim result.fleas.size == 12
+  claim every flea in result.fleas { flea.genome.is_ordinary() }
+
+  fleas = List.filled_by(founders, id => Flea(id, genes.ordinary(luck(seed, id)), :founder, 1, 1))
+  Circus { seed, fleas }
+}
+
+// The throw of the dice that a flea is born with. It depends on nothing that the owner can do, so
+// there's no use in reloading the page.
+fn luck(seed: u32, id: FleaId) -> Int { Int(seed) * 1_000_000 + id }
+
+pub fn Circus.troupe(self) -> List<Flea> { @fleas.filter(flea => not flea.is_retired) }
+
+pub fn Circus.is_in_troupe(self, id: FleaId) -> Bool {
+  id < @fleas.size and not @fleas[id].is_retired
+}
+
+// A jump, and who made it.
+pub data Attempt { flea: FleaId, jump: Jump }
+
+// Each of these fleas jumps once, unless it's spent.
+pub fn Circus.rehearse(edit self, ids: [FleaId]) -> List<Attempt> {
+  claim @purse == old @purse and @fleas.size == old @fleas.size
+
+  var attempts = List<Attempt>()
+  for id in ids {
+    if not @is_in_troupe(id) { continue }
+    jump = @fleas[id].rehearse() else continue
+    attempts.push(Attempt { flea: id, jump })
+  }
+
+  attempts
+}
+
+// Gives a flea one drop, if it has room for one and the purse can pay.
+pub fn Circus.feed(edit self, id: FleaId) -> ignorable Bool {
+  claim if result {
+    @purse == old @purse - drop_price and @fleas[id].energy == old @fleas[id].energy + 1
+  } else {
+    identical(self, old self)
+  }
+
+  if not @is_in_troupe(id) or @fleas[id].energy == full_energy or @purse < drop_price {
+    return false
+  }
+
+  @purse -= drop_price
+  @fleas[id].set_energy(@fleas[id].energy + 1)
+  true
+}
+
+pub fn Circus.feast_price(self) -> Int {
+  @troupe().sum(flea => (full_energy - flea.energy) * drop_price)
+}
+
+// Fills up the whole troupe. If the money runs out, the hungriest have been fed first.
+pub fn Circus.feast(edit self) {
+  for level in 0..full_energy {
+    for id in 0..@fleas.size {
+      if @fleas[id].energy == level { @feed(id) }
+    }
+  }
+}
+
+pub fn Circus.set_kept(edit self, id: FleaId, is_kept: Bool) {
+  if @is_in_troupe(id) { @fleas[id].is_kept = is_kept }
+}

@@ -1,0 +1,82 @@
+// How fleas join the circus, and how old ones make room for them.
+part of circus
+
+pub const clutch_size = 4
+pub const troupe_limit = 24
+pub const stray_price = 90
+
+// Each clutch in a day costs more than the last, and after these the nursery is shut.
+pub const clutch_prices: List<Size> = [10, 20, 50]
+
+pub type Refusal = needs_two | too_young(FleaId) | nursery_shut | too_poor | no_room
+
+// What it takes for new fleas to join.
+pub data Terms { price: Size, leavers: List<FleaId> }
+
+// A flea has to be a day old to breed, so a dynasty gains one generation a day at most.
+pub fn Circus.is_too_young(self, flea: Flea) -> Bool {
+  flea.origin is :child(_, _) and flea.joined_on == @day
+}
+
+pub fn Circus.clutch_terms(self, first: FleaId, second: FleaId) -> Terms {
+  if first == second or not @is_in_troupe(first) or not @is_in_troupe(second) {
+    fail Refusal.needs_two
+  }
+
+  for id in [first, second] {
+    if @is_too_young(@fleas[id]) { fail Refusal.too_young(id) }
+  }
+
+  price = clutch_prices.get(@clutches_today) else fail Refusal.nursery_shut
+  @terms(price, clutch_size, [first, second])
+}
+
+pub fn Circus.stray_terms(self) -> Terms { @terms(stray_price, 1, []) }
+
+// The oldest fleas retire to make room, but never one that's kept or spared.
+fn Circus.terms(self, price: Size, newcomers: Size, spared: [FleaId]) -> Terms {
+  if @purse < price { fail Refusal.too_poor }
+  troupe = @troupe()
+  excess = max(troupe.size + newcomers - troupe_limit, 0)
+  free_to_go = troupe.filter(flea => not flea.is_kept and not spared.has(flea.id))
+  if free_to_go.size < excess { fail Refusal.no_room }
+  Terms { price, leavers: free_to_go[..excess].map(flea => flea.id) }
+}
+
+fn Circus.accept(edit self, terms: Terms) {
+  @purse -= terms.price
+  for id in terms.leavers { @fleas[id].is_retired = true }
+}
+
+pub fn Circus.breed(edit self, first: FleaId, second: FleaId) {
+  claim if fails { identical(self, old self) } else { @fleas.size == old @fleas.size + clutch_size }
+
+  // A child comes of its parents' genes and its own luck, and has none of their practice.
+  claim every id in old @fleas.size..@fleas.size {
+    @fleas[id].practice == 0
+      and @fleas[id].genome
+        == genes.conceive(old @fleas[first].genome, old @fleas[second].genome, luck(@seed, id))
+  }
+
+  @accept(@clutch_terms(first, second))
+  @clutches_today += 1
+  generation = max(@fleas[first].generation, @fleas[second].generation) + 1
+  for _ in 0..clutch_size {
+    id = @fleas.size
+    genome = genes.conceive(@fleas[first].genome, @fleas[second].genome, luck(@seed, id))
+    @fleas.push(Flea(id, genome, :child(first, second), generation, @day))
+  }
+}
+
+// A stray is an ordinary flea with one copy of whichever rare gene the troupe has least of.
+pub fn Circus.hire_stray(edit self) {
+  claim if fails { identical(self, old self) } else { @purse == old @purse - stray_price }
+
+  terms = @stray_terms()
+  troupe = @troupe()
+  gene = genes.rare_genes.min_by(gene => troupe.sum(flea => Int(flea.genome.copies(gene))))
+    else panic("there are no rare genes")
+  @accept(terms)
+  id = @fleas.size
+  @fleas.push(Flea(id, genes.ordinary(luck(@seed, id)).with_copies(gene, 1), :stray, 1, @day))
+}
