@@ -1,10 +1,12 @@
 // The whole game: the fleas, the purse and the calendar. This file has the troupe's daily care.
 import json { Json }
+import ./acts { Act }
+import ./casting { Part }
 import ./flea { Flea, FleaId }
 import ./genes
-import ./jump { Jump, full_energy }
+import ./jump { Effort, Jump, full_energy }
 
-part nursery
+part nursery, evening
 
 pub const founders = 12
 pub const starting_purse = 40
@@ -20,6 +22,7 @@ pub type Circus {
   // Every flea that there has been, including those that have retired.
   pub readonly fleas: List<Flea>,
   pub readonly clutches_today: Size = 0,
+  pub readonly premieres: List<Premiere> = [],
 }
   claim @fleas.size >= founders
   claim every id, flea in @fleas { flea.id == id }

@@ -90,3 +90,131 @@ test "strays bring each rare gene in turn, are kept, and can breed at once" {
   expect circus.purse == 640 and circus.fleas[12].is_kept
   circus.breed(12, 13)
 }
+
+// A circus whose first fleas have these genes. The rest have none, and never rehearse.
+fn with_stars(stars: [genes.Genome]) -> Circus {
+  fleas = List.filled_by(12, id => Flea(id, stars.get(id) else genes.Genome {}, :founder, 1, 1))
+  Circus { seed: 1, fleas }
+}
+
+// At full energy it jumps 164 mm, which just rings the bell, and on four drops it doesn't.
+const bell_ringer = genes.Genome { counts: [2, 2, 0, 0, 2, 2, 0, 0, 0, 0, 0, 0] }
+
+test "a show with nobody rehearsed takes only the gate, and starts a new day" {
+  var circus = Circus(1)
+  circus.breed(0, 1)
+  expect circus.hold_show() == Show { day: 1, outcomes: [] }
+  expect circus.day == 2 and circus.purse == 40 and circus.clutches_today == 0
+  circus.breed(12, 13)
+}
+
+test "a flea that's cast from its record fails if it goes on tired" {
+  var circus = with_stars([bell_ringer])
+  _ = circus.rehearse([0])
+  expect circus.cast() == [Part { act: :bell, flea: 0 }]
+  show = circus.hold_show()
+  expect not show.outcomes[0].came_off() and show.takings() == 10 and circus.premieres == []
+}
+
+test "a spent flea doesn't jump, and has two drops by the morning" {
+  var circus = with_stars([bell_ringer])
+  _ = circus.rehearse([0, 0, 0, 0, 0])
+  show = circus.hold_show()
+  expect show.outcomes[0].players[0].jump is none and show.takings() == 10
+  expect circus.fleas[0].energy == 2
+}
+
+test "a flea on its cue brings the act off, for double pay the first time" {
+  var circus = with_stars([bell_ringer])
+  _ = circus.rehearse([0])
+  circus.ready_the_cast()
+  expect circus.purse == 39
+  expect circus.hold_show().takings() == 10 + 40
+  expect circus.hold_show().takings() == 10 + 20
+  expect circus.premieres == [Premiere { act: :bell, day: 1, fleas: [0] }]
+}
+
+test "a rare flea opens its act by rehearsing, and not by being born" {
+  var circus = with_stars([genes.Genome {}.with_copies(:amber, 1)])
+  expect Act.all.count(act => circus.is_open(act)) == 7 and not circus.is_open(:moon)
+  _ = circus.rehearse([0])
+  expect Act.all.count(act => circus.is_open(act)) == 8 and circus.is_open(:moon)
+}
+
+test "tonight's cast are the last to retire" {
+  var circus = Circus { ..with_stars([bell_ringer]), purse: 1000 }
+  for _ in 0..3 { circus.breed(1, 2) }
+  circus = Circus { ..circus, clutches_today: 0 }
+  _ = circus.rehearse([0])
+  expect circus.clutch_terms(1, 2).leavers == [3, 4, 5, 6]
+}
+
+type Move = rehearse_all | rehearse(u8) | feed(u8) | feast | breed(u8, u8) | hire | ready | show
+
+fn play(edit circus: Circus, move: Move) {
+  ids = everyone(circus)
+  match move {
+    :rehearse_all => _ = circus.rehearse(ids)
+    :rehearse(n) => _ = circus.rehearse([ids[n % ids.size]])
+    :feed(n) => circus.feed(ids[n % ids.size])
+    :feast => circus.feast()
+    :breed(a, b) => circus.breed(ids[a % ids.size], ids[b % ids.size]) catch _ { return }
+    :hire => circus.hire_stray() catch _ { return }
+    :ready => circus.ready_the_cast()
+    :show => _ = circus.hold_show()
+  }
+}
+
+test "after any play, the game saves, the troupe fits, and a readied cast never fails" (
+  seed: u32,
+  moves: List<Move>,
+) {
+  var circus = rich(seed)
+  for move in moves { play(edit circus, move) }
+  expect 12 <= circus.troupe().size <= 24
+  expect circus.fleas.all(flea => (flea.measurement()?.energy else 5) == 5)
+  expect json.try_decode<Circus>(json.encode(circus)) == circus
+
+  circus.purse += 100
+  cast = circus.cast()
+  circus.ready_the_cast()
+  expect circus.cast() == cast
+  expect circus.hold_show().outcomes.all(outcome => outcome.came_off())
+}
+
+// An owner who breeds each day from the fleas that turn most and land best.
+fn days_to_the_triple(seed: u32) -> Int {
+  var circus = Circus(seed)
+  while circus.premiere_of(:triple) is none and circus.day < 99 {
+    best = circus.troupe().sorted_by(flea => -promise(flea))
+    for flea in best { circus.set_kept(flea.id, flea.id == best[0].id) }
+    if circus.day > 3 and circus.purse > 150 { play(edit circus, :hire) }
+
+    // A line can't regain a gene that it has lost, so one clutch a day is an outcross.
+    outsider = best.first_where(flea => has_new_gene(flea, best[0])) else best[2]
+    for mate in [best[1], outsider] {
+      circus.breed(best[0].id, mate.id) catch _ { break }
+    }
+
+    _ = circus.rehearse(circus.troupe().filter(flea => flea.records.size < 3).map(flea => flea.id))
+    circus.ready_the_cast()
+    _ = circus.hold_show()
+  }
+
+  circus.day - 1
+}
+
+fn has_new_gene(flea: Flea, star: Flea) -> Bool {
+  spinners = [genes.Gene.coil, :tuck, :whip, :wisp, :amber, :pillbug]
+  spinners.any(gene => flea.genome.copies(gene) > 0 and star.genome.copies(gene) == 0)
+}
+
+fn promise(flea: Flea) -> Int {
+  jump = flea.measurement() else return 0
+  min(jump.degrees, 1200) + 5 * min(jump.poise, 50) + 60 * flea.genome.rarities().size
+}
+
+test "a careful owner lands the triple in a few weeks at most, and never in the first days" {
+  days = List.filled_by(20, seed => days_to_the_triple(u32(seed)))
+  expect days.all(day => 4 <= day <= 30)
+}

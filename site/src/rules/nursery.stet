@@ -33,12 +33,16 @@ pub fn Circus.clutch_terms(self, first: FleaId, second: FleaId) -> Terms {
 
 pub fn Circus.stray_terms(self) -> Terms { @terms(stray_price, 1, []) }
 
-// The oldest fleas retire to make room, but never one that's kept or spared.
+// The oldest fleas retire to make room, but never one that's kept or spared, and tonight's cast go
+// last.
 fn Circus.terms(self, price: Size, newcomers: Size, spared: [FleaId]) -> Terms {
   if @purse < price { fail Refusal.too_poor }
   troupe = @troupe()
   excess = max(troupe.size + newcomers - troupe_limit, 0)
-  free_to_go = troupe.filter(flea => not flea.is_kept and not spared.has(flea.id))
+  cast = @cast()
+  free_to_go = troupe
+    .filter(flea => not flea.is_kept and not spared.has(flea.id))
+    .sorted_by(flea => cast.any(part => part.flea == flea.id))
   if free_to_go.size < excess { fail Refusal.no_room }
   Terms { price, leavers: free_to_go[..excess].map(flea => flea.id) }
 }

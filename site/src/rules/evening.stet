@@ -1,0 +1,162 @@
+// The evening show: which acts are open, who is in them, and how they go.
+part of circus
+
+// The gate takes this much however the acts go, so a circus can always afford to breed again.
+pub const gate_money = 10
+
+// Every flea gets back this many drops overnight.
+pub const nights_rest = 2
+
+// The first time that an act came off.
+pub data Premiere { act: Act, day: Size, fleas: List<FleaId> }
+
+pub fn Circus.premiere_of(self, act: Act) -> Premiere? {
+  @premieres.first_where(premiere => premiere.act == act)
+}
+
+// A rare gene is discovered when a flea that has it first rehearses.
+pub fn Circus.has_discovered(self, gene: genes.Gene) -> Bool {
+  @fleas.any(flea => flea.genome.copies(gene) > 0 and not flea.records.is_empty())
+}
+
+pub fn Circus.is_open(self, act: Act) -> Bool {
+  match act.opening() {
+    :from_the_start => true
+    :by_rare_gene(gene) => @has_discovered(gene)
+    :after_the_triple => @premiere_of(:triple) is not none
+  }
+}
+
+// An act pays double until it has come off once.
+pub fn Circus.fee_for(self, act: Act) -> Int {
+  if @premiere_of(act) is none { 2 * act.fee } else { act.fee }
+}
+
+// The ringmaster wants new acts first, and then the best paid.
+fn Circus.wanted_acts(self) -> List<Act> {
+  Act.all.filter(act => @is_open(act)).sorted_by(act => (@premiere_of(act) is not none, -act.fee))
+}
+
+fn Circus.rehearsal_book(self) -> List<casting.Records> {
+  @fleas.map(flea => if flea.is_retired { List<Jump>() } else { flea.records })
+}
+
+pub fn Circus.cast(self) -> List<Part> {
+  claim every later in 0..result.size {
+    every earlier in 0..later { result[earlier].flea != result[later].flea }
+  }
+
+  claim every part in result {
+    @is_in_troupe(part.flea) and casting.has_rehearsed(@fleas[part.flea].records, part.act)
+  }
+
+  casting.cast(@wanted_acts(), @rehearsal_book())
+}
+
+// The acts of a cast in their running order, which saves the best for last.
+pub fn running_order(cast: [Part]) -> List<Act> {
+  Act.all.filter(act => cast.any(part => part.act == act))
+}
+
+// Of the levels of energy at which a flea has done its stunt, the nearest to what it has now.
+pub fn Circus.cue_for(self, part: Part) -> Effort {
+  flea = @fleas[part.flea]
+  good = flea.records.filter(jump => part.act.stunt().is_met_by(jump)).map(jump => jump.energy)
+  good.min_by(energy => ((Int(energy) - flea.energy).abs(), energy))
+    else panic("a flea was cast without a record")
+}
+
+pub fn Circus.is_on_cue(self, part: Part) -> Bool { @fleas[part.flea].energy == @cue_for(part) }
+
+pub fn Circus.price_of_cue(self, part: Part) -> Int {
+  max(Int(@cue_for(part)) - @fleas[part.flea].energy, 0) * drop_price
+}
+
+// Brings each player to its cue, with a meal or a turn on the treadmill. If the money won't stretch
+// to everyone, the best acts come first.
+pub fn Circus.ready_the_cast(edit self) {
+  for part in @cast().sorted_by(part => -part.act.fee) {
+    price = @price_of_cue(part)
+    if price > @purse { continue }
+    cue = @cue_for(part)
+    @purse -= price
+    @fleas[part.flea].set_energy(cue)
+  }
+}
+
+// A player's jump is none if it was too tired to leave the floor.
+pub data Performance { act: Act, flea: FleaId, jump: Jump? }
+
+pub fn Performance.came_off(self) -> Bool { @jump is some(jump) and @act.stunt().is_met_by(jump) }
+
+pub data Outcome { act: Act, players: List<Performance>, takings: Int, is_premiere: Bool }
+
+pub fn Outcome.came_off(self) -> Bool { @players.all(player => player.came_off()) }
+
+pub data Show { day: Size, outcomes: List<Outcome> }
+
+pub fn Show.takings(self) -> Int { gate_money + @outcomes.sum(outcome => outcome.takings) }
+
+// Plays the show, takes the money, and moves on to the next morning.
+pub fn Circus.hold_show(edit self) -> Show {
+  claim @purse == old @purse + result.takings() and @day == old @day + 1
+  claim every outcome in result.outcomes { outcome.came_off() or outcome.takings == 0 }
+
+  cast = @cast()
+  performances = @perform(cast)
+  outcomes = running_order(cast).map(act => @judge(act, performances))
+  show = Show { day: @day, outcomes }
+  @note_premieres(show)
+  @purse += show.takings()
+  @sleep()
+  show
+}
+
+// What counts on the night is a flea's body and energy then, and not what the records say.
+fn Circus.perform(edit self, cast: [Part]) -> List<Performance> {
+  proved require every part in cast { part.flea < @fleas.size }
+  proved require every later in 0..cast.size {
+    every earlier in 0..later { cast[earlier].flea != cast[later].flea }
+  }
+
+  claim result.size == cast.size
+  claim every i, part in cast {
+    result[i]
+      == Performance { act: part.act, flea: part.flea, jump: old @fleas[part.flea].next_jump() }
+  }
+
+  var performances = List<Performance>()
+  for done, part in cast {
+    invariant every i in done..cast.size { @fleas[cast[i].flea] == old @fleas[cast[i].flea] }
+    invariant every i in 0..done { performances[i].jump == old @fleas[cast[i].flea].next_jump() }
+
+    jump = @fleas[part.flea].perform()
+    performances.push(Performance { act: part.act, flea: part.flea, jump })
+  }
+
+  performances
+}
+
+// An act is paid only if every one of its players brings it off.
+fn Circus.judge(self, act: Act, performances: [Performance]) -> Outcome {
+  players = performances.filter(player => player.act == act)
+  if not players.all(player => player.came_off()) {
+    return Outcome { act, players, takings: 0, is_premiere: false }
+  }
+
+  Outcome { act, players, takings: @fee_for(act), is_premiere: @premiere_of(act) is none }
+}
+
+fn Circus.note_premieres(edit self, show: Show) {
+  for outcome in show.outcomes {
+    if not outcome.is_premiere { continue }
+    fleas = outcome.players.map(player => player.flea)
+    @premieres.push(Premiere { act: outcome.act, day: show.day, fleas })
+  }
+}
+
+fn Circus.sleep(edit self) {
+  for edit flea in @fleas { flea.set_energy(min(flea.energy + nights_rest, full_energy)) }
+  @day += 1
+  @clutches_today = 0
+}
