@@ -61,7 +61,8 @@ fn paint_small_legs(pen: Pen, look: Look, pose: Pose) {
   middle_foot = at(4.0 - swing, floor).toward(at(4.0, 11.0), pose.tuck)
   limb(pen, [at(2.0, 4.0), at(7.0, middle_foot.y * 0.62), middle_foot], "#d9975c", 1.1)
 
-  hand = at(13.0 + swing, floor).toward(at(9.0, 10.0), pose.tuck).toward(at(27.0, -13.0), pose.cheer)
+  hand =
+    at(13.0 + swing, floor).toward(at(9.0, 10.0), pose.tuck).toward(at(27.0, -13.0), pose.cheer)
   elbow = at(14.0, hand.y * 0.55).toward(at(22.0, 1.0), pose.cheer)
   limb(pen, [at(8.0, 2.0), elbow, hand], "#d9975c", 1.1)
   disc(pen, hand, 1.7, cream)
@@ -81,8 +82,13 @@ fn paint_belly(pen: Pen, look: Look, pose: Pose) {
   // Each plate of the shell overlaps the one behind it.
   for i in 0..4 {
     share = 1.0 - F64(i) * 0.2
-    oval(pen, at(length * (1.0 - share), 0.0), length * share, depth * (0.45 + 0.55 * share),
-      look.shell[i % look.shell.size])
+    oval(
+      pen,
+      at(length * (1.0 - share), 0.0),
+      length * share,
+      depth * (0.45 + 0.55 * share),
+      look.shell[i % look.shell.size],
+    )
     outline(pen, ink, if i == 0 { 1.2 } else { 0.6 })
   }
 
@@ -110,7 +116,10 @@ fn paint_head(pen: Pen, look: Look, pose: Pose) {
   }
 
   // A ruff, the head, and a hat in the flea's own color.
-  for i in 0..4 { disc(pen, at(F64(i * i) * 0.55 - 6.0, F64(i) * 3.0 - 2.5), 2.7, cream) }
+  for i in 0..4 {
+    disc(pen, at(F64(i * i) * 0.55 - 6.0, F64(i) * 3.0 - 2.5), 2.7, cream)
+  }
+
   oval(pen, at(0.5, 0.0), 6.6, 6.0, "#cf8447")
   outline(pen, ink, 1.1)
   shape(pen, [at(-5.5, -3.5), at(-5.0, -15.0), at(2.0, -6.0)], look.hat)

@@ -12,10 +12,10 @@ pub data Camera { origin: Point, scale: F64 }
 
 // Shows at least this height and distance, with margins for the rulers and for the flea itself.
 pub fn camera_for(frame: Frame, height: Int, distance: Int) -> Camera {
-  origin = at(64.0, frame.height - 76.0)
-  upward = (origin.y - 62.0) / F64(max(height, 100))
-  onward = (frame.width - origin.x - 70.0) / F64(max(distance, 200))
-  Camera { origin, scale: min(upward, onward) }
+  (tall, wide) = (F64(max(height, 100)), F64(max(distance, 200)))
+  floor = frame.height - 76.0
+  scale = min((floor - 66.0) / tall, (frame.width - 140.0) / wide)
+  Camera { origin: at((frame.width - wide * scale) / 2.0, floor), scale }
 }
 
 pub fn Camera.place(self, distance: F64, height: F64) -> Point {

@@ -102,6 +102,7 @@ pub fn star(pen: Pen, center: Point, radius: F64, color: Str) {
     (angle, reach) = (F64(i) * tau / 10.0, if i % 2 == 0 { radius } else { radius * 0.5 })
     at(center.x + reach * angle.sin(), center.y - reach * angle.cos())
   })
+
   shape(pen, points, color)
 }
 

@@ -1,0 +1,34 @@
+import test_tabs { css, open_tab, role }
+import ../helpers { circus_of, open_circus, text_of }
+
+with test_tabs
+
+fn fleas_with(tab: test_tabs.BrowserTab, drops: Int) -> Int {
+  tab.count(css(".roster [aria-label='{drops} of 5 drops']"))
+}
+
+test "a new circus has twelve well-fed fleas and forty pence" {
+  tab = open_tab("/")
+  expect fleas_with(tab, 5) == 12 and tab.texts(css(".roster .name"))[..2] == ["Pip", "Dot"]
+  expect text_of(tab, "#day") == "1" and text_of(tab, "#purse") == "40p"
+  expect tab.is_disabled("Feed everyone 0p")
+}
+
+test "rehearsing tires everyone, feeding costs what it says, and a reload keeps both" {
+  tab = open_tab("/")
+  tab.click("Rehearse everyone")
+  tab.click("Rehearse everyone")
+  expect tab.is_visible(role(:img, "The ring, with 12 traced jumps"))
+  tab.reload()
+  expect fleas_with(tab, 3) == 12
+  tab.click("Feed everyone 24p")
+  expect fleas_with(tab, 5) == 12 and text_of(tab, "#purse") == "16p"
+}
+
+test "a spent troupe can't rehearse, and a short purse feeds what it can" {
+  tab = open_circus(circus_of([], purse: 14))
+  for _ in 0..5 { tab.click("Rehearse everyone") }
+  expect tab.is_disabled("Rehearse everyone")
+  tab.click("Feed everyone 14p")
+  expect fleas_with(tab, 1) == 10 and fleas_with(tab, 2) == 2 and text_of(tab, "#purse") == "0p"
+}

@@ -1,0 +1,16 @@
+// The whole troupe at a glance, with how much energy each flea has.
+import ./portrait { Drops, Portrait }
+import ../game
+import ../rules/names { name_of }
+
+pub view Roster() {
+  <ul class="roster" aria-label="The troupe">
+    for flea in game.troupe key flea.id {
+      <li>
+        <Portrait flea={flea}/>
+        <span class="name">{name_of(flea.id)}</span>
+        <Drops energy={flea.energy}/>
+      </li>
+    }
+  </ul>
+}
