@@ -37,6 +37,17 @@ main {
 .price { color: var(--faded-ink); font-weight: normal }
 .primary .price { color: inherit; opacity: 0.85 }
 
+button:not(.plain, .primary, .danger, .link, .ghost, [role="tab"], th *) { color: var(--ink); background: #fffaf0; box-shadow: inset 0 0 0 1px #b99a62 }
+button:not(.plain, .primary, .danger, .link, .ghost, [role="tab"], th *):hover:enabled { background: #ffe9ae }
+
+.panel { display: flex; flex-direction: column; gap: 8px; min-width: 0; padding: 10px 14px 12px; border-radius: 8px; background: var(--paper) }
+.panel > header { display: flex; align-items: center; gap: 10px }
+.panel h2 { margin: 0; font-size: 1.2rem; font-weight: bold; line-height: 1.2 }
+.panel hgroup { flex: 1; margin: 0 }
+.panel p { margin: 0 }
+.panel hgroup p, .hint { color: var(--faded-ink); font-size: 0.92rem; font-style: italic }
+.buttons { display: flex; flex-wrap: wrap; gap: 6px }
+
 /* The sign over the door */
 
 .marquee { display: flex; align-items: center; flex-wrap: wrap; gap: 4px 24px; padding: 8px 0; color: var(--paper) }
@@ -62,6 +73,8 @@ main {
 .ring > canvas { display: block; width: 100%; height: auto; margin-top: auto }
 .toolbar { display: flex; flex-wrap: wrap; align-items: center; gap: 8px; padding: 8px 10px; background: var(--paper) }
 
+.caption { margin: 0 0 0 auto; color: var(--faded-ink); font-style: italic }
+
 .roster {
   grid-column: 1 / -1;
   display: grid;
@@ -73,10 +86,36 @@ main {
   background: var(--dark-paper);
 }
 
-.roster li { display: grid; justify-items: center; margin: 0 }
+.roster li { margin: 0 }
+.roster button { position: relative; display: grid; justify-items: center; gap: 0; width: 100%; padding: 2px 0; border-radius: 6px }
+.roster button:hover { background: rgb(255 255 255 / 0.4) }
+.roster button[aria-pressed="true"] { background: #fffaf0; box-shadow: inset 0 0 0 2px var(--ink) }
 .roster .name { font-size: 0.8rem; white-space: nowrap }
 .portrait { width: 44px; height: 40px; flex: none }
 
 .drops { display: inline-flex; gap: 1.5px; padding: 2px 0 }
 .drops i { width: 6px; height: 6px; rotate: 45deg; border-radius: 0 50% 50% 50%; background: #cdb88d }
 .drops i.full { background: var(--scarlet) }
+
+/* The chosen flea */
+
+.flea-card > header .portrait { width: 55px; height: 50px }
+.flea-card > header .drops { gap: 4px }
+.flea-card > header .drops i { width: 11px; height: 11px }
+
+.records, .ledger { --row-background: transparent; border: 0; background: none; font-size: 0.9rem }
+.records table, .ledger table { background: none }
+.records th, .ledger th { color: var(--faded-ink); background: var(--paper); font-weight: normal }
+.records :is(th, td) { height: auto; padding: 2px 4px; border-color: var(--rule); white-space: nowrap }
+.records tr { position: relative }
+.records tr:has([aria-pressed="true"]) { --row-background: #ffe9ae }
+.records button::after { content: ""; position: absolute; inset: 0 }
+
+.traits { display: flex; justify-content: space-between; margin: auto 0 0 }
+.traits dt { color: var(--faded-ink); font-size: 0.8rem }
+.traits dd { margin: 0; font-weight: bold; line-height: 1.1 }
+.traits small { color: var(--green); font-size: 0.85em }
+
+.genes { display: flex; flex-wrap: wrap; gap: 4px; margin: 0; padding: 0; list-style: none }
+.genes li { margin: 0; padding: 0 8px; border: 1px solid; border-radius: 99px; font-size: 0.85rem; cursor: help }
+.genes li.rare { border-width: 2px; background: white; font-weight: bold }

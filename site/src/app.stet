@@ -1,5 +1,7 @@
 // The Flea Circus Dynasty: breed twelve ordinary fleas into a troupe that can land a triple.
+import widgets/tooltips
 import ./game
+import ./views/card { Card }
 import ./views/ring { Ring }
 import ./views/roster { Roster }
 
@@ -9,7 +11,9 @@ view Page() {
     <main>
       <Ring/>
       <Roster/>
+      <Card flea={game.chosen}/>
     </main>
+    <tooltips.Tooltips/>
   </div>
 }
 

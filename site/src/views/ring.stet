@@ -5,27 +5,51 @@ import ../game
 import ../paint/figure { look_of }
 import ../paint/flight { camera_for }
 import ../paint/pen { Frame, Pen, sharpness }
+import ../paint/study
 import ../paint/tent
 import ../paint/traces { Flyer }
+import ../rules/flea { Flea }
+import ../rules/jump { Jump }
+import ../rules/names { name_of }
 import ../screen
+import ../words
 
 live frame = Frame { width: if screen.is_narrow { 440.0 } else { 820.0 }, height: 350.0 }
 
 live flyers: List<Flyer> = match game.scene {
   :lineup => []
-  :troupe(attempts) => attempts.map(attempt => Flyer {
-    look: look_of(game.current.fleas[attempt.flea]),
-    jump: attempt.jump,
-  })
+  :troupe(attempts) => attempts.map(it => flyer(game.current.fleas[it.flea], it.jump))
+  :study(energy) =>
+    game.chosen.records.filter(it => it.energy == energy).map(it => flyer(game.chosen, it))
 }
 
 live looks = game.troupe.map(flea => look_of(flea))
 
+// A study has all of the flea's records in view.
+live jumps = if game.scene is :study(_) { game.chosen.records } else { @flyers.map(it => it.jump) }
+
 live camera = camera_for(
   @frame,
-  @flyers.map(flyer => Int(flyer.jump.height)).max() else 150,
-  @flyers.map(flyer => Int(flyer.jump.distance)).max() else 450,
+  @jumps.map(jump => Int(jump.height)).max() else 150,
+  @jumps.map(jump => Int(jump.distance)).max() else 450,
 )
+
+live caption: Text = match game.scene {
+  :lineup => "{game.troupe.size} fleas, waiting for your word"
+  :troupe(_) => describe_rehearsal(@jumps)
+  :study(_) => describe_study(name_of(game.chosen.id), @flyers.first()?.jump)
+}
+
+fn flyer(flea: Flea, jump: Jump) -> Flyer { Flyer { look: look_of(flea), jump } }
+
+fn describe_rehearsal(made: [Jump]) -> Text {
+  "{made.size} jumped, and {made.count(jump => jump.landing() == :stuck)} stuck the landing"
+}
+
+fn describe_study(name: Str, record: Jump?) -> Text {
+  jump = record else return "{name}, who has yet to jump"
+  "{name} on {jump.energy.with_noun("drop")}: {words.turns(jump.degrees)} turns, so {words.somersaults(jump)}"
+}
 
 fn animate(canvas: HTMLCanvasElement) {
   context = canvas.get_context("2d") else return
@@ -46,6 +70,11 @@ fn paint(context: Pen, seconds: F64) {
   match game.scene {
     :lineup => traces.paint_lineup(context, @camera, @frame.width, @looks, seconds)
     :troupe(_) => traces.paint_troupe(context, @camera, @flyers, seconds)
+    :study(_) => if @flyers.first() is some(star) {
+      study.paint(context, @frame, @camera, star, @jumps, seconds)
+    } else {
+      study.paint_beginner(context, @frame, @camera, look_of(game.chosen), seconds)
+    }
   }
 }
 
@@ -72,6 +101,7 @@ pub view Ring() {
         <Icon name={icons.droplet}/>"Feed everyone"
         <span class="price">"{min(@feast_price, game.current.purse)}p"</span>
       </button>
+      <p class="caption" role="status">{@caption}</p>
     </div>
   </section>
 }

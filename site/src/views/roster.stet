@@ -7,9 +7,16 @@ pub view Roster() {
   <ul class="roster" aria-label="The troupe">
     for flea in game.troupe key flea.id {
       <li>
-        <Portrait flea={flea}/>
-        <span class="name">{name_of(flea.id)}</span>
-        <Drops energy={flea.energy}/>
+        <button
+          class="plain"
+          aria-label={name_of(flea.id)}
+          aria-pressed={flea.id == game.chosen.id}
+          on.click={game.choose(flea.id)}
+        >
+          <Portrait flea={flea}/>
+          <span class="name">{name_of(flea.id)}</span>
+          <Drops energy={flea.energy}/>
+        </button>
       </li>
     }
   </ul>

@@ -1,0 +1,50 @@
+import test_tabs { css }
+import ../helpers { circus_of, open_circus, saved_in, text_of }
+import ../rules/genes { Genome }
+
+with test_tabs
+
+// It has 128 spring, 88 legs, 104 curl, 68 balance and 88 weight.
+const springy = Genome { counts: [2, 2, 0, 0, 2, 2, 0, 0, 0, 0, 0, 0] }
+
+test "the card shows the chosen flea's body and genes" {
+  tab = open_circus(circus_of([Genome {}, springy]))
+  expect text_of(tab, ".flea-card h2") == "Pip"
+  tab.click("Dot")
+  expect text_of(tab, ".flea-card h2") == "Dot"
+    and tab.is_visible("Dot has no rehearsal on record.")
+  expect tab.texts(css(".traits dd")) == ["128", "88", "104", "88", "68"]
+  expect tab.texts(css(".genes li")) == ["Coil ×2", "Brawn ×2", "Tuck ×2", "Wisp ×2"]
+}
+
+test "each rehearsal adds a record, and practice is shown apart from what's inherited" {
+  tab = open_circus(circus_of([springy]))
+  tab.click("Rehearse")
+  tab.click("Rehearse")
+  expect text_of(tab, ".records tbody td:not(:first-child)")
+    == "16.4 cm | 27.7 cm | 1.74 | 20° | Sprawled | 15.4 cm | 26.0 cm | 1.64 | 24° | Sprawled"
+  expect tab.texts(css(".traits dd"))[4] == "68 +2"
+  expect saved_in(tab).fleas[0].genome == springy and saved_in(tab).fleas[1].energy == 5
+}
+
+test "the ring traces the latest rehearsal, or whichever record is asked for" {
+  tab = open_circus(circus_of([springy]))
+  tab.click("Rehearse")
+  tab.click("Rehearse")
+  expect text_of(tab, ".caption") == "Pip on 4 drops: 1.64 turns, so 1 somersault"
+  tab.click("Trace the jump on 5 drops")
+  expect text_of(tab, ".caption") == "Pip on 5 drops: 1.74 turns, so 1 somersault"
+  tab.click("Dot")
+  expect text_of(tab, ".caption") == "Dot, who has yet to jump"
+}
+
+test "a flea can't be overfed, or rehearse when it's spent" {
+  tab = open_circus(circus_of([], purse: 1))
+  expect tab.is_disabled("Feed 1p")
+  for _ in 0..5 { tab.click("Rehearse") }
+  expect tab.is_disabled("Rehearse")
+  tab.click("Feed 1p")
+  expect tab.is_enabled("Rehearse")
+    and tab.is_disabled("Feed 1p")
+    and text_of(tab, "#purse") == "0p"
+}

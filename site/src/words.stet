@@ -1,0 +1,52 @@
+// How the page puts numbers and rules into words.
+import ./rules/flea { Flea }
+import ./rules/genes { Gene }
+import ./rules/jump { Jump }
+import ./rules/names { name_of }
+
+pub fn centimeters(millimeters: Size) -> Text { "{millimeters / 10}.{millimeters % 10} cm" }
+
+// This rounds down, so that a turn that wasn't completed never looks as if it was.
+pub fn turns(degrees: Size) -> Text {
+  hundredths = degrees * 100 / 360
+  "{hundredths / 100}.{(hundredths % 100).zero_pad(2)}"
+}
+
+pub fn angle(degrees: Int) -> Text {
+  if degrees < 0 { "−{-degrees}°" } else { "{degrees}°" }
+}
+
+pub fn signed(number: Int) -> Text {
+  if number < 0 { "−{-number}" } else { "+{number}" }
+}
+
+pub fn somersaults(jump: Jump) -> Text {
+  if jump.somersaults() == 0 { "no somersault" } else { jump.somersaults().with_noun("somersault") }
+}
+
+// "Pip", "Pip and Dot", or "Pip, Dot and Fritz".
+pub fn listed(items: [Text]) -> Text {
+  match items {
+    [] => ""
+    [only] => only
+    [.., last] => "{items[..items.size - 1].join(", ")} and {last}"
+  }
+}
+
+pub fn names(ids: [Size]) -> Text { listed(ids.map(id => name_of(id))) }
+
+pub fn lineage(flea: Flea) -> Text {
+  match flea.origin {
+    :founder => "One of the first twelve"
+    :stray => "A stray, hired on day {flea.joined_on}"
+    :child(first, second) => "Generation {flea.generation}, child of {names([first, second])}"
+  }
+}
+
+pub fn effects(gene: Gene) -> Text {
+  changes = [
+    (gene.spring, "spring"), (gene.legs, "legs"), (gene.curl, "curl"),
+    (gene.balance, "balance"), (gene.weight, "weight"),
+  ]
+  changes.filter(change => change.0 != 0).map(((by, name)) => "{signed(by)} {name}").join(", ")
+}
