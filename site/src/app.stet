@@ -2,6 +2,7 @@
 import widgets/tooltips
 import ./game
 import ./views/card { Card }
+import ./views/cloud { Cloud }
 import ./views/ring { Ring }
 import ./views/roster { Roster }
 
@@ -10,6 +11,7 @@ view Page() {
     <Marquee/>
     <main>
       <Ring/>
+      <Cloud/>
       <Roster/>
       <Card flea={game.chosen}/>
     </main>

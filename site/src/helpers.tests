@@ -28,3 +28,25 @@ pub fn circus_of(stars: [Genome], purse: Int = 40) -> Circus {
 }
 
 pub fn text_of(tab: BrowserTab, selector: Str) -> Text { tab.texts(css(selector)).join(" | ") }
+
+// It has 128 spring, 88 legs, 104 curl, 68 balance and 88 weight. Fed and untrained, it jumps 16.4
+// cm high and 27.7 long, turns 1.74 times, and has 20° of poise.
+pub const springy = Genome { counts: [2, 2, 0, 0, 2, 2, 0, 0, 0, 0, 0, 0] }
+
+// Points at a place in the cloud, given in the units that it's drawn in.
+pub fn point_in_cloud(tab: BrowserTab, x: F64, y: F64) {
+  scale = tab.bounding_box(css("#cloud")).width / 420.0
+  tab.point_at(css("#cloud"), x * scale, y * scale)
+}
+
+pub fn click_in_cloud(tab: BrowserTab, x: F64, y: F64) {
+  point_in_cloud(tab, x, y)
+  tab.pointer_down()
+  tab.pointer_up()
+}
+
+pub fn color_in(tab: BrowserTab, canvas: Str, drawn_width: F64, x: F64, y: F64) -> (Int, Int, Int) {
+  scale = tab.bounding_box(css(canvas)).width / drawn_width
+  color = tab.color_at(css(canvas), x * scale, y * scale)
+  (color.r, color.g, color.b)
+}

@@ -1,11 +1,8 @@
 import test_tabs { css }
-import ../helpers { circus_of, open_circus, saved_in, text_of }
+import ../helpers { circus_of, open_circus, saved_in, springy, text_of }
 import ../rules/genes { Genome }
 
 with test_tabs
-
-// It has 128 spring, 88 legs, 104 curl, 68 balance and 88 weight.
-const springy = Genome { counts: [2, 2, 0, 0, 2, 2, 0, 0, 0, 0, 0, 0] }
 
 test "the card shows the chosen flea's body and genes" {
   tab = open_circus(circus_of([Genome {}, springy]))

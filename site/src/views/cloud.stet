@@ -1,0 +1,112 @@
+// The cloud of measurements, where each flea is a dot that can be picked.
+import browser
+import ../game
+import ../paint/chart { Measure, chart_for }
+import ../paint/figure { look_of }
+import ../paint/pen { Pen, at, sharpness }
+import ../paint/scatter { Dot }
+import ../rules/flea { Flea }
+import ../rules/names { name_of }
+
+// A pointer this near to a dot is on it.
+const reach = 18.0
+
+var across = Measure.turns
+var up = Measure.poise
+var hovered: Size? = none
+var context: Pen? = none
+
+live plot = chart_for(@across, @up, game.current.fleas.filter_map(flea => flea.measurement()))
+live dots = game.current.fleas.filter_map(flea => dot_for(flea))
+
+// The dots that can be picked, from left to right.
+live troupe_dots = @dots.filter(dot => not dot.is_retired).sorted_by(dot => dot.point.x)
+
+fn dot_for(flea: Flea) -> Dot? {
+  Dot {
+    flea: flea.id,
+    name: name_of(flea.id),
+    point: @plot.place_of(try flea.measurement()),
+    look: look_of(flea),
+    is_rare: not flea.genome.is_ordinary(),
+    is_retired: flea.is_retired,
+  }
+}
+
+task repaint {
+  restart on @context, @plot, @dots, @hovered, game.chosen.id
+
+  if @context is some(it) { paint(it) }
+}
+
+fn paint(it: Pen) {
+  pen.start(it, chart.frame)
+  scatter.paint_paper(it, @plot)
+  scatter.paint_pattern(it, @dots)
+  scatter.paint_dots(it, @dots)
+  for dot in @dots {
+    if dot.flea == game.chosen.id or @hovered == dot.flea { scatter.paint_name(it, dot) }
+  }
+}
+
+fn flea_under(event: PointerEvent) -> Size? {
+  scale = chart.frame.width / event.width
+  pointer = at(event.x * scale, event.y * scale)
+  nearest = try @troupe_dots.min_by(dot => dot.point.distance_to(pointer))
+  if nearest.point.distance_to(pointer) <= reach { nearest.flea } else { none }
+}
+
+fn step(by: Int) {
+  if @troupe_dots.is_empty() { return }
+  from = @troupe_dots.find_where(dot => dot.flea == game.chosen.id)
+  to = from.map(i => (i + by).floor_mod(@troupe_dots.size)) else 0
+  game.choose(@troupe_dots[to].flea)
+}
+
+pub view Cloud() {
+  live unmeasured = game.troupe.size - @troupe_dots.size
+
+  <section class="panel cloud" aria-label="Measurements">
+    <header>
+      <MeasureChoice label="Up the side" measure={edit @up}/>
+      <span>"against"</span>
+      <MeasureChoice label="Along the bottom" measure={edit @across}/>
+    </header>
+    <div class="plot">
+      <canvas
+        id="cloud"
+        width={(chart.frame.width * sharpness).to_int_clamped()}
+        height={(chart.frame.height * sharpness).to_int_clamped()}
+        role="application"
+        aria-label="A cloud of {@troupe_dots.size} measured fleas. The arrow keys step through them."
+        tabindex="0"
+        class.pointing={@hovered is not none}
+        on.mount={@context = element.get_context("2d")}
+        on.pointermove={@hovered = flea_under(event)}
+        on.pointerleave={@hovered = none}
+        on.click={if flea_under(event) is some(id) { game.choose(id) }}
+        on.keydown.left.prevent={step(-1)}
+        on.keydown.right.prevent={step(1)}
+      ></canvas>
+      if @unmeasured > 0 {
+        <p class="notice">"{@unmeasured.with_noun("flea")} to rehearse and measure"</p>
+      }
+    </div>
+    <ul class="legend">
+      if @across == :turns and @up == :poise {
+        <li><i class="wedge"></i>"sticks the landing"</li>
+      }
+      <li><i class="pattern"></i>"family pattern"</li>
+      <li>"★ rare"</li>
+      <li><i class="speck"></i>"retired"</li>
+    </ul>
+  </section>
+}
+
+view MeasureChoice(label: Str, edit measure: Measure) {
+  <select aria-label={label} value={edit @measure}>
+    for choice in Measure.all {
+      <option value={choice.name}>"{choice.title}{choice.unit}"</option>
+    }
+  </select>
+}

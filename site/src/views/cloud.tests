@@ -1,0 +1,68 @@
+import test_tabs { BrowserTab, css }
+import ../helpers { circus_of, click_in_cloud, color_in, open_circus, springy, text_of }
+import ../rules/genes { Genome }
+
+with test_tabs
+
+// Dot's hat is hsl(137 80% 62%).
+const dots_color = (81, 236, 125)
+const paper = (255, 250, 240)
+
+fn color(tab: BrowserTab, x: F64, y: F64) -> (Int, Int, Int) {
+  color_in(tab, "#cloud", 420.0, x, y)
+}
+
+fn rehearsed() -> BrowserTab {
+  tab = open_circus(circus_of([Genome {}, springy]))
+  tab.click("Rehearse everyone")
+  tab
+}
+
+// The turns run from 0.5 to 3.5 across 372 units, and the poise from 0 to 100 up 300.
+const dot_x = 36.0 + (1.747 - 0.5) / 3.0 * 372.0
+const dot_y = 308.0 - 20.0 * 3.0
+
+test "a flea is in the cloud only once it has rehearsed, at its turns and its poise" {
+  tab = open_circus(circus_of([Genome {}, springy]))
+  expect text_of(tab, ".cloud .notice") == "12 fleas to rehearse and measure"
+  expect color(tab, dot_x, dot_y + 2.0) == paper
+  tab.click("Rehearse everyone")
+  expect color(tab, dot_x, dot_y + 2.0) == dots_color and tab.count(css(".cloud .notice")) == 0
+
+  // A tired jump doesn't move it.
+  tab.click("Rehearse everyone")
+  expect color(tab, dot_x, dot_y + 2.0) == dots_color
+}
+
+test "the axes can be changed" {
+  tab = rehearsed()
+  tab.type("Up the side", "Height (cm)")
+  tab.type("Along the bottom", "Length (cm)")
+
+  // The length runs from 15 to 40, and the height from 8 to 18.
+  expect color(tab, 36.0 + 12.7 / 25.0 * 372.0, 308.0 - 8.4 * 30.0) == dots_color
+}
+
+test "gold is for a completed third turn, and green for any other stuck landing" {
+  tab = rehearsed()
+  expect color(tab, 352.0, 80.0) == (251, 226, 154) and color(tab, 340.0, 80.0) == (220, 239, 213)
+  expect color(tab, 390.0, 280.0) == paper
+}
+
+test "a click picks the dot under it, and a click on bare paper picks nothing" {
+  tab = rehearsed()
+  click_in_cloud(tab, dot_x + 40.0, dot_y)
+  expect text_of(tab, ".flea-card h2") == "Pip"
+  click_in_cloud(tab, dot_x + 6.0, dot_y)
+  expect text_of(tab, ".flea-card h2") == "Dot"
+}
+
+test "the arrow keys step through the dots, and do nothing while there are none" {
+  tab = open_circus(circus_of([Genome {}, springy]))
+  tab.press_in(css("#cloud"), "left")
+  tab.click("Rehearse everyone")
+  tab.press_in(css("#cloud"), "left")
+  expect text_of(tab, ".flea-card h2") == "Dot"
+  tab.press("right")
+  expect text_of(tab, ".flea-card h2") == "Pip"
+}
