@@ -15,6 +15,7 @@
   --gold: #f2b93b;
   --scarlet: #b3261e;
   --green: #23693f;
+  --pink: #d6336c;
   --night: #1b1630;
 }
 
@@ -37,8 +38,14 @@ main {
 .price { color: var(--faded-ink); font-weight: normal }
 .primary .price { color: inherit; opacity: 0.85 }
 
-button:not(.plain, .primary, .danger, .link, .ghost, [role="tab"], th *) { color: var(--ink); background: #fffaf0; box-shadow: inset 0 0 0 1px #b99a62 }
-button:not(.plain, .primary, .danger, .link, .ghost, [role="tab"], th *):hover:enabled { background: #ffe9ae }
+button:not(.plain, .primary, .danger, .link, .ghost, [role="tab"], th *) {
+  color: var(--ink);
+  background: #fffaf0;
+  box-shadow: inset 0 0 0 1px #b99a62;
+
+  &:hover:enabled { background: #ffe9ae }
+  &[aria-pressed="true"] { background: #ffe1ea; box-shadow: inset 0 0 0 2px var(--pink) }
+}
 
 .panel { display: flex; flex-direction: column; gap: 8px; min-width: 0; padding: 10px 14px 12px; border-radius: 8px; background: var(--paper) }
 .panel > header { display: flex; align-items: center; gap: 10px }
@@ -90,6 +97,8 @@ button:not(.plain, .primary, .danger, .link, .ghost, [role="tab"], th *):hover:e
 .roster button { position: relative; display: grid; justify-items: center; gap: 0; width: 100%; padding: 2px 0; border-radius: 6px }
 .roster button:hover { background: rgb(255 255 255 / 0.4) }
 .roster button[aria-pressed="true"] { background: #fffaf0; box-shadow: inset 0 0 0 2px var(--ink) }
+.roster .is-parent .name { padding: 0 5px; border-radius: 99px; color: white; background: var(--pink) }
+.roster .kept { position: absolute; top: 1px; left: calc(50% - 20px); color: var(--pink); font-size: 0.8rem }
 .roster .name { font-size: 0.8rem; white-space: nowrap }
 .portrait { width: 44px; height: 40px; flex: none }
 
@@ -99,6 +108,8 @@ button:not(.plain, .primary, .danger, .link, .ghost, [role="tab"], th *):hover:e
 
 /* The chosen flea */
 
+.flea-card .buttons button { padding-inline: 9px }
+.flea-card .buttons [aria-pressed="true"] svg { color: var(--pink); fill: currentColor }
 .flea-card > header .portrait { width: 55px; height: 50px }
 .flea-card > header .drops { gap: 4px }
 .flea-card > header .drops i { width: 11px; height: 11px }
@@ -145,4 +156,15 @@ button:not(.plain, .primary, .danger, .link, .ghost, [role="tab"], th *):hover:e
 .legend li { display: flex; align-items: center; gap: 4px; margin: 0 }
 .legend .wedge { width: 13px; height: 11px; background: #a9d49a; clip-path: polygon(0 0, 100% 0, 50% 100%) }
 .legend .pattern { width: 16px; border-top: 2px dashed }
+.legend .speck.prospect { width: 6px; height: 6px; background: var(--pink) }
 .legend .speck { width: 4px; height: 4px; border-radius: 50%; background: currentColor }
+
+/* The nursery */
+
+.nursery h2, .bill h2 { margin-right: auto }
+.pair { display: grid; grid-template-columns: 1fr auto 1fr; align-items: center; gap: 8px }
+.parent { display: flex; align-items: center; gap: 4px; min-width: 0; height: 50px; padding: 0 4px; border: 2px solid var(--pink); border-radius: 8px; background: #fffaf0 }
+.parent button { margin-left: auto }
+.parent.vacant { justify-content: center; border: 2px dashed var(--rule); color: var(--faded-ink); background: none; font-style: italic }
+.stray { display: flex; align-items: center; justify-content: space-between; gap: 10px; margin-top: auto; padding-top: 8px; border-top: 1px solid var(--rule) }
+.stray button { flex: none }

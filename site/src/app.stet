@@ -1,8 +1,10 @@
 // The Flea Circus Dynasty: breed twelve ordinary fleas into a troupe that can land a triple.
+import widgets/toasts
 import widgets/tooltips
 import ./game
 import ./views/card { Card }
 import ./views/cloud { Cloud }
+import ./views/nursery { Nursery }
 import ./views/ring { Ring }
 import ./views/roster { Roster }
 
@@ -14,7 +16,9 @@ view Page() {
       <Cloud/>
       <Roster/>
       <Card flea={game.chosen}/>
+      <Nursery/>
     </main>
+    <toasts.ToastList/>
     <tooltips.Tooltips/>
   </div>
 }

@@ -1,20 +1,32 @@
 // The page's state: the saved circus, and what the owner is looking at.
 import storage
-import ./rules/circus { Attempt, Circus }
+import widgets/toasts
+import ./rules/acts { Act }
+import ./rules/circus { Attempt, Circus, clutch_size }
 import ./rules/flea { Flea, FleaId }
-import ./rules/jump { full_energy }
+import ./rules/forecast
+import ./rules/jump { Jump, full_energy }
 
 // What's going on in the ring. A study is of the chosen flea's record at some level of energy.
-pub type Scene = lineup | troupe(List<Attempt>) | study(energy: Int)
+pub type Scene = lineup | troupe(List<Attempt>) | study(energy: Int) | hatching(List<Flea>)
 
 var first_seed = new_seed()
 live saved = storage.slot("circus", Circus(@first_seed))
 
 pub live current = @saved.value
 pub live troupe = @current.troupe()
+pub live beginners = @troupe.filter(flea => flea.records.is_empty())
 
 var chosen_id: FleaId = 0
 pub live chosen: Flea = @current.fleas.get(@chosen_id) else @current.fleas[0]
+
+var parent_ids: List<FleaId> = []
+pub live parents = @parent_ids.filter_map(id => @troupe.first_where(flea => flea.id == id))
+
+pub live prospects: List<Jump> = match @parents {
+  [first, second] => forecast.imagine(first.genome, second.genome)
+  else => []
+}
 
 pub var scene = Scene.lineup
 
@@ -28,24 +40,78 @@ fn start_scene(next: Scene) {
   @scene_number += 1
 }
 
-pub fn rehearse_everyone() {
-  ids = @troupe.map(flea => flea.id)
-  attempts = @saved.change(it => it.rehearse(ids))
-  start_scene(:troupe(attempts))
-}
+pub fn study(energy: Int) { start_scene(:study(energy)) }
 
 pub fn choose(id: FleaId) {
   @chosen_id = id
   study(full_energy)
 }
 
-pub fn study(energy: Int) { start_scene(:study(energy)) }
+// The first click on a flea studies it, and a second picks it as a parent.
+pub fn pick(id: FleaId) {
+  if id == @chosen.id and @scene is :study(_) { toggle_parent(id) } else { choose(id) }
+}
+
+pub fn is_parent(id: FleaId) -> Bool { @parents.any(parent => parent.id == id) }
+
+// A third parent takes the place of the second, so that one flea can be tried with several mates.
+pub fn toggle_parent(id: FleaId) {
+  others = @parents.map(parent => parent.id).filter(other => other != id)
+  @parent_ids = if is_parent(id) { others } else { others[..min(others.size, 1)] + [id] }
+}
+
+pub fn rehearse_everyone() { start_scene(:troupe(rehearse(@troupe))) }
+
+pub fn rehearse_beginners() { start_scene(:troupe(rehearse(@beginners))) }
 
 pub fn rehearse_chosen() {
-  id = @chosen.id
-  for attempt in @saved.change(it => it.rehearse([id])) { study(attempt.jump.energy) }
+  for attempt in rehearse([@chosen]) { study(attempt.jump.energy) }
+}
+
+fn rehearse(take fleas: List<Flea>) -> List<Attempt> {
+  closed = Act.all.filter(act => not @current.is_open(act))
+  attempts = @saved.change(it => it.rehearse(fleas.map(flea => flea.id)))
+  for act in closed {
+    if @current.is_open(act) and act.opening() is :by_rare_gene(gene) {
+      toasts.show(
+        "A rare {gene.title} flea opens a new act: {act.title}!",
+        kind: :success,
+        duration: 8s,
+      )
+    }
+  }
+
+  attempts
 }
 
 pub fn feed(id: FleaId) { _ = @saved.change(it => it.feed(id)) }
 
 pub fn feast() { @saved.change(it => it.feast()) }
+
+pub fn set_kept(id: FleaId, is_kept: Bool) { @saved.change(it => it.set_kept(id, is_kept)) }
+
+// A purchase can't be made again for this long, so that a double click buys only one.
+const purchase_pause = 1s
+
+pub action breed() {
+  skip if running
+
+  [first, second] = @parents.map(parent => parent.id) else return
+  @saved.change(it => it.breed(first, second)) catch _ { return report_refusal() }
+  start_scene(:hatching(@current.fleas[@current.fleas.size - clutch_size..]))
+  await sleep(purchase_pause)
+}
+
+pub action hire_stray() {
+  skip if running
+
+  @saved.change(it => it.hire_stray()) catch _ { return report_refusal() }
+  choose(@current.fleas.size - 1)
+  await sleep(purchase_pause)
+}
+
+// The buttons are off whenever a purchase would be refused, unless another tab has just got in
+// first.
+fn report_refusal() {
+  toasts.show("The circus has changed, and that can't be done now.", kind: :warning)
+}

@@ -50,3 +50,8 @@ pub fn color_in(tab: BrowserTab, canvas: Str, drawn_width: F64, x: F64, y: F64) 
   color = tab.color_at(css(canvas), x * scale, y * scale)
   (color.r, color.g, color.b)
 }
+
+pub fn pick_parent(tab: BrowserTab, name: Str) {
+  tab.click(css(".roster [aria-label='{name}']"))
+  if tab.count(css(".roster .is-parent[aria-label='{name}']")) == 0 { tab.click("Pick as parent") }
+}

@@ -7,7 +7,15 @@ import ../rules/jump { most_poise }
 
 const faded_ink = "#705541"
 
-pub data Dot { flea: Size, name: Text, point: Point, look: Look, is_rare: Bool, is_retired: Bool }
+pub data Dot {
+  flea: Size,
+  name: Text,
+  point: Point,
+  look: Look,
+  is_rare: Bool,
+  is_retired: Bool,
+  is_parent: Bool,
+}
 
 pub fn paint_paper(pen: Pen, plot: Chart) {
   box(pen, top_left, bottom_right.x - top_left.x, bottom_right.y - top_left.y, "#fffaf0")
@@ -66,6 +74,10 @@ pub fn paint_pattern(pen: Pen, dots: [Dot]) {
   dashes(pen, [from, to], faded_ink, 1.2)
 }
 
+pub fn paint_prospects(pen: Pen, points: [Point]) {
+  for point in points { disc(pen, point, 2.6, "rgb(214 51 108 / 0.3)") }
+}
+
 pub fn paint_dots(pen: Pen, dots: [Dot]) {
   for dot in dots {
     if dot.is_retired { disc(pen, dot.point, 2.0, "rgb(112 85 65 / 0.4)") }
@@ -73,6 +85,7 @@ pub fn paint_dots(pen: Pen, dots: [Dot]) {
 
   for dot in dots {
     if dot.is_retired { continue }
+    if dot.is_parent { circle(pen, dot.point, 9.5, "#d6336c", 3.5) }
     if dot.is_rare {
       star(pen, dot.point, 9.0, dot.look.shell[0])
     } else {
@@ -84,7 +97,7 @@ pub fn paint_dots(pen: Pen, dots: [Dot]) {
 }
 
 pub fn paint_name(pen: Pen, dot: Dot) {
-  circle(pen, dot.point, 11.0, ink, 1.8)
+  circle(pen, dot.point, 12.0, ink, 1.8)
   width = F64(dot.name.size) * 7.0 + 12.0
   x = dot.point.x.clamp(width / 2.0, chart.frame.width - width / 2.0)
   y = dot.point.y + if dot.point.y < 40.0 { 23.0 } else { -23.0 }

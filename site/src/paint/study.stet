@@ -4,7 +4,6 @@ import math { pi }
 import ./figure
 import ./flight { Camera, lean, pose_in_air, seconds_aloft, share_done }
 import ./pen { Frame, Pen, at, cream, dashes, line, write }
-import ./tent { floor_drop }
 import ./traces { Flyer, paint_flyer, paint_trace, paint_turns }
 import ../rules/jump { Jump, Landing }
 import ../words
@@ -63,11 +62,4 @@ fn paint_verdict(pen: Pen, frame: Frame, camera: Camera, jump: Jump) {
   write(pen, jump.landing().words, at(right, 46.0), color, size: 19.0, align: :right, style: "bold")
   write(pen, "{words.angle(jump.tilt())} off upright", at(right, 66.0), cream, align: :right)
   write(pen, "poise {words.angle(jump.poise)}", at(right, 83.0), cream, align: :right)
-}
-
-// A flea that has no record yet just stands in the middle.
-pub fn paint_beginner(pen: Pen, frame: Frame, camera: Camera, look: figure.Look, seconds: F64) {
-  (scale, floor) = (2.6, camera.origin.y + floor_drop)
-  pose = figure.Pose { angle: 2.5 * (seconds * 2.0).sin() }
-  figure.paint(pen, look, at(frame.width / 2.0, floor - look.stance() * scale), scale, pose)
 }

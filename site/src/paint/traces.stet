@@ -68,17 +68,3 @@ pub fn paint_troupe(pen: Pen, camera: Camera, flyers: [Flyer], seconds: F64) {
     if own_time >= -stagger { paint_flyer(pen, camera, flyer, own_time, 0.8) }
   }
 }
-
-// Fleas that are waiting for something to do stand along the floor and sway.
-pub fn paint_lineup(pen: Pen, camera: Camera, width: F64, looks: [Look], seconds: F64) {
-  gap = min((width - 60.0) / F64(max(looks.size, 1)), 70.0)
-  scale = (gap / 50.0).clamp(0.6, 1.25)
-  for i, look in looks {
-    x = width / 2.0 + gap * (F64(i) - F64(looks.size - 1) / 2.0)
-    beat = seconds * 2.2 - F64(i) * 0.55
-    pose = figure.Pose { angle: 3.0 * beat.sin(), cheer: ease((beat / 2.0).sin(), 0.6, 1.0) }
-    floor = camera.origin.y + floor_drop
-    oval(pen, at(x, floor + 1.0), 15.0 * scale, 3.0, "rgb(60 30 0 / 0.25)")
-    figure.paint(pen, look, at(x, floor - look.stance() * scale), scale, pose)
-  }
-}

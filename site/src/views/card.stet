@@ -1,5 +1,6 @@
 // All that's known about the chosen flea, and what can be done with it.
 import fields
+import icons { Icon }
 import extra/data_table
 import ./portrait { Drops, Portrait }
 import ../game
@@ -45,6 +46,16 @@ view Care(flea: Flea) {
       on.click={game.feed(flea.id)}
     >
       "Feed " <span class="price">"{drop_price}p"</span>
+    </button>
+    <button aria-pressed={game.is_parent(flea.id)} on.click={game.toggle_parent(flea.id)}>
+      "Pick as parent"
+    </button>
+    <button
+      aria-pressed={flea.is_kept}
+      data-tip="A kept flea never retires to make room"
+      on.click={game.set_kept(flea.id, not flea.is_kept)}
+    >
+      <Icon name={icons.heart}/>"Keep"
     </button>
   </div>
 }

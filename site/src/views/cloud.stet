@@ -16,7 +16,9 @@ var up = Measure.poise
 var hovered: Size? = none
 var context: Pen? = none
 
-live plot = chart_for(@across, @up, game.current.fleas.filter_map(flea => flea.measurement()))
+live measurements = game.current.fleas.filter_map(flea => flea.measurement())
+live plot = chart_for(@across, @up, @measurements + game.prospects)
+live prospects = game.prospects.map(jump => @plot.place_of(jump))
 live dots = game.current.fleas.filter_map(flea => dot_for(flea))
 
 // The dots that can be picked, from left to right.
@@ -30,11 +32,12 @@ fn dot_for(flea: Flea) -> Dot? {
     look: look_of(flea),
     is_rare: not flea.genome.is_ordinary(),
     is_retired: flea.is_retired,
+    is_parent: game.is_parent(flea.id),
   }
 }
 
 task repaint {
-  restart on @context, @plot, @dots, @hovered, game.chosen.id
+  restart on @context, @plot, @dots, @prospects, @hovered, game.chosen.id
 
   if @context is some(it) { paint(it) }
 }
@@ -43,6 +46,7 @@ fn paint(it: Pen) {
   pen.start(it, chart.frame)
   scatter.paint_paper(it, @plot)
   scatter.paint_pattern(it, @dots)
+  scatter.paint_prospects(it, @prospects)
   scatter.paint_dots(it, @dots)
   for dot in @dots {
     if dot.flea == game.chosen.id or @hovered == dot.flea { scatter.paint_name(it, dot) }
@@ -78,14 +82,15 @@ pub view Cloud() {
         width={(chart.frame.width * sharpness).to_int_clamped()}
         height={(chart.frame.height * sharpness).to_int_clamped()}
         role="application"
-        aria-label="A cloud of {@troupe_dots.size} measured fleas. The arrow keys step through them."
+        aria-label="A cloud of {@troupe_dots.size} measured fleas. The arrow keys step through them, and Enter picks a parent."
         tabindex="0"
         class.pointing={@hovered is not none}
         on.mount={@context = element.get_context("2d")}
         on.pointermove={@hovered = flea_under(event)}
         on.pointerleave={@hovered = none}
-        on.click={if flea_under(event) is some(id) { game.choose(id) }}
+        on.click={if flea_under(event) is some(id) { game.pick(id) }}
         on.keydown.left.prevent={step(-1)}
+        on.keydown.enter={game.pick(game.chosen.id)}
         on.keydown.right.prevent={step(1)}
       ></canvas>
       if @unmeasured > 0 {
@@ -98,7 +103,11 @@ pub view Cloud() {
       }
       <li><i class="pattern"></i>"family pattern"</li>
       <li>"★ rare"</li>
-      <li><i class="speck"></i>"retired"</li>
+      if @prospects.is_empty() {
+        <li><i class="speck"></i>"retired"</li>
+      } else {
+        <li><i class="speck prospect"></i>"likely children"</li>
+      }
     </ul>
   </section>
 }

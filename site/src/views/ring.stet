@@ -4,6 +4,7 @@ import icons { Icon }
 import ../game
 import ../paint/figure { look_of }
 import ../paint/flight { camera_for }
+import ../paint/lineup { Hatchling }
 import ../paint/pen { Frame, Pen, sharpness }
 import ../paint/study
 import ../paint/tent
@@ -17,8 +18,9 @@ import ../words
 live frame = Frame { width: if screen.is_narrow { 440.0 } else { 820.0 }, height: 350.0 }
 
 live flyers: List<Flyer> = match game.scene {
-  :lineup => []
-  :troupe(attempts) => attempts.map(it => flyer(game.current.fleas[it.flea], it.jump))
+  :lineup | :hatching(_) => []
+  :troupe(attempts) =>
+    attempts.filter_map(it => flyer(try game.current.fleas.get(it.flea), it.jump))
   :study(energy) =>
     game.chosen.records.filter(it => it.energy == energy).map(it => flyer(game.chosen, it))
 }
@@ -36,11 +38,16 @@ live camera = camera_for(
 
 live caption: Text = match game.scene {
   :lineup => "{game.troupe.size} fleas, waiting for your word"
+  :hatching(clutch) => "Welcome, {words.names(clutch.map(flea => flea.id))}"
   :troupe(_) => describe_rehearsal(@jumps)
   :study(_) => describe_study(name_of(game.chosen.id), @flyers.first()?.jump)
 }
 
 fn flyer(flea: Flea, jump: Jump) -> Flyer { Flyer { look: look_of(flea), jump } }
+
+fn hatchling(flea: Flea) -> Hatchling {
+  Hatchling { name: name_of(flea.id), look: look_of(flea), is_rare: not flea.genome.is_ordinary() }
+}
 
 fn describe_rehearsal(made: [Jump]) -> Text {
   "{made.size} jumped, and {made.count(jump => jump.landing() == :stuck)} stuck the landing"
@@ -66,14 +73,16 @@ fn animate(canvas: HTMLCanvasElement) {
 fn paint(context: Pen, seconds: F64) {
   pen.start(context, @frame)
   tent.paint(context, @frame, @camera)
-  tent.paint_rulers(context, @frame, @camera)
+  if not @flyers.is_empty() { tent.paint_rulers(context, @frame, @camera) }
   match game.scene {
-    :lineup => traces.paint_lineup(context, @camera, @frame.width, @looks, seconds)
+    :lineup => lineup.paint_troupe(context, @frame, @camera, @looks, seconds)
+    :hatching(clutch) =>
+      lineup.paint_hatching(context, @frame, @camera, clutch.map(it => hatchling(it)), seconds)
     :troupe(_) => traces.paint_troupe(context, @camera, @flyers, seconds)
     :study(_) => if @flyers.first() is some(star) {
       study.paint(context, @frame, @camera, star, @jumps, seconds)
     } else {
-      study.paint_beginner(context, @frame, @camera, look_of(game.chosen), seconds)
+      lineup.paint_one(context, @frame, @camera, look_of(game.chosen), seconds)
     }
   }
 }

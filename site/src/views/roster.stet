@@ -9,11 +9,13 @@ pub view Roster() {
       <li>
         <button
           class="plain"
+          class.is-parent={game.is_parent(flea.id)}
           aria-label={name_of(flea.id)}
           aria-pressed={flea.id == game.chosen.id}
-          on.click={game.choose(flea.id)}
+          on.click={game.pick(flea.id)}
         >
           <Portrait flea={flea}/>
+          if flea.is_kept { <span class="kept" aria-hidden="true">"♥"</span> }
           <span class="name">{name_of(flea.id)}</span>
           <Drops energy={flea.energy}/>
         </button>

@@ -1,0 +1,86 @@
+import test_tabs { BrowserTab, css, wait }
+import ../helpers { circus_of, open_circus, pick_parent, saved_in, springy, text_of }
+import ../rules/genes { Genome }
+
+with test_tabs
+
+fn paired(purse: Int = 40) -> BrowserTab {
+  tab = open_circus(circus_of([springy, Genome {}.with_copies(:tuck, 1)], purse: purse))
+  pick_parent(tab, "Pip")
+  pick_parent(tab, "Dot")
+  tab
+}
+
+fn hatch(tab: BrowserTab) {
+  tab.click(css("#breed"))
+  wait(1s)
+}
+
+test "a second click on a flea picks it, a third parent replaces the second, and one can be unpicked" {
+  tab = open_circus(circus_of([]))
+  tab.click("Pip")
+  expect tab.count(css(".parent.vacant")) == 2
+  tab.click("Pip")
+  tab.double_click("Dot")
+  expect text_of(tab, ".parent strong") == "Pip | Dot" and tab.is_enabled(css("#breed"))
+  tab.double_click("Otto")
+  expect text_of(tab, ".parent strong") == "Pip | Otto"
+  tab.click("Unpick Pip")
+  expect text_of(tab, ".parent strong") == "Otto" and tab.is_disabled(css("#breed"))
+}
+
+test "a clutch is four children of the picked pair, even at a double click" {
+  tab = paired()
+  tab.double_click("Hatch 4 eggs 10p")
+  expect text_of(tab, "#purse") == "30p" and tab.is_visible("16 of 24 beds")
+  expect text_of(tab, ".caption") == "Welcome, Alba, Bingo, Coco and Dash"
+  tab.click("Coco")
+  expect text_of(tab, ".flea-card hgroup p") == "Generation 2, child of Pip and Dot"
+  tab.click("Try out 16 new")
+  expect saved_in(tab).fleas.all(flea => flea.records.size == 1)
+}
+
+test "the forecast spans the pair's possible children, and warns of a pure line" {
+  tab = open_circus(circus_of([Genome {}.with_copies(:tuck, 1).with_copies(:anchor, 1)]))
+  pick_parent(tab, "Pip")
+  pick_parent(tab, "Dot")
+
+  // Anchor alone gives 230° and 103° of poise, and Tuck alone gives 314° and 80°.
+  expect text_of(tab, ".forecast")
+    == "Most children should make 0.63 to 0.87 turns, with 80° to 103° of poise."
+  tab.click("Unpick Pip")
+  pick_parent(tab, "Otto")
+  expect tab.has_text(css(".forecast"), "much alike")
+}
+
+test "the nursery says why it won't breed" {
+  tab = paired(purse: 29)
+  hatch(tab)
+  expect tab.is_disabled("Hatch 4 eggs 20p") and tab.has_text(css(".terms"), "won't stretch")
+  pick_parent(tab, "Alba")
+  expect text_of(tab, ".terms") == "Alba hatched today, and can breed tomorrow."
+}
+
+test "a full circus says who will retire, and keeping a flea saves it" {
+  tab = paired(purse: 200)
+  for _ in 0..3 { hatch(tab) }
+  expect text_of(tab, ".terms") == "The nursery is shut until tomorrow."
+  expect tab.has_text(css(".stray"), "To make room, Pip will retire.")
+  tab.click("Pip")
+  tab.click("Keep")
+  expect tab.has_text(css(".stray"), "To make room, Dot will retire.")
+  tab.click("Hire one 90p")
+  expect tab.texts(css(".roster .name"))[..2] == ["Pip", "Fritz"]
+    and text_of(tab, "#purse") == "30p"
+  expect text_of(tab, ".parent strong") == "Pip"
+}
+
+test "a stray's first rehearsal announces its act, and its second doesn't" {
+  tab = open_circus(circus_of([], purse: 90))
+  tab.click("Hire one 90p")
+  expect tab.texts(css(".genes .rare")) == ["★ Amber"]
+  tab.click("Rehearse")
+  tab.click("Rehearse")
+  expect tab.count(css(".toast")) == 1
+  expect tab.has_text(css(".toast"), "A rare Amber flea opens a new act: Over the Moon!")
+}
