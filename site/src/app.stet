@@ -2,6 +2,7 @@
 import widgets/toasts
 import widgets/tooltips
 import ./game
+import ./views/bill { Bill }
 import ./views/card { Card }
 import ./views/cloud { Cloud }
 import ./views/nursery { Nursery }
@@ -15,6 +16,7 @@ view Page() {
       <Ring/>
       <Cloud/>
       <Roster/>
+      <Bill/>
       <Card flea={game.chosen}/>
       <Nursery/>
     </main>

@@ -16,6 +16,8 @@ live saved = storage.slot("circus", Circus(@first_seed))
 pub live current = @saved.value
 pub live troupe = @current.troupe()
 pub live beginners = @troupe.filter(flea => flea.records.is_empty())
+pub live cast = @current.cast()
+pub live off_cue = @cast.filter(part => not @current.is_on_cue(part))
 
 var chosen_id: FleaId = 0
 pub live chosen: Flea = @current.fleas.get(@chosen_id) else @current.fleas[0]
@@ -42,9 +44,9 @@ fn start_scene(next: Scene) {
 
 pub fn study(energy: Int) { start_scene(:study(energy)) }
 
-pub fn choose(id: FleaId) {
+pub fn choose(id: FleaId, energy: Int = full_energy) {
   @chosen_id = id
-  study(full_energy)
+  study(energy)
 }
 
 // The first click on a flea studies it, and a second picks it as a parent.
@@ -87,6 +89,8 @@ fn rehearse(take fleas: List<Flea>) -> List<Attempt> {
 pub fn feed(id: FleaId) { _ = @saved.change(it => it.feed(id)) }
 
 pub fn feast() { @saved.change(it => it.feast()) }
+
+pub fn ready_the_cast() { @saved.change(it => it.ready_the_cast()) }
 
 pub fn set_kept(id: FleaId, is_kept: Bool) { @saved.change(it => it.set_kept(id, is_kept)) }
 

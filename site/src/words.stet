@@ -3,6 +3,7 @@ import ./rules/flea { Flea }
 import ./rules/genes { Gene }
 import ./rules/jump { Jump }
 import ./rules/names { name_of }
+import ./rules/stunt { Finish, Stunt }
 
 pub fn centimeters(millimeters: Size) -> Text { "{millimeters / 10}.{millimeters % 10} cm" }
 
@@ -49,4 +50,25 @@ pub fn effects(gene: Gene) -> Text {
     (gene.balance, "balance"), (gene.weight, "weight"),
   ]
   changes.filter(change => change.0 != 0).map(((by, name)) => "{signed(by)} {name}").join(", ")
+}
+
+// What an act asks of each of its players.
+pub fn demands(stunt: Stunt) -> Text {
+  var parts = List<Text>()
+  if stunt.somersaults > 0 { parts.push(Int(stunt.somersaults).with_noun("somersault")) }
+  if stunt.height > 0 { parts.push("{whole_centimeters(stunt.height)} high") }
+  if stunt.ceiling is some(ceiling) { parts.push("no higher than {whole_centimeters(ceiling)}") }
+  if stunt.distance > 0 { parts.push("{whole_centimeters(stunt.distance)} long") }
+  if stunt.poise is some(poise) { parts.push("{angle(poise)} of poise") }
+  parts.push(finish(stunt.finish))
+  parts.join(", ")
+}
+
+fn whole_centimeters(millimeters: Size) -> Text { centimeters(millimeters).replace(".0", "") }
+
+table finish(wanted: Finish) -> Str {
+  :anyhow      => "any landing"
+  :on_its_feet => "stay on its feet"
+  :stuck       => "stick the landing"
+  :on_its_back => "land on its back"
 }

@@ -1,4 +1,12 @@
+import ./rules/acts { Act }
+
 expect [0, 359, 360, 1079, 1080].map(it => turns(it)) == ["0.00", "0.99", "1.00", "2.99", "3.00"]
 expect [7, 164].map(it => centimeters(it)) == ["0.7 cm", "16.4 cm"]
 expect [names([]), names([0]), names([0, 1, 2])] == ["", "Pip", "Pip, Dot and Fritz"]
 expect effects(:coil) == "+12 spring, +3 curl, −8 balance"
+
+test "an act's demands name everything that it's judged by" {
+  expect demands(Act.wheels.stunt()) == "2 somersaults, no higher than 10.5 cm, stick the landing"
+  expect demands(Act.pinhead.stunt()) == "15 cm high, 100° of poise, stick the landing"
+  expect demands(Act.teacup.stunt()) == "34 cm long, stay on its feet"
+}

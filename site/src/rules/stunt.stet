@@ -9,9 +9,9 @@ pub type Finish = anyhow | on_its_feet | stuck | on_its_back
 pub data Stunt {
   finish: Finish,
   somersaults: u8 = 0,
-  height: Int = 0,
-  ceiling: Int? = none,
-  distance: Int = 0,
+  height: Size = 0,
+  ceiling: Size? = none,
+  distance: Size = 0,
   poise: Int? = none,
 }
 

@@ -1,0 +1,76 @@
+// Tonight's bill, as the ringmaster has cast it.
+import icons { Icon }
+import ./portrait { Portrait }
+import ../game
+import ../rules/acts { Act }
+import ../rules/casting { Part }
+import ../rules/circus { gate_money, running_order }
+import ../rules/names { name_of }
+import ../words
+
+pub view Bill() {
+  live price = game.off_cue.sum(part => game.current.price_of_cue(part))
+  live can_ready = game.off_cue.any(part => game.current.price_of_cue(part) <= game.current.purse)
+
+  <section class="panel bill" aria-label="Tonight's bill">
+    <header>
+      <h2>"Tonight's bill"</h2>
+      <span class="hint">"the gate takes {gate_money}p"</span>
+    </header>
+    if game.cast.is_empty() {
+      <p class="hint">
+        "The ringmaster casts only from rehearsal records, and hasn't seen enough for an act."
+      </p>
+    }
+    <ol>
+      for act in running_order(game.cast) { <Billing act={act}/> }
+    </ol>
+    <div class="buttons">
+      <button
+        id="ready"
+        disabled={not @can_ready}
+        data-tip="Feeds or exercises each player to the energy at which it did its stunt"
+        on.click={game.ready_the_cast()}
+      >
+        <Icon name={icons.droplet}/>"Ready the cast " <span class="price">"{@price}p"</span>
+      </button>
+    </div>
+  </section>
+}
+
+view Billing(act: Act) {
+  <li>
+    <div>
+      <strong>{act.title}</strong>
+      " "
+      <span class="fee">
+        "{game.current.fee_for(act)}p{if game.current.premiere_of(act) is none { " premiere" } else { "" }}"
+      </span>
+      <small>{words.demands(act.stunt())}</small>
+    </div>
+    for part in game.cast key part.flea {
+      if part.act == act { <Player part={part}/> }
+    }
+  </li>
+}
+
+view Player(part: Part) {
+  live flea = game.current.fleas[part.flea]
+  live cue = game.current.cue_for(part)
+  live gap = Int(@cue) - @flea.energy
+
+  <button
+    class="plain player"
+    class.off-cue={@gap != 0}
+    data-tip="{name_of(part.flea)} did this on {@cue.with_noun("drop")}, and has {@flea.energy} now"
+    on.click={game.choose(part.flea, energy: @cue)}
+  >
+    <Portrait flea={@flea}/>
+    <span>
+      "{name_of(part.flea)} "
+      <small>
+        if @gap > 0 { "hungry" } else if @gap < 0 { "too lively" } else { "ready" }
+      </small>
+    </span>
+  </button>
+}
