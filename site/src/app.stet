@@ -8,6 +8,7 @@ import ./views/cloud { Cloud }
 import ./views/nursery { Nursery }
 import ./views/ring { Ring }
 import ./views/roster { Roster }
+import ./views/show { Evening }
 
 view Page() {
   <div class="circus light">
@@ -20,6 +21,7 @@ view Page() {
       <Card flea={game.chosen}/>
       <Nursery/>
     </main>
+    if game.show is some(show) { <Evening show={show}/> }
     <toasts.ToastList/>
     <tooltips.Tooltips/>
   </div>

@@ -2,7 +2,7 @@
 import storage
 import widgets/toasts
 import ./rules/acts { Act }
-import ./rules/circus { Attempt, Circus, clutch_size }
+import ./rules/circus { Attempt, Circus, Show, clutch_size }
 import ./rules/flea { Flea, FleaId }
 import ./rules/forecast
 import ./rules/jump { Jump, full_energy }
@@ -29,6 +29,9 @@ pub live prospects: List<Jump> = match @parents {
   [first, second] => forecast.imagine(first.genome, second.genome)
   else => []
 }
+
+// The show that's being watched, if it's evening.
+pub var show: Show? = none
 
 pub var scene = Scene.lineup
 
@@ -93,6 +96,15 @@ pub fn feast() { @saved.change(it => it.feast()) }
 pub fn ready_the_cast() { @saved.change(it => it.ready_the_cast()) }
 
 pub fn set_kept(id: FleaId, is_kept: Bool) { @saved.change(it => it.set_kept(id, is_kept)) }
+
+pub fn start_show() {
+  if @show is not none { return }
+  @show = @saved.change(it => it.hold_show())
+  @parent_ids = []
+  start_scene(:lineup)
+}
+
+pub fn leave_show() { @show = none }
 
 // A purchase can't be made again for this long, so that a double click buys only one.
 const purchase_pause = 1s

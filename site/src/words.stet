@@ -68,7 +68,7 @@ fn whole_centimeters(millimeters: Size) -> Text { centimeters(millimeters).repla
 
 table finish(wanted: Finish) -> Str {
   :anyhow      => "any landing"
-  :on_its_feet => "stay on its feet"
+  :on_its_feet => "no falling over"
   :stuck       => "stick the landing"
-  :on_its_back => "land on its back"
+  :on_its_back => "land upside down"
 }

@@ -8,5 +8,5 @@ expect effects(:coil) == "+12 spring, +3 curl, −8 balance"
 test "an act's demands name everything that it's judged by" {
   expect demands(Act.wheels.stunt()) == "2 somersaults, no higher than 10.5 cm, stick the landing"
   expect demands(Act.pinhead.stunt()) == "15 cm high, 100° of poise, stick the landing"
-  expect demands(Act.teacup.stunt()) == "34 cm long, stay on its feet"
+  expect demands(Act.teacup.stunt()) == "34 cm long, no falling over"
 }

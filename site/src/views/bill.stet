@@ -34,6 +34,9 @@ pub view Bill() {
       >
         <Icon name={icons.droplet}/>"Ready the cast " <span class="price">"{@price}p"</span>
       </button>
+      <button class="primary" on.click={game.start_show()}>
+        <Icon name={icons.tent}/>"Start the show"
+      </button>
     </div>
   </section>
 }
@@ -48,9 +51,11 @@ view Billing(act: Act) {
       </span>
       <small>{words.demands(act.stunt())}</small>
     </div>
-    for part in game.cast key part.flea {
-      if part.act == act { <Player part={part}/> }
-    }
+    <span class="players">
+      for part in game.cast key part.flea {
+        if part.act == act { <Player part={part}/> }
+      }
+    </span>
   </li>
 }
 

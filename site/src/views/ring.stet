@@ -63,6 +63,7 @@ fn animate(canvas: HTMLCanvasElement) {
   var scene_number = -1, started = 0.0
   loop {
     now = await Window.next_frame()
+    if game.show is not none { continue }
     if scene_number != game.scene_number { (scene_number, started) = (game.scene_number, now) }
 
     // Someone who has asked for less motion sees each scene as it ends.

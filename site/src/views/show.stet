@@ -1,0 +1,136 @@
+// The evening show. It has been settled and saved before the curtain rises, so skipping it or
+// leaving the page changes nothing.
+import browser
+import widgets/dialog
+import ../game
+import ../paint/figure { look_of }
+import ../paint/gala { Number, applause }
+import ../paint/pen { Frame, sharpness }
+import ../paint/traces { Flyer }
+import ../rules/circus { Outcome, Performance, Show, gate_money }
+import ../rules/names { name_of }
+import ../screen
+import ../words
+
+live frame = Frame { width: if screen.is_narrow { 480.0 } else { 900.0 }, height: 420.0 }
+
+fn number_of(outcome: Outcome) -> Number {
+  var number = Number { act: outcome.act, flyers: [], idlers: [], came_off: outcome.came_off() }
+  for player in outcome.players {
+    look = look_of(game.current.fleas.get(player.flea) else continue)
+    if player.jump is some(jump) {
+      number.flyers.push(Flyer { look, jump })
+    } else {
+      number.idlers.push(look)
+    }
+  }
+
+  number
+}
+
+fn banner_for(show: Show) -> Str {
+  if show.outcomes.any(it => it.is_premiere and it.act == :dynasty) { return "A DYNASTY IS BORN!" }
+  if show.outcomes.any(it => it.is_premiere and it.act == :triple) { return "THE TRIPLE, AT LAST!" }
+  if show.outcomes.is_empty() { return "An empty ring" }
+  if show.outcomes.all(it => it.came_off()) { return "Bravo!" }
+  if show.outcomes.any(it => it.came_off()) { "A mixed evening" } else { "Oh dear" }
+}
+
+fn complaint_about(player: Performance) -> Text? {
+  jump = player.jump else return "{name_of(player.flea)} was too tired to jump"
+  "{name_of(player.flea)} {(try player.act.stunt().fault_in(jump)).words}"
+}
+
+fn review_of(outcome: Outcome) -> Text {
+  if not outcome.came_off() {
+    return words.listed(outcome.players.filter_map(player => complaint_about(player)))
+  }
+
+  names = words.names(outcome.players.map(player => player.flea))
+  "{names} brought it off{if outcome.is_premiere { ", in a premiere" } else { "" }}"
+}
+
+pub view Evening(show: Show) {
+  // The act that's on, which is one past the last during the bow, and how many have landed.
+  var playing = if screen.prefers_stillness() { show.outcomes.size } else { 0 }
+  var landed = @playing
+  live numbers = show.outcomes.map(outcome => number_of(outcome))
+  live cast = @numbers.flat_map(number => number.flyers.map(flyer => flyer.look) + number.idlers)
+  live is_over = @playing >= show.outcomes.size
+
+  fn play(canvas: HTMLCanvasElement) {
+    context = canvas.get_context("2d") else return
+    var seconds = 0.0, last_frame = await Window.next_frame()
+    loop {
+      now = await Window.next_frame()
+
+      // A hidden tab gets no frames, so the show waits for it.
+      if not screen.prefers_stillness() { seconds += min(now - last_frame, 250.0) / 1000.0 }
+      last_frame = now
+      pen.start(context, @frame)
+      number = @numbers.get(@playing) else {
+        is_cheered = @numbers.any(it => it.came_off)
+        gala.paint_bow(context, @frame, @cast, banner_for(show), is_cheered, seconds)
+        continue
+      }
+
+      gala.paint_number(context, @frame, number, seconds)
+      if seconds >= number.lands_at() { @landed = @playing + 1 }
+      if seconds >= number.lands_at() + applause { (@playing, seconds) = (@playing + 1, 0.0) }
+    }
+  }
+
+  <dialog.AlertDialog class="show" aria-label="The evening show" on.close={game.leave_show()}>
+    <header>
+      if show.outcomes.get(@playing) is some(outcome) {
+        <h2>{outcome.act.title}</h2>
+        <p>
+          "{words.names(outcome.players.map(it => it.flea))}: {words.demands(outcome.act.stunt())}"
+        </p>
+      } else {
+        <h2>"The end of day {show.day}"</h2>
+        <p>{banner_for(show)}</p>
+      }
+    </header>
+    <canvas
+      id="gala"
+      width={(@frame.width * sharpness).to_int_clamped()}
+      height={(@frame.height * sharpness).to_int_clamped()}
+      role="img"
+      aria-label="The ring, by spotlight"
+      on.mount={await play(element)}
+    ></canvas>
+    <ol class="reviews" aria-live="polite">
+      for i, outcome in show.outcomes key i {
+        <Review outcome={outcome} has_landed={i < @landed}/>
+      }
+    </ol>
+    <footer>
+      if @is_over {
+        <p id="takings">
+          "Takings: " <strong>"{show.takings()}p"</strong> ", with {gate_money}p from the gate"
+        </p>
+      }
+      <button
+        class="primary"
+        autofocus
+        on.click={
+          if @is_over { game.leave_show() }
+          (@playing, @landed) = (show.outcomes.size, show.outcomes.size)
+        }
+      >
+        if @is_over { "On to day {show.day + 1}" } else { "Skip to the bow" }
+      </button>
+    </footer>
+  </dialog.AlertDialog>
+}
+
+view Review(outcome: Outcome, has_landed: Bool) {
+  <li class.flop={has_landed and not outcome.came_off()}>
+    <strong>{outcome.act.title}</strong>
+    if has_landed {
+      <span>{review_of(outcome)}</span>
+      <b>"{outcome.takings}p"</b>
+    }
+  </li>
+}

@@ -1,0 +1,65 @@
+import test_tabs { BrowserTab, becomes_true, css, wait }
+import ../helpers { circus_of, open_circus, pick_parent, saved_in, springy, text_of }
+
+with test_tabs
+
+// Tonight has the Matchbox Parade, and then Pip in Ring the Bell.
+fn rehearsed() -> BrowserTab {
+  tab = open_circus(circus_of([springy]))
+  tab.click("Rehearse everyone")
+  tab
+}
+
+test "the acts play in turn, and each is reviewed only once it has landed" {
+  tab = rehearsed()
+  tab.click("Ready the cast 4p")
+  tab.click("Start the show")
+  wait(2s)
+  expect text_of(tab, ".show h2") == "The Matchbox Parade" and tab.count(css(".reviews b")) == 0
+  expect becomes_true(5s, () => text_of(tab, ".show h2") == "Ring the Bell")
+  expect text_of(tab, ".reviews b") == "24p"
+  expect becomes_true(7s, () => tab.is_visible("Bravo!"))
+  expect tab.texts(css(".reviews span"))[1] == "Pip brought it off, in a premiere"
+  expect text_of(tab, "#takings") == "Takings: 74p, with 10p from the gate"
+  tab.click("On to day 2")
+  expect text_of(tab, "#day") == "2" and text_of(tab, "#purse") == "110p"
+  expect text_of(tab, ".bill .fee") == "12p | 20p"
+}
+
+test "a hungry player flops and isn't paid, and the review says why" {
+  tab = rehearsed()
+  tab.click("Ready the cast 4p")
+  tab.click("Rehearse")
+  tab.click("Start the show")
+  tab.click("Skip to the bow")
+  expect tab.is_visible("A mixed evening")
+  expect text_of(tab, ".flop > *") == "Ring the Bell | Pip didn't get high enough | 0p"
+  expect text_of(tab, "#takings strong") == "34p"
+}
+
+test "a spent player sleeps through its act" {
+  tab = open_circus(circus_of([springy]))
+  for _ in 0..5 { tab.click("Rehearse") }
+  tab.click("Start the show")
+  expect becomes_true(5s, () => tab.is_visible("Oh dear"))
+  expect text_of(tab, ".flop span") == "Pip was too tired to jump"
+}
+
+test "a show with no acts still takes the gate" {
+  tab = open_circus(circus_of([]))
+  tab.click("Start the show")
+  expect tab.is_visible("An empty ring") and text_of(tab, "#takings strong") == "10p"
+}
+
+test "leaving in the middle of a show pays once, and starts the next day afresh" {
+  leaves_by_reloading = each(false, true)
+  tab = rehearsed()
+  pick_parent(tab, "Pip")
+  tab.click("Ready the cast 4p")
+  tab.click("Start the show")
+  wait(1s)
+  if leaves_by_reloading { tab.reload() } else { tab.press("escape") }
+  wait(10s)
+  expect tab.count(css(".show")) == 0 and tab.count(css(".parent.vacant")) == 2
+  expect saved_in(tab).day == 2 and text_of(tab, "#purse") == "110p"
+}
