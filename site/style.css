@@ -202,10 +202,11 @@ dialog.show {
 }
 
 dialog.show::backdrop { background: #0b060f }
-.show > * { margin: 0 }
+.show > :is(header, ol) { margin: 0 }
+.toast { color: var(--ink) }
 .show header { display: block; text-align: center }
 .show h2 { margin: 0; color: var(--gold); font-size: 1.6rem; font-weight: bold; line-height: 1.2 }
-.show p { margin: 0; color: var(--paper); font-style: italic }
+.show > :is(header, footer) p { margin: 0; color: var(--paper); font-style: italic }
 .show canvas { display: block; width: 100%; height: auto; margin: 6px 0; border-radius: 6px }
 .show footer { display: flex; align-items: center; justify-content: end; gap: 6px 16px; margin-top: 6px }
 .show footer strong { color: var(--gold); font-size: 1.2rem }

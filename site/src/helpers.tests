@@ -55,3 +55,21 @@ pub fn pick_parent(tab: BrowserTab, name: Str) {
   tab.click(css(".roster [aria-label='{name}']"))
   if tab.count(css(".roster .is-parent[aria-label='{name}']")) == 0 { tab.click("Pick as parent") }
 }
+
+const triple_turner = Genome { counts: [2, 2, 2, 1, 2, 1, 1, 2, 1, 2, 0, 0] }
+const low_spinner = Genome { counts: [1, 1, 1, 1, 2, 2, 2, 1, 0, 2, 0, 0] }
+
+// Between them, these can do every act. Pip, Dot and Fritz turn 1,107°, which is a triple.
+pub const all_stars = [
+  triple_turner,
+  triple_turner,
+  triple_turner,
+  low_spinner,
+  low_spinner,
+  Genome { counts: [2, 2, 2, 2, 1, 2, 2, 0, 2, 0, 0, 0] },
+  Genome { counts: [1, 2, 2, 1, 2, 0, 2, 0, 1, 0, 2, 0] },
+  Genome { counts: [1, 2, 1, 1, 0, 1, 1, 0, 0, 0, 0, 2] },
+  Genome { counts: [2, 2, 0, 0, 2, 2, 2, 2, 0, 1, 0, 0] },
+  Genome { counts: [1, 0, 0, 0, 1, 0, 2, 2, 0, 0, 0, 0] },
+  Genome { counts: [1, 1, 2, 1, 1, 0, 1, 0, 0, 0, 0, 0] },
+]

@@ -4,6 +4,7 @@ import ./figure { Look }
 import ./flight { Camera, camera_for, seconds_aloft, share_done }
 import ./lineup
 import ./pen { Frame, Pen, Point, at, box, cream, disc, gold, oval, scarlet, speckle, write }
+import ./props
 import ./tent
 import ./traces { Flyer, paint_flyer, paint_trace, paint_turns }
 import ../rules/acts { Act }
@@ -41,15 +42,15 @@ fn lane(camera: Camera, player: Int) -> Camera {
 pub fn paint_number(pen: Pen, frame: Frame, number: Number, seconds: F64) {
   (camera, since_takeoff) = (camera_of(number, frame), seconds - drum_roll)
   tent.paint(pen, frame, camera)
-  lead = number.flyers.first()?.jump
-  middle = lane(camera, number.act.players / 2)
-  paint_spotlight(
-    pen,
-    frame,
-    lead.map(jump => middle.along(jump, share_done(jump, since_takeoff))) else middle.origin,
-  )
+  if number.flyers.get(number.flyers.size / 2) is some(lead) {
+    middle = lane(camera, number.flyers.size / 2)
+    paint_spotlight(pen, frame, middle.along(lead.jump, share_done(lead.jump, since_takeoff)))
+    props.paint_marks(pen, middle, number.act.stunt(), lead.jump)
+  }
+
   for i, flyer in number.flyers {
     share = share_done(flyer.jump, since_takeoff)
+    props.paint(pen, lane(camera, i), number.act, flyer.jump, share, seconds)
     paint_trace(pen, lane(camera, i), flyer, share, 2.0)
     paint_turns(pen, lane(camera, i), flyer.jump, share, 11.0)
   }

@@ -18,10 +18,10 @@ fn paint_standing(pen: Pen, look: Look, feet: Point, scale: F64, beat: F64) {
 }
 
 pub fn paint_troupe(pen: Pen, frame: Frame, camera: Camera, looks: [Look], seconds: F64) {
-  gap = min((frame.width - 60.0) / F64(max(looks.size, 1)), 70.0)
+  gap = min((frame.width - 60.0) / F64(max(looks.size, 1)), 105.0)
   for i, look in looks {
     feet = spot(frame, camera, i, looks.size, gap)
-    paint_standing(pen, look, feet, (gap / 50.0).clamp(0.6, 1.25), seconds * 2.2 - F64(i) * 0.55)
+    paint_standing(pen, look, feet, (gap / 50.0).clamp(0.6, 2.0), seconds * 2.2 - F64(i) * 0.55)
   }
 }
 

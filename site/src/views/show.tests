@@ -1,5 +1,5 @@
 import test_tabs { BrowserTab, becomes_true, css, wait }
-import ../helpers { circus_of, open_circus, pick_parent, saved_in, springy, text_of }
+import ../helpers { all_stars, circus_of, open_circus, pick_parent, saved_in, springy, text_of }
 
 with test_tabs
 
@@ -62,4 +62,19 @@ test "leaving in the middle of a show pays once, and starts the next day afresh"
   wait(10s)
   expect tab.count(css(".show")) == 0 and tab.count(css(".parent.vacant")) == 2
   expect saved_in(tab).day == 2 and text_of(tab, "#purse") == "110p"
+}
+
+test "a troupe of stars plays all twelve acts in three evenings, with the triple on the first" {
+  set_time_limit(120s)
+  tab = open_circus(circus_of(all_stars))
+  for _ in 0..3 { tab.click("Rehearse everyone") }
+  for banner in ["THE TRIPLE, AT LAST!", "A DYNASTY IS BORN!", "Bravo!"] {
+    tab.click(css("#ready"))
+    tab.click("Start the show")
+    expect becomes_true(30s, () => tab.is_visible(banner))
+    expect tab.count(css(".reviews b")) == 4 and tab.count(css(".flop")) == 0
+    tab.click(css(".show button"))
+  }
+
+  expect saved_in(tab).premieres.size == 12
 }
