@@ -3,6 +3,7 @@ import widgets/toasts
 import widgets/tooltips
 import ./game
 import ./views/bill { Bill }
+import ./views/books { Books }
 import ./views/card { Card }
 import ./views/cloud { Cloud }
 import ./views/nursery { Nursery }
@@ -20,6 +21,7 @@ view Page() {
       <Bill/>
       <Card flea={game.chosen}/>
       <Nursery/>
+      <Books/>
     </main>
     if game.show is some(show) { <Evening show={show}/> }
     <toasts.ToastList/>

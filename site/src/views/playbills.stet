@@ -1,0 +1,52 @@
+// A poster for each act, which says what it takes and what's holding it up.
+import ../game
+import ../paint/figure
+import ../rules/acts { Act }
+import ../rules/casting { has_rehearsed, most_acts }
+import ../rules/circus { running_order }
+import ../words
+
+fn standing_of(act: Act) -> Text {
+  if running_order(game.cast).has(act) { return "On tonight's bill" }
+  able = game.troupe.count(flea => has_rehearsed(flea.records, act))
+  if able == 0 { return "Nobody in the troupe has done it" }
+  if able < act.players { return "Only {able} of the {act.players} that it needs" }
+  if running_order(game.cast).size == most_acts { return "Tonight's bill is full" }
+  "Its fleas are needed in other acts"
+}
+
+pub view Playbills() {
+  <p class="hint">
+    "The ringmaster takes up to {most_acts} acts a night: new ones first, and then the best paid. "
+    "A premiere pays double, and no flea gets two parts."
+  </p>
+  <ul class="playbills">
+    for act in Act.all {
+      if game.current.is_open(act) { <Playbill act={act}/> } else { <Mystery act={act}/> }
+    }
+  </ul>
+}
+
+view Playbill(act: Act) {
+  <li class.is-staged={game.current.premiere_of(act) is not none}>
+    <h3>{act.title}</h3>
+    <p>"{act.players.with_noun("flea")}: {words.demands(act.stunt())}"</p>
+    <p class="fee">"{act.fee}p a night"</p>
+    <p class="hint">{standing_of(act)}</p>
+    if game.current.premiere_of(act) is some(premiere) {
+      <p class="rosette">"★ Day {premiere.day}, by {words.names(premiere.fleas)}"</p>
+    }
+  </li>
+}
+
+view Mystery(act: Act) {
+  <li class="mystery">
+    if act.opening() is :by_rare_gene(gene) {
+      <h3 style.color={figure.color_of(gene)}>"★ ? ★"</h3>
+      <p>"Opens when a rare {gene.title} flea rehearses"</p>
+    } else {
+      <h3>"★ ? ★"</h3>
+      <p>"Opens once the Triple has been landed"</p>
+    }
+  </li>
+}
