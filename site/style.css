@@ -74,6 +74,17 @@ button:not(.plain, .primary, .danger, .link, .ghost, [role="tab"], th *) {
 .marquee dt { color: #e3c08c; font-size: 0.72rem; letter-spacing: 0.12em; text-transform: uppercase }
 .marquee dd { margin: 0; color: var(--paper); font-size: 1.3rem; font-weight: bold; line-height: 1.1 }
 
+.controls { display: flex }
+.controls button { color: var(--paper) }
+.controls button:hover { color: var(--gold); background: rgb(0 0 0 / 0.3) }
+
+.advice { margin: 0 0 10px; padding: 5px 12px; border-left: 4px solid var(--gold); border-radius: 4px; color: var(--paper); background: rgb(12 4 8 / 0.5); font-size: 1.02rem }
+.advice strong { color: var(--gold) }
+.alert { margin-bottom: 10px }
+
+dialog.rules { width: 38rem; background: var(--paper) }
+.rules li + li { margin-top: 8px }
+
 /* The ring and the roster */
 
 .ring { grid-column: span 2; display: flex; flex-direction: column; overflow: hidden; border-radius: 8px; background: var(--night); box-shadow: 0 0 0 2px #a97a26 }
@@ -142,9 +153,11 @@ button:not(.plain, .primary, .danger, .link, .ghost, [role="tab"], th *) {
 
 .plot .notice {
   position: absolute;
-  right: 5%;
-  bottom: 9%;
-  padding: 1px 10px;
+  top: 42%;
+  left: 53%;
+  translate: -50%;
+  white-space: nowrap;
+  padding: 3px 12px;
   border-radius: 99px;
   background: var(--dark-paper);
   font-size: 0.88rem;
@@ -253,3 +266,30 @@ dialog.show::backdrop { background: #0b060f }
 .forks > .branch::before { content: ""; position: absolute; left: 0; width: 20px; height: 50%; border: 2px solid #b99a62; border-right: 0 }
 .forks > .branch:first-child::before { top: 50%; border-bottom: 0 }
 .forks > .branch:last-child::before { top: 0; border-top: 0 }
+
+/* Smaller screens */
+
+@media (max-width: 1050px) {
+  main { grid-template-columns: repeat(2, minmax(0, 1fr)) }
+  .roster { order: 1 }
+  .cloud, .flea-card { order: 2 }
+  .nursery { order: 3 }
+  .bill, .books { order: 4 }
+}
+
+@media (max-width: 760px) {
+  .circus { padding-inline: 8px }
+  main { grid-template-columns: minmax(0, 1fr) }
+  .ring { grid-column: auto }
+  .marquee { justify-content: space-between; gap: 4px 8px }
+  .marquee h1 { width: 100%; text-align: center }
+  .marquee dl { gap: 14px }
+  .marquee dt { font-size: 0.62rem; letter-spacing: 0.06em }
+  .marquee dd { font-size: 1.05rem }
+  .advice { min-height: 5.2em; font-size: 0.95rem }
+  .caption { width: 100%; text-align: center }
+  .toolbar button { flex: 1; padding-inline: 6px }
+  .reviews li { grid-template-columns: 1fr auto }
+  .reviews span { grid-row: 2; grid-column: 1 / -1 }
+  .show footer { flex-wrap: wrap }
+}

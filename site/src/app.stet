@@ -1,4 +1,5 @@
 // The Flea Circus Dynasty: breed twelve ordinary fleas into a troupe that can land a triple.
+import widgets/dialog
 import widgets/toasts
 import widgets/tooltips
 import ./game
@@ -6,6 +7,7 @@ import ./views/bill { Bill }
 import ./views/books { Books }
 import ./views/card { Card }
 import ./views/cloud { Cloud }
+import ./views/marquee { Marquee }
 import ./views/nursery { Nursery }
 import ./views/ring { Ring }
 import ./views/roster { Roster }
@@ -14,6 +16,9 @@ import ./views/show { Evening }
 view Page() {
   <div class="circus light">
     <Marquee/>
+    if game.is_save_damaged {
+      <p class="alert warning">"The saved circus couldn't be read, so this is a new one."</p>
+    }
     <main>
       <Ring/>
       <Cloud/>
@@ -24,17 +29,8 @@ view Page() {
       <Books/>
     </main>
     if game.show is some(show) { <Evening show={show}/> }
+    <dialog.ConfirmDialog/>
     <toasts.ToastList/>
     <tooltips.Tooltips/>
   </div>
-}
-
-view Marquee() {
-  <header class="marquee">
-    <h1><small>"The"</small> " Flea Circus " <small>"Dynasty"</small></h1>
-    <dl>
-      <div><dt>"Day"</dt><dd id="day">"{game.current.day}"</dd></div>
-      <div><dt>"Purse"</dt><dd id="purse">"{game.current.purse.with_commas()}p"</dd></div>
-    </dl>
-  </header>
 }

@@ -1,5 +1,6 @@
 // The page's state: the saved circus, and what the owner is looking at.
 import storage
+import widgets/dialog
 import widgets/toasts
 import ./rules/acts { Act }
 import ./rules/circus { Attempt, Circus, Show, clutch_size }
@@ -11,9 +12,10 @@ import ./rules/jump { Jump, full_energy }
 pub type Scene = lineup | troupe(List<Attempt>) | study(energy: Int) | hatching(List<Flea>)
 
 var first_seed = new_seed()
-live saved = storage.slot("circus", Circus(@first_seed))
+live saved = storage.slot("circus", Circus(@first_seed), on.outside_change: clear_the_ring())
 
 pub live current = @saved.value
+pub live is_save_damaged = @saved.is_unreadable
 pub live troupe = @current.troupe()
 pub live beginners = @troupe.filter(flea => flea.records.is_empty())
 pub live cast = @current.cast()
@@ -43,6 +45,28 @@ fn new_seed() -> u32 { u32(Random.below(1_000_000_000)) }
 fn start_scene(next: Scene) {
   @scene = next
   @scene_number += 1
+}
+
+// What's being watched may be about fleas that are no longer there.
+fn clear_the_ring() {
+  @show = none
+  start_scene(:lineup)
+}
+
+pub action start_over() {
+  skip if running
+
+  is_sure = await dialog.confirm(
+    "Start a new circus?",
+    detail: "This dynasty and all its records will be gone for good.",
+    accept: "Start afresh",
+    decline: "Keep this one",
+    is_destructive: true,
+  )
+  if not is_sure { return }
+  @saved.set(Circus(new_seed()))
+  (@chosen_id, @parent_ids) = (0, [])
+  clear_the_ring()
 }
 
 pub fn study(energy: Int) { start_scene(:study(energy)) }

@@ -23,6 +23,7 @@ live dots = game.current.fleas.filter_map(flea => dot_for(flea))
 
 // The dots that can be picked, from left to right.
 live troupe_dots = @dots.filter(dot => not dot.is_retired).sorted_by(dot => dot.point.x)
+live position = @troupe_dots.find_where(dot => dot.flea == game.chosen.id)
 
 fn dot_for(flea: Flea) -> Dot? {
   Dot {
@@ -62,14 +63,11 @@ fn flea_under(event: PointerEvent) -> Size? {
 
 fn step(by: Int) {
   if @troupe_dots.is_empty() { return }
-  from = @troupe_dots.find_where(dot => dot.flea == game.chosen.id)
-  to = from.map(i => (i + by).floor_mod(@troupe_dots.size)) else 0
+  to = @position.map(i => (i + by).floor_mod(@troupe_dots.size)) else 0
   game.choose(@troupe_dots[to].flea)
 }
 
 pub view Cloud() {
-  live unmeasured = game.troupe.size - @troupe_dots.size
-
   <section class="panel cloud" aria-label="Measurements">
     <header>
       <MeasureChoice label="Up the side" measure={edit @up}/>
@@ -81,8 +79,11 @@ pub view Cloud() {
         id="cloud"
         width={(chart.frame.width * sharpness).to_int_clamped()}
         height={(chart.frame.height * sharpness).to_int_clamped()}
-        role="application"
-        aria-label="A cloud of {@troupe_dots.size} measured fleas. The arrow keys step through them, and Enter picks a parent."
+        role="slider"
+        aria-label="The measured fleas, from left to right. Enter picks a parent."
+        aria-valuemax={max(@troupe_dots.size - 1, 0)}
+        aria-valuenow={@position else 0}
+        aria-valuetext={name_of(game.chosen.id)}
         tabindex="0"
         class.pointing={@hovered is not none}
         on.mount={@context = element.get_context("2d")}
@@ -93,8 +94,8 @@ pub view Cloud() {
         on.keydown.enter={game.pick(game.chosen.id)}
         on.keydown.right.prevent={step(1)}
       ></canvas>
-      if @unmeasured > 0 {
-        <p class="notice">"{@unmeasured.with_noun("flea")} to rehearse and measure"</p>
+      if @dots.is_empty() {
+        <p class="notice">"Each flea gets a dot here once it has rehearsed."</p>
       }
     </div>
     <ul class="legend">

@@ -24,7 +24,7 @@ const dot_y = 308.0 - 20.0 * 3.0
 
 test "a flea is in the cloud only once it has rehearsed, at its turns and its poise" {
   tab = open_circus(circus_of([Genome {}, springy]))
-  expect text_of(tab, ".cloud .notice") == "12 fleas to rehearse and measure"
+  expect text_of(tab, ".cloud .notice") == "Each flea gets a dot here once it has rehearsed."
   expect color(tab, dot_x, dot_y + 2.0) == paper
   tab.click("Rehearse everyone")
   expect color(tab, dot_x, dot_y + 2.0) == dots_color and tab.count(css(".cloud .notice")) == 0

@@ -1,0 +1,63 @@
+// What the ringmaster says to do next, which is how the game teaches itself.
+import ./rules/casting { Part }
+import ./rules/circus { Circus, clutch_prices }
+import ./rules/names { name_of }
+
+// The most somersaults that any flea has turned in rehearsal, and stuck.
+pub fn best_somersaults(circus: Circus) -> Int {
+  stuck = circus.fleas.flat_map(flea => flea.records).filter(jump => jump.landing() == :stuck)
+  stuck.map(jump => jump.somersaults()).max() else 0
+}
+
+pub fn advise(circus: Circus, cast: [Part], parents: Int) -> Text {
+  if circus.fleas.all(flea => flea.records.is_empty()) {
+    return "The owner wants a triple somersault, and all we have is ordinary fleas. "
+      + "Rehearse everyone, and let's see what they can do."
+  }
+
+  if circus.troupe().any(flea => flea.records.is_empty()) {
+    return "I can't cast a flea that I haven't seen jump. Try out the new ones."
+  }
+
+  if circus.premiere_of(:triple) is none
+      and cast.first_where(it => it.act == :triple) is some(star) {
+    return "{name_of(star.flea)} has landed the triple in rehearsal! Ready the cast, and start the show."
+  }
+
+  if circus.clutches_today == 0 and circus.purse >= clutch_prices[0] {
+    if parents < 2 { return breeding_advice(circus) }
+    return "The pink specks in the cloud are children that this pair might have. If you like them, hatch some."
+  }
+
+  if cast.any(part => not circus.is_on_cue(part)) {
+    return "A flea is sure of its stunt only on the energy that it rehearsed with. Ready the cast."
+  }
+
+  "All set. Start the show when you like."
+}
+
+fn breeding_advice(circus: Circus) -> Text {
+  troupe = circus.troupe()
+  if circus.premiere_of(:dynasty) is not none {
+    return "Three triples at once! Anything more is for the love of it. Has every poster its star?"
+  }
+
+  if circus.premiere_of(:triple) is not none {
+    return "One triple makes a star, but it takes three at once to make a dynasty. Breed on!"
+  }
+
+  if troupe.first_where(flea => flea.records.any(jump => jump.somersaults() >= 3)) is some(flea) {
+    return "{name_of(flea.id)} turns three times but can't land it. "
+      + "Try it on fewer drops, drill it for poise, or find it a steadier mate."
+  }
+
+  if troupe.any(flea => not flea.genome.is_ordinary()) {
+    return "The stars in the cloud break the family pattern. Breed them with your best spinners."
+  }
+
+  if circus.day >= 3 {
+    return "No ordinary flea can turn three times. Keep hatching until a rare one comes, or hire a stray."
+  }
+
+  "Pick two parents from the cloud, with two clicks each. We need children nearer the gold wedge."
+}

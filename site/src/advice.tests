@@ -1,0 +1,37 @@
+import ./helpers { all_stars, circus_of }
+import ./rules/genes { Genome }
+
+fn said(circus: Circus, parents: Int = 0) -> Text { advise(circus, circus.cast(), parents) }
+
+fn rehearse_all(edit circus: Circus) { _ = circus.rehearse(circus.troupe().map(flea => flea.id)) }
+
+test "the ringmaster walks a new owner through a day" {
+  var circus = circus_of([])
+  expect said(circus).contains("Rehearse everyone")
+  rehearse_all(edit circus)
+  expect said(circus).starts_with("Pick two parents") and said(circus, parents: 2).contains("hatch")
+  circus.breed(0, 1)
+  expect said(circus).contains("Try out the new ones")
+  rehearse_all(edit circus)
+  expect said(circus).contains("Ready the cast")
+  circus.ready_the_cast()
+  expect said(circus).starts_with("All set")
+}
+
+test "a triple that isn't landed doesn't count as the best, and gets advice of its own" {
+  var circus = circus_of([Genome { counts: [2, 0, 0, 2, 2, 2, 0, 0, 0, 2, 0, 0] }])
+  rehearse_all(edit circus)
+  expect circus.fleas[0].records[0].somersaults() == 3 and best_somersaults(circus) == 0
+  expect said(circus).starts_with("Pip turns three times but can't land it")
+}
+
+test "the goal moves on from the triple to the dynasty" {
+  var circus = circus_of(all_stars)
+  rehearse_all(edit circus)
+  expect said(circus).starts_with("Fritz has landed the triple") and best_somersaults(circus) == 3
+  for expected in ["One triple makes a star", "Three triples at once!"] {
+    circus.ready_the_cast()
+    _ = circus.hold_show()
+    expect said(circus).starts_with(expected)
+  }
+}

@@ -1,0 +1,82 @@
+import json
+import test_tabs { css, open_tab, wait }
+import ./helpers { all_stars, circus_of, open_circus, pick_parent, saved_in, text_of }
+
+with test_tabs
+
+test "the score follows the best stuck jump, until the triple is landed before an audience" {
+  tab = open_circus(circus_of(all_stars))
+  expect text_of(tab, "#goal") == "0 of 3" and tab.has_text(css(".advice"), "Rehearse everyone")
+  tab.click("Zelda")
+  tab.click("Rehearse")
+  expect text_of(tab, "#goal") == "2 of 3"
+  tab.click("Rehearse everyone")
+  tab.click(css("#ready"))
+  expect text_of(tab, "#goal") == "3 of 3" and text_of(tab, "#acts") == "0 of 12"
+  tab.click("Start the show")
+  tab.press("escape")
+  expect text_of(tab, "#goal") == "★ Day 1" and text_of(tab, "#acts") == "4 of 12"
+}
+
+test "the rules open and close" {
+  tab = open_circus(circus_of([]))
+  tab.click("How to play")
+  expect tab.has_text(css(".rules"), "Only completed turns count")
+  tab.click("Back to the ring")
+  expect tab.count(css(".rules")) == 0
+}
+
+test "starting over asks first, and forgets the picks along with the fleas" {
+  tab = open_circus(circus_of([]))
+  pick_parent(tab, "Pip")
+  pick_parent(tab, "Dot")
+  tab.click(css("#breed"))
+  tab.click("Alba")
+  tab.click("Start a new circus")
+  tab.click("Keep this one")
+  expect saved_in(tab).fleas.size == 16
+  tab.click("Start a new circus")
+  tab.click("Start afresh")
+  expect saved_in(tab).fleas.size == 12 and text_of(tab, "#purse") == "40p"
+  expect text_of(tab, ".flea-card h2") == "Pip" and tab.count(css(".parent.vacant")) == 2
+}
+
+test "two tabs share one circus, and one survives the other's starting over" {
+  set_time_limit(120s)
+  first = open_circus(circus_of([]))
+  second = open_tab("/")
+  second.set_frame_rate(4)
+  pick_parent(first, "Pip")
+  pick_parent(first, "Dot")
+  first.click(css("#breed"))
+  second.click("Rehearse everyone")
+  first.click("Rehearse everyone")
+  expect saved_in(first).fleas.map(flea => Int(flea.energy)) == List.filled(16, 3)
+  first.click("Start the show")
+  second.click("Start a new circus")
+  second.click("Start afresh")
+  wait(1s)
+  expect first.count(css(".show")) == 0 and first.count(css(".roster li")) == 12
+}
+
+test "a purchase that another tab has made impossible is refused, and costs nothing" {
+  tab = open_circus(circus_of([], purse: 90))
+  tab.store(:local, "circus", json.encode(circus_of([], purse: 5)), is_heard: false)
+  tab.click("Hire one 90p")
+  expect tab.has_text(css(".toast"), "can't be done now")
+  expect saved_in(tab).purse == 5 and saved_in(tab).fleas.size == 12
+}
+
+test "a damaged save gives a new circus, and says so" {
+  good = json.encode(circus_of([]))
+  damaged = each("\{", good.replace(`"id":3`, `"id":4`), good.replace(`"purse":40`, `"purse":-1`))
+  tab = open_circus(circus_of([]))
+  tab.store(:local, "circus", damaged)
+  tab.reload()
+  expect tab.has_text(css(".alert"), "couldn't be read") and tab.count(css(".roster li")) == 12
+}
+
+test "no run of clicks breaks the page" {
+  set_time_limit(120s)
+  open_circus(circus_of(all_stars, purse: 500)).run_random_steps(120)
+}

@@ -1,0 +1,72 @@
+// The sign over the door, with the score, the ringmaster's advice and the rules.
+import icons { Icon }
+import widgets/dialog
+import ../advice
+import ../game
+import ../rules/acts { Act }
+import ../rules/circus { nights_rest }
+
+pub view Marquee() {
+  var shows_rules = false
+  live best = advice.best_somersaults(game.current)
+
+  <header class="marquee">
+    <h1><small>"The"</small> " Flea Circus " <small>"Dynasty"</small></h1>
+    <dl>
+      <div><dt>"Day"</dt><dd id="day">"{game.current.day}"</dd></div>
+      <div><dt>"Purse"</dt><dd id="purse">"{game.current.purse.with_commas()}p"</dd></div>
+      <div><dt>"Acts"</dt><dd id="acts">"{game.current.premieres.size} of {Act.all.size}"</dd></div>
+      if game.current.premiere_of(:triple) is some(premiere) {
+        <div><dt>"The Triple"</dt><dd id="goal">"★ Day {premiere.day}"</dd></div>
+      } else {
+        <div><dt>"Somersaults"</dt><dd id="goal">"{@best} of 3"</dd></div>
+      }
+    </dl>
+    <div class="controls">
+      <button class="ghost icon" aria-label="How to play" data-tip="How to play" on.click={@shows_rules = true}>
+        <Icon name={icons.circle_question_mark}/>
+      </button>
+      <button class="ghost icon" aria-label="Start a new circus" data-tip="Start a new circus" on.click={game.start_over()}>
+        <Icon name={icons.rotate_ccw}/>
+      </button>
+    </div>
+  </header>
+  <p class="advice" role="status">
+    <strong>"Ringmaster: "</strong>
+    {advice.advise(game.current, game.cast, game.parents.size)}
+  </p>
+  if @shows_rules { <Rules on.close={@shows_rules = false}/> }
+}
+
+view Rules(on.close) {
+  <dialog.Dialog class="rules" aria-label="How to play" on.close={on.close()}>
+    <h2>"How to play"</h2>
+    <p>"Land a triple somersault in the evening show, in as few days as you can."</p>
+    <ol>
+      <li>
+        <strong>"Rehearse. "</strong>
+        "There's no luck in a jump: it follows from the flea's body and its drops of energy. A "
+        "jump uses a drop, a penny buys one, and a night gives back {nights_rest}. Practice adds "
+        "balance, but children don't inherit it."
+      </li>
+      <li>
+        <strong>"Study. "</strong>
+        "Only completed turns count, so 2.99 is a double. " <em>"Poise"</em>
+        " is how far from upright a flea can come down and still stick the landing. A tired flea "
+        "turns less, which may be just what it needs to land upright."
+      </li>
+      <li>
+        <strong>"Breed. "</strong>
+        "Every gene changes several things, and what adds height or spin costs poise. Now and then "
+        "a flea hatches with a rare gene that breaks the pattern. It opens a new act, and there's "
+        "no triple without one."
+      </li>
+      <li>
+        <strong>"Put on the show. "</strong>
+        "The ringmaster casts from the rehearsal records, and gives no flea two parts. Ready the "
+        "cast first, since an act pays only if everyone in it brings it off."
+      </li>
+    </ol>
+    <footer><button class="primary" on.click={on.close()}>"Back to the ring"</button></footer>
+  </dialog.Dialog>
+}
