@@ -2,7 +2,7 @@
 import json { Json }
 import ./acts { Act }
 import ./casting { Part }
-import ./flea { Flea, FleaId }
+import ./flea { Flea, FleaId, Origin }
 import ./genes
 import ./jump { Effort, Jump, full_energy }
 

@@ -91,6 +91,18 @@ test "strays bring each rare gene in turn, are kept, and can breed at once" {
   circus.breed(12, 13)
 }
 
+test "a rare line is saved by keeping one flea, and doesn't fill the beds with kept ones" {
+  amber = genes.Genome {}.with_copies(:amber, 2)
+  var circus = Circus { ..with_stars([amber, amber]), purse: 1000 }
+  for _ in 0..10 {
+    for _ in 0..3 { circus.breed(0, 1) }
+    _ = circus.hold_show()
+  }
+
+  kept = circus.troupe().filter(flea => flea.is_kept)
+  expect kept[0].id == 12 and kept.size <= genes.rare_genes.size
+}
+
 // A circus whose first fleas have these genes. The rest have none, and never rehearse.
 fn with_stars(stars: [genes.Genome]) -> Circus {
   fleas = List.filled_by(12, id => Flea(id, stars.get(id) else genes.Genome {}, :founder, 1, 1))

@@ -28,11 +28,11 @@ pub type Flea {
 
 pub Flea is Json
 
-// A flea starts out fed and untrained. A rare one is kept from retiring until its owner says so.
+// A flea starts out fed and untrained.
 pub fn Flea.new(id: FleaId, genome: Genome, origin: Origin, generation: Int, day: Int) -> Flea {
   claim result.genome == genome and result.practice == 0 and result.records.is_empty()
 
-  Flea { id, genome, origin, generation, joined_on: day, is_kept: not genome.is_ordinary() }
+  Flea { id, genome, origin, generation, joined_on: day }
 }
 
 pub fn Flea.body(self) -> Body { grow(@genome, @practice) }

@@ -52,6 +52,15 @@ fn Circus.accept(edit self, terms: Terms) {
   for id in terms.leavers { @fleas[id].is_retired = true }
 }
 
+// So that a rare gene isn't lost by an oversight, a newcomer is kept if no kept flea has it yet.
+fn Circus.newcomer(self, genome: genes.Genome, origin: Origin, generation: Int) -> Flea {
+  kept = @troupe().filter(other => other.is_kept)
+  var newcomer = Flea(@fleas.size, genome, origin, generation, @day)
+  newcomer.is_kept =
+    genome.rarities().any(gene => kept.all(other => other.genome.copies(gene) == 0))
+  newcomer
+}
+
 pub fn Circus.breed(edit self, first: FleaId, second: FleaId) {
   claim if fails { identical(self, old self) } else { @fleas.size == old @fleas.size + clutch_size }
 
@@ -66,9 +75,8 @@ pub fn Circus.breed(edit self, first: FleaId, second: FleaId) {
   @clutches_today += 1
   generation = max(@fleas[first].generation, @fleas[second].generation) + 1
   for _ in 0..clutch_size {
-    id = @fleas.size
-    genome = genes.conceive(@fleas[first].genome, @fleas[second].genome, luck(@seed, id))
-    @fleas.push(Flea(id, genome, :child(first, second), generation, @day))
+    genome = genes.conceive(@fleas[first].genome, @fleas[second].genome, luck(@seed, @fleas.size))
+    @fleas.push(@newcomer(genome, :child(first, second), generation))
   }
 }
 
@@ -81,6 +89,6 @@ pub fn Circus.hire_stray(edit self) {
   gene = genes.rare_genes.min_by(gene => troupe.sum(flea => Int(flea.genome.copies(gene))))
     else panic("there are no rare genes")
   @accept(terms)
-  id = @fleas.size
-  @fleas.push(Flea(id, genes.ordinary(luck(@seed, id)).with_copies(gene, 1), :stray, 1, @day))
+  genome = genes.ordinary(luck(@seed, @fleas.size)).with_copies(gene, 1)
+  @fleas.push(@newcomer(genome, :stray, 1))
 }
