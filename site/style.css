@@ -20,9 +20,7 @@
 }
 
 html {
-  background:
-    linear-gradient(rgb(20 6 8 / 0.15), rgb(20 6 8 / 0.7)) fixed,
-    repeating-linear-gradient(90deg, #5c1216 0 56px, #4c0e13 56px 112px);
+  background: repeating-linear-gradient(90deg, #4c0f14 0 56px, #3d0b10 56px 112px);
 }
 
 body { background: none; font-variant-numeric: lining-nums }
@@ -129,11 +127,12 @@ dialog.rules { width: 38rem; background: var(--paper) }
 .records table, .ledger table { background: none }
 .records th, .ledger th { color: var(--faded-ink); background: var(--paper); font-weight: normal }
 .records :is(th, td) { height: auto; padding: 2px 4px; border-color: var(--rule); white-space: nowrap }
+.records :is(th, td):last-child { padding-left: 12px }
 .records tr { position: relative }
 .records tr:has([aria-pressed="true"]) { --row-background: #ffe9ae }
 .records button::after { content: ""; position: absolute; inset: 0 }
 
-.traits { display: flex; justify-content: space-between; margin: auto 0 0 }
+.traits { display: flex; justify-content: space-between; margin: 0 }
 .traits dt { color: var(--faded-ink); font-size: 0.8rem }
 .traits dd { margin: 0; font-weight: bold; line-height: 1.1 }
 .traits small { color: var(--green); font-size: 0.85em }
@@ -188,7 +187,7 @@ dialog.rules { width: 38rem; background: var(--paper) }
 .bill li { display: flex; flex-wrap: wrap; align-items: center; justify-content: end; gap: 0 4px; margin: 0; padding: 4px 0; border-top: 1px solid var(--rule) }
 .bill li > div { margin-right: auto; line-height: 1.2 }
 .bill li > div small { display: block; color: var(--faded-ink); font-size: 0.82rem }
-.bill .buttons { justify-content: space-between; margin-top: auto }
+.bill .buttons { justify-content: space-between }
 .fee { color: var(--green); font-size: 0.88rem; white-space: nowrap }
 
 .players { display: flex; gap: 4px }
@@ -269,6 +268,11 @@ dialog.show::backdrop { background: #0b060f }
 
 /* Smaller screens */
 
+/* The advice is given room for its longest sentence, so that nothing moves between two clicks. */
+@media (max-width: 1250px) {
+  .advice { min-height: 3.7em }
+}
+
 @media (max-width: 1050px) {
   main { grid-template-columns: repeat(2, minmax(0, 1fr)) }
   .roster { order: 1 }
@@ -280,16 +284,23 @@ dialog.show::backdrop { background: #0b060f }
 @media (max-width: 760px) {
   .circus { padding-inline: 8px }
   main { grid-template-columns: minmax(0, 1fr) }
-  .ring { grid-column: auto }
+  .ring { display: contents }
+  .ring > canvas, .toolbar { border-radius: 8px }
   .marquee { justify-content: space-between; gap: 4px 8px }
   .marquee h1 { width: 100%; text-align: center }
   .marquee dl { gap: 14px }
   .marquee dt { font-size: 0.62rem; letter-spacing: 0.06em }
   .marquee dd { font-size: 1.05rem }
-  .advice { min-height: 5.2em; font-size: 0.95rem }
+  .advice { min-height: 5.3em; font-size: 0.95rem }
   .caption { width: 100%; text-align: center }
   .toolbar button { flex: 1; padding-inline: 6px }
   .reviews li { grid-template-columns: 1fr auto }
   .reviews span { grid-row: 2; grid-column: 1 / -1 }
   .show footer { flex-wrap: wrap }
+}
+
+/* On a phone the ring stays in view, since buttons far down the page start things there. */
+@media (max-width: 520px) and (min-height: 620px) {
+  html { scroll-padding-top: 62vw }
+  .ring > canvas { position: sticky; top: 0; z-index: 5; box-shadow: 0 2px 8px #1d0507 }
 }

@@ -9,6 +9,15 @@ pub fn best_somersaults(circus: Circus) -> Int {
   stuck.map(jump => jump.somersaults()).max() else 0
 }
 
+pub fn ambition(circus: Circus) -> Str {
+  if circus.premiere_of(:triple) is none { return "Wanted: a triple somersault" }
+  if circus.premiere_of(:dynasty) is none {
+    "Wanted: three triples at once"
+  } else {
+    "The greatest little show on earth"
+  }
+}
+
 pub fn advise(circus: Circus, cast: [Part], parents: Int) -> Text {
   if circus.fleas.all(flea => flea.records.is_empty()) {
     return "The owner wants a triple somersault, and all we have is ordinary fleas. "

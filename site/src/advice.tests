@@ -33,5 +33,6 @@ test "the goal moves on from the triple to the dynasty" {
     circus.ready_the_cast()
     _ = circus.hold_show()
     expect said(circus).starts_with(expected)
+    expect ambition(circus).contains("three triples") == (circus.day == 2)
   }
 }

@@ -80,3 +80,13 @@ test "no run of clicks breaks the page" {
   set_time_limit(120s)
   open_circus(circus_of(all_stars, purse: 500)).run_random_steps(120)
 }
+
+test "the page fits a phone, with every book open" {
+  tab = open_circus(circus_of(all_stars))
+  tab.resize(360, 740)
+  tab.click("Rehearse everyone")
+  for book in ["Ledger", "Family tree", "Genes", "Acts"] {
+    tab.click(book)
+    expect not tab.overflows_horizontally(css("html"))
+  }
+}

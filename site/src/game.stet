@@ -85,6 +85,7 @@ pub fn is_parent(id: FleaId) -> Bool { @parents.any(parent => parent.id == id) }
 
 // A third parent takes the place of the second, so that one flea can be tried with several mates.
 pub fn toggle_parent(id: FleaId) {
+  if not @current.is_in_troupe(id) { return }
   others = @parents.map(parent => parent.id).filter(other => other != id)
   @parent_ids = if is_parent(id) { others } else { others[..min(others.size, 1)] + [id] }
 }

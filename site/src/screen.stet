@@ -2,7 +2,7 @@
 
 pub var is_narrow = measure_is_narrow()
 
-fn measure_is_narrow() -> Bool { Window.size().0 < 640 }
+fn measure_is_narrow() -> Bool { Window.size().0 <= 760 }
 
 task follow_width {
   loop {

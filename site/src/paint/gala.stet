@@ -55,8 +55,14 @@ pub fn paint_number(pen: Pen, frame: Frame, number: Number, seconds: F64) {
     paint_turns(pen, lane(camera, i), flyer.jump, share, 11.0)
   }
 
-  for i, flyer in number.flyers { paint_flyer(pen, lane(camera, i), flyer, since_takeoff, 1.35) }
-  for i, look in number.idlers { paint_sleeper(pen, lane(camera, number.flyers.size + i), look) }
+  for i, flyer in number.flyers {
+    paint_flyer(pen, lane(camera, i), flyer, since_takeoff, 1.35)
+  }
+
+  for i, look in number.idlers {
+    paint_sleeper(pen, lane(camera, number.flyers.size + i), look)
+  }
+
   paint_house(pen, frame, if number.came_off { seconds - number.lands_at() } else { -1.0 })
 }
 
@@ -66,7 +72,14 @@ fn paint_sleeper(pen: Pen, camera: Camera, look: Look) {
   write(pen, "z z z", at(place.x + 22.0, place.y - 34.0), cream, size: 16.0, style: "italic")
 }
 
-pub fn paint_bow(pen: Pen, frame: Frame, cast: [Look], banner: Str, is_cheered: Bool, seconds: F64) {
+pub fn paint_bow(
+  pen: Pen,
+  frame: Frame,
+  cast: [Look],
+  banner: Str,
+  is_cheered: Bool,
+  seconds: F64,
+) {
   camera = camera_for(Frame { ..frame, height: frame.height - 14.0 }, 0, 0)
   tent.paint(pen, frame, camera)
   lineup.paint_troupe(pen, frame, camera, cast, seconds * 2.0)
@@ -90,7 +103,8 @@ fn paint_house(pen: Pen, frame: Frame, cheering: F64) {
   if cheering >= 0.0 { paint_confetti(pen, frame, cheering) }
   for i in 0..=(frame.width / 46.0).to_int_clamped(0, 100) {
     bounce = if cheering >= 0.0 { 8.0 * (cheering * 7.0 + F64(i * i)).sin().abs() } else { 0.0 }
-    head = at(F64(i) * 46.0 + 14.0 * speckle(i), frame.height - 20.0 - 9.0 * speckle(i + 40) - bounce)
+    head =
+      at(F64(i) * 46.0 + 14.0 * speckle(i), frame.height - 20.0 - 9.0 * speckle(i + 40) - bounce)
     paint_spectator(pen, head, i)
   }
 }

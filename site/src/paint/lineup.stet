@@ -2,7 +2,9 @@
 import browser
 import ./figure { Look, Pose }
 import ./flight { Camera }
-import ./pen { Frame, Pen, Point, at, cream, ease, gold, ink, outline, oval, star, write }
+import ./pen {
+  Frame, Pen, Point, at, box, cream, ease, gold, ink, outline, oval, scarlet, shape, star, write,
+}
 import ./tent { floor_drop }
 
 // The `i`th of `count` places along the floor.
@@ -23,6 +25,33 @@ pub fn paint_troupe(pen: Pen, frame: Frame, camera: Camera, looks: [Look], secon
     feet = spot(frame, camera, i, looks.size, gap)
     paint_standing(pen, look, feet, (gap / 50.0).clamp(0.6, 2.0), seconds * 2.2 - F64(i) * 0.55)
   }
+}
+
+// A ribbon that hangs over the troupe each morning.
+pub fn paint_banner(pen: Pen, frame: Frame, heading: Str, motto: Str) {
+  (x, y) = (frame.width / 2.0, frame.height * 0.37)
+  size = min(frame.width / 23.0, 27.0)
+  (reach, depth) = (size * 8.4, size * 0.95)
+  for side in [-1.0, 1.0] {
+    (root, tip, top) = (x + side * (reach - 16.0), x + side * (reach + 40.0), y - depth + 12.0)
+    notch = at(tip - side * 16.0, top + depth)
+    shape(
+      pen,
+      [at(root, top), at(tip, top), notch, at(tip, top + 2.0 * depth), at(root, top + 2.0 * depth)],
+      "#7d1a16",
+    )
+  }
+
+  box(pen, at(x - reach, y - depth), 2.0 * reach, 2.0 * depth, scarlet)
+  write(pen, motto, at(x, y + 1.0), cream, size: size, style: "bold italic")
+  write(
+    pen,
+    "★  {heading}  ★",
+    at(x, y - depth - size * 0.8),
+    gold,
+    size: size * 0.8,
+    style: "bold",
+  )
 }
 
 pub fn paint_one(pen: Pen, frame: Frame, camera: Camera, look: Look, seconds: F64) {

@@ -1,8 +1,12 @@
-// Each act's scenery. Wherever a prop marks a height or a length, it's where the act's rule puts it.
+// Each act's scenery. Wherever a prop marks a height or a length, it's where the act's rule puts
+// it.
 import browser
 import math { pi }
 import ./flight { Camera, turn_marks }
-import ./pen { Pen, Point, at, box, circle, cream, dashes, disc, gold, ink, line, outline, oval, scarlet, shape, speckle, star, write }
+import ./pen {
+  Pen, Point, at, box, circle, cream, dashes, disc, gold, ink, line, outline, oval, scarlet, shape,
+  speckle, star, write,
+}
 import ./tent { floor_drop }
 import ../rules/acts { Act }
 import ../rules/jump { Jump }
@@ -18,7 +22,8 @@ pub fn paint(pen: Pen, camera: Camera, act: Act, jump: Jump, share: F64, seconds
   match act {
     :pratfall => paint_pie(pen, landing, is_hit: share == 1.0)
     :parade => paint_matchbox(pen, bar, floor)
-    :bell => paint_bell(pen, bar, is_rung: share > 0.5 and jump.height >= stunt.height, seconds: seconds)
+    :bell =>
+      paint_bell(pen, bar, is_rung: share > 0.5 and jump.height >= stunt.height, seconds: seconds)
     :teacup => paint_teacup(pen, at(camera.origin.x, floor).toward(shore, 0.5), camera.scale)
     :pinhead => paint_pin(pen, landing)
     :moon => paint_moon(pen, bar)
@@ -33,7 +38,9 @@ pub fn paint_marks(pen: Pen, camera: Camera, stunt: Stunt, jump: Jump) {
   bar = bar_for(camera, stunt, jump)
   if stunt.height > 0 { paint_bar(pen, bar, words.centimeters(stunt.height)) }
   if stunt.ceiling is some(ceiling) { paint_bar(pen, bar, "under {words.centimeters(ceiling)}") }
-  if stunt.distance > 0 { paint_flag(pen, shore_for(camera, stunt), words.centimeters(stunt.distance)) }
+  if stunt.distance > 0 {
+    paint_flag(pen, shore_for(camera, stunt), words.centimeters(stunt.distance))
+  }
 }
 
 fn bar_for(camera: Camera, stunt: Stunt, jump: Jump) -> Point {
@@ -45,7 +52,12 @@ fn shore_for(camera: Camera, stunt: Stunt) -> Point {
 }
 
 fn paint_bar(pen: Pen, middle: Point, label: Str) {
-  dashes(pen, [at(middle.x - 170.0, middle.y), at(middle.x + 170.0, middle.y)], "rgb(251 241 217 / 0.6)", 1.2)
+  dashes(
+    pen,
+    [at(middle.x - 170.0, middle.y), at(middle.x + 170.0, middle.y)],
+    "rgb(251 241 217 / 0.6)",
+    1.2,
+  )
   write(pen, label, at(middle.x - 170.0, middle.y - 11.0), cream, size: 14.0, align: :left)
 }
 
@@ -58,11 +70,23 @@ fn paint_flag(pen: Pen, foot: Point, label: Str) {
 
 fn paint_pie(pen: Pen, spot: Point, is_hit: Bool) {
   (x, y) = (spot.x, spot.y)
-  shape(pen, [at(x - 44.0, y - 6.0), at(x + 44.0, y - 6.0), at(x + 34.0, y + 8.0), at(x - 34.0, y + 8.0)], "#b9bcc4")
-  for i in -3..=3 { disc(pen, at(x + F64(i) * 12.0, y - 9.0 + F64(i * i) * 0.3), 9.0, "#fff3b8") }
+  shape(
+    pen,
+    [at(x - 44.0, y - 6.0), at(x + 44.0, y - 6.0), at(x + 34.0, y + 8.0), at(x - 34.0, y + 8.0)],
+    "#b9bcc4",
+  )
+  for i in -3..=3 {
+    disc(pen, at(x + F64(i) * 12.0, y - 9.0 + F64(i * i) * 0.3), 9.0, "#fff3b8")
+  }
+
   if not is_hit { return disc(pen, at(x, y - 21.0), 5.0, scarlet) }
   for i in 0..16 {
-    disc(pen, at(x + 150.0 * (speckle(i + 1) - 0.5), y + 10.0 - 26.0 * speckle(i + 30)), 3.5, "#fff3b8")
+    disc(
+      pen,
+      at(x + 150.0 * (speckle(i + 1) - 0.5), y + 10.0 - 26.0 * speckle(i + 30)),
+      3.5,
+      "#fff3b8",
+    )
   }
 }
 
@@ -130,8 +154,12 @@ fn paint_moon(pen: Pen, top: Point) {
 fn paint_water(pen: Pen, start: Point, end: F64, seconds: F64) {
   for (depth, color) in [(-10.0, "#3f8fc9"), (2.0, "#256aa8")] {
     crests = List.filled_by(81, i => {
-      at(start.x + (end - start.x) * F64(i) / 80.0, start.y + depth + 3.0 * (F64(i) * 0.9 + seconds * 3.0 + depth).sin())
+      at(
+        start.x + (end - start.x) * F64(i) / 80.0,
+        start.y + depth + 3.0 * (F64(i) * 0.9 + seconds * 3.0 + depth).sin(),
+      )
     })
+
     shape(pen, crests + [at(end, start.y + 30.0), at(start.x, start.y + 30.0)], color)
   }
 }
@@ -140,13 +168,24 @@ fn paint_sparks(pen: Pen, flea: Point, share: F64, seconds: F64) {
   if share <= 0.0 or share >= 1.0 { return }
   for i in 0..36 {
     (angle, reach) = (seconds * 9.0 + F64(i) * 2.2, 22.0 + F64(i) * 1.5)
-    star(pen, at(flea.x + reach * angle.cos(), flea.y + reach * angle.sin()), 5.0 - F64(i) * 0.1, gold)
+    star(
+      pen,
+      at(flea.x + reach * angle.cos(), flea.y + reach * angle.sin()),
+      5.0 - F64(i) * 0.1,
+      gold,
+    )
   }
 }
 
 // A hoop lights up as each turn is completed.
 fn paint_hoops(pen: Pen, camera: Camera, jump: Jump, share: F64) {
   for mark in turn_marks(jump) {
-    circle(pen, camera.along(jump, mark), 30.0, if share >= mark { gold } else { "rgb(251 241 217 / 0.3)" }, 3.0)
+    circle(
+      pen,
+      camera.along(jump, mark),
+      30.0,
+      if share >= mark { gold } else { "rgb(251 241 217 / 0.3)" },
+      3.0,
+    )
   }
 }

@@ -98,9 +98,14 @@ pub fn paint_dots(pen: Pen, dots: [Dot]) {
 
 pub fn paint_name(pen: Pen, dot: Dot) {
   circle(pen, dot.point, 12.0, ink, 1.8)
-  width = F64(dot.name.size) * 7.0 + 12.0
-  x = dot.point.x.clamp(width / 2.0, chart.frame.width - width / 2.0)
-  y = dot.point.y + if dot.point.y < 40.0 { 23.0 } else { -23.0 }
-  box(pen, at(x - width / 2.0, y - 9.0), width, 18.0, ink)
-  write(pen, dot.name, at(x, y + 0.5), "#fffaf0")
+  half_width = F64(dot.name.size) * 4.0
+  x = dot.point.x.clamp(half_width, chart.frame.width - half_width)
+  place = at(x, dot.point.y + if dot.point.y < 40.0 { 22.0 } else { -22.0 })
+
+  // A halo keeps the name readable, and hides less of the cloud than a label would.
+  for (dx, dy) in [(-1.5, 0.0), (1.5, 0.0), (0.0, -1.5), (0.0, 1.5)] {
+    write(pen, dot.name, at(place.x + dx, place.y + dy), "#fffaf0", size: 14.0, style: "bold")
+  }
+
+  write(pen, dot.name, place, ink, size: 14.0, style: "bold")
 }

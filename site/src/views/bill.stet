@@ -17,14 +17,6 @@ pub view Bill() {
       <h2>"Tonight's bill"</h2>
       <span class="hint">"the gate takes {gate_money}p"</span>
     </header>
-    if game.cast.is_empty() {
-      <p class="hint">
-        "The ringmaster casts only from rehearsal records, and hasn't seen enough for an act."
-      </p>
-    }
-    <ol>
-      for act in running_order(game.cast) { <Billing act={act}/> }
-    </ol>
     <div class="buttons">
       <button
         id="ready"
@@ -38,6 +30,14 @@ pub view Bill() {
         <Icon name={icons.tent}/>"Start the show"
       </button>
     </div>
+    if game.cast.is_empty() {
+      <p class="hint">
+        "The ringmaster casts only from rehearsal records, and hasn't seen enough for an act."
+      </p>
+    }
+    <ol>
+      for act in running_order(game.cast) { <Billing act={act}/> }
+    </ol>
   </section>
 }
 

@@ -1,6 +1,6 @@
 // The troupe's measurements and the genes' effects, as tables to sort.
-import extra/data_table
 import fields
+import extra/data_table
 import ./portrait { Drops, Portrait }
 import ../game
 import ../rules/flea { Flea }
@@ -19,6 +19,7 @@ data FleaRow {
   poise: Int?,
   rarities: Text,
 }
+
 FleaRow is fields.Fields
 
 fn flea_row(flea: Flea) -> FleaRow {
@@ -69,6 +70,7 @@ pub view Ledger() {
 
 view FleaLink(id: Size) {
   flea = game.current.fleas.get(id) else return
+
   <button
     class="plain flea-link"
     aria-label="Study {name_of(id)}"
@@ -90,6 +92,7 @@ data GeneRow {
   balance: Int,
   carriers: Int,
 }
+
 GeneRow is fields.Fields
 
 fn gene_row(gene: Gene) -> GeneRow {
@@ -138,5 +141,7 @@ pub view GeneBook() {
 }
 
 view Effect(by: Int) {
-  if by != 0 { <span class="effect" class.is-large={by.abs() >= 8}>{words.signed(by)}</span> }
+  if by != 0 {
+    <span class="effect" class.is-large={by.abs() >= 8}>{words.signed(by)}</span>
+  }
 }

@@ -23,10 +23,20 @@ pub view Marquee() {
       }
     </dl>
     <div class="controls">
-      <button class="ghost icon" aria-label="How to play" data-tip="How to play" on.click={@shows_rules = true}>
+      <button
+        class="ghost icon"
+        aria-label="How to play"
+        data-tip="How to play"
+        on.click={@shows_rules = true}
+      >
         <Icon name={icons.circle_question_mark}/>
       </button>
-      <button class="ghost icon" aria-label="Start a new circus" data-tip="Start a new circus" on.click={game.start_over()}>
+      <button
+        class="ghost icon"
+        aria-label="Start a new circus"
+        data-tip="Start a new circus"
+        on.click={game.start_over()}
+      >
         <Icon name={icons.rotate_ccw}/>
       </button>
     </div>

@@ -7,7 +7,7 @@ import ../words
 pub view Pedigree() {
   <p class="hint">
     if game.chosen.origin is :child(_, _) {
-      "{name_of(game.chosen.id)}'s forebears. Choose one to watch its jump, and to go further back."
+      "{name_of(game.chosen.id)}'s forebears. Choose one to go further back."
     } else {
       "{name_of(game.chosen.id)} has no forebears in the circus. Choose a flea that hatched here."
     }
@@ -17,6 +17,7 @@ pub view Pedigree() {
 
 view Branch(id: Size, generations: Int) {
   flea = game.current.fleas.get(id) else return
+
   <div class="branch">
     <button class="plain forebear" on.click={game.choose(id)}>
       <Portrait flea={flea}/>

@@ -1,6 +1,7 @@
 // The ring, where rehearsals are watched, and the buttons that are for the whole troupe.
 import browser
 import icons { Icon }
+import ../advice
 import ../game
 import ../paint/figure { look_of }
 import ../paint/flight { camera_for }
@@ -15,7 +16,11 @@ import ../rules/names { name_of }
 import ../screen
 import ../words
 
-live frame = Frame { width: if screen.is_narrow { 440.0 } else { 820.0 }, height: 350.0 }
+live frame = if screen.is_narrow {
+  Frame { width: 440.0, height: 270.0 }
+} else {
+  Frame { width: 820.0, height: 350.0 }
+}
 
 live flyers: List<Flyer> = match game.scene {
   :lineup | :hatching(_) => []
@@ -76,7 +81,10 @@ fn paint(context: Pen, seconds: F64) {
   tent.paint(context, @frame, @camera)
   if not @flyers.is_empty() { tent.paint_rulers(context, @frame, @camera) }
   match game.scene {
-    :lineup => lineup.paint_troupe(context, @frame, @camera, @looks, seconds)
+    :lineup => {
+      lineup.paint_banner(context, @frame, "Day {game.current.day}", advice.ambition(game.current))
+      lineup.paint_troupe(context, @frame, @camera, @looks, seconds)
+    }
     :hatching(clutch) =>
       lineup.paint_hatching(context, @frame, @camera, clutch.map(it => hatchling(it)), seconds)
     :troupe(_) => traces.paint_troupe(context, @camera, @flyers, seconds)
@@ -102,6 +110,7 @@ pub view Ring() {
     ></canvas>
     <div class="toolbar">
       <button
+        class.primary={game.beginners.size == game.troupe.size}
         disabled={game.troupe.all(flea => flea.energy == 0)}
         on.click={game.rehearse_everyone()}
       >

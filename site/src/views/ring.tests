@@ -1,5 +1,5 @@
-import test_tabs { css, open_tab, role }
-import ../helpers { circus_of, open_circus, text_of }
+import test_tabs { css, open_tab, role, wait }
+import ../helpers { circus_of, open_circus, color_in, springy, text_of }
 
 with test_tabs
 
@@ -31,4 +31,17 @@ test "a spent troupe can't rehearse, and a short purse feeds what it can" {
   expect tab.is_disabled("Rehearse everyone")
   tab.click("Feed everyone 14p")
   expect fleas_with(tab, 1) == 10 and fleas_with(tab, 2) == 2 and text_of(tab, "#purse") == "0p"
+}
+
+test "the trace is the recorded arc, with a bead for the completed turn" {
+  tab = open_circus(circus_of([springy]))
+  tab.click("Rehearse")
+  wait(2.5s)
+
+  // The jump's 164 mm fill 208 units, so its 277 mm run from x = 234.3 to 585.7 along y = 274.
+  // Pip's color is hsl(0 80% 62%), and the turn is complete at 360 / 629 of the way.
+  on_arc = color_in(tab, "#ring", 820.0, 234.3 + 351.4 * 0.75, 274.0 - 208.0 * 0.75)
+  expect on_arc.0 > 200 and on_arc.1 < 120
+  expect color_in(tab, "#ring", 820.0, 410.0, 150.0).0 < 120
+  expect color_in(tab, "#ring", 820.0, 435.4 - 6.0, 70.4) == (242, 185, 59)
 }
