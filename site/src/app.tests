@@ -18,6 +18,13 @@ test "the score follows the best stuck jump, until the triple is landed before a
   expect text_of(tab, "#goal") == "★ Day 1" and text_of(tab, "#acts") == "4 of 12"
 }
 
+test "the sound stays off after a reload" {
+  tab = open_circus(circus_of([]))
+  tab.click("Turn the sound off")
+  tab.reload()
+  expect tab.is_visible("Turn the sound on")
+}
+
 test "the rules open and close" {
   tab = open_circus(circus_of([]))
   tab.click("How to play")

@@ -60,11 +60,13 @@ pub fn paint_one(pen: Pen, frame: Frame, camera: Camera, look: Look, seconds: F6
 
 pub data Hatchling { name: Text, look: Look, is_rare: Bool }
 
+pub fn seconds_in_egg(position: Int) -> F64 { 0.6 + 0.3 * F64(position) }
+
 pub fn paint_hatching(pen: Pen, frame: Frame, camera: Camera, clutch: [Hatchling], seconds: F64) {
   gap = min(frame.width / 4.4, 150.0)
   for i, chick in clutch {
     feet = spot(frame, camera, i, clutch.size, gap)
-    age = seconds - 0.6 - 0.3 * F64(i)
+    age = seconds - seconds_in_egg(i)
     if age < 0.0 {
       paint_egg(pen, feet, (seconds * 20.0 + F64(i)).sin() * 0.25 * ease(age, -0.7, 0.0))
       continue

@@ -10,6 +10,9 @@ import ../words
 
 const exposures = 10
 
+// The flea waits this many seconds before it jumps.
+pub const windup = 0.3
+
 pub table color_of(landing: Landing) -> Literal {
   :stuck    => "#7fdc9a"
   :stumbled => "#f7cf6b"
@@ -23,7 +26,7 @@ pub fn paint(pen: Pen, frame: Frame, camera: Camera, flyer: Flyer, others: [Jump
   }
 
   // The first jump lays down the picture, and then the flea goes over it again and again.
-  (jump, windup) = (flyer.jump, 0.3)
+  jump = flyer.jump
   share = share_done(jump, seconds - windup)
   paint_trace(pen, camera, flyer, share, 2.2)
   paint_exposures(pen, camera, flyer, share)

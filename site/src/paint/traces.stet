@@ -9,7 +9,7 @@ import ../rules/jump { Jump }
 pub data Flyer { look: Look, jump: Jump }
 
 // In a troupe's rehearsal, each flea goes this many seconds after the last.
-const stagger = 0.16
+pub const stagger = 0.16
 
 pub fn paint_trace(pen: Pen, camera: Camera, flyer: Flyer, share: F64, width: F64) {
   if share > 0.0 {

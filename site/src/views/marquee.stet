@@ -2,6 +2,7 @@
 import icons { Icon }
 import widgets/dialog
 import ../advice
+import ../band
 import ../game
 import ../rules/acts { Act }
 import ../rules/circus { nights_rest }
@@ -9,6 +10,7 @@ import ../rules/circus { nights_rest }
 pub view Marquee() {
   var shows_rules = false
   live best = advice.best_somersaults(game.current)
+  live sound_label = if band.is_on { "Turn the sound off" } else { "Turn the sound on" }
 
   <header class="marquee">
     <h1><small>"The"</small> " Flea Circus " <small>"Dynasty"</small></h1>
@@ -23,6 +25,14 @@ pub view Marquee() {
       }
     </dl>
     <div class="controls">
+      <button
+        class="ghost icon"
+        aria-label={@sound_label}
+        data-tip={@sound_label}
+        on.click={band.toggle()}
+      >
+        <Icon name={if band.is_on { icons.volume_2 } else { icons.volume_x }}/>
+      </button>
       <button
         class="ghost icon"
         aria-label="How to play"

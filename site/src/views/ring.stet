@@ -2,6 +2,7 @@
 import browser
 import icons { Icon }
 import ../advice
+import ../band
 import ../game
 import ../paint/figure { look_of }
 import ../paint/flight { camera_for }
@@ -69,10 +70,22 @@ fn animate(canvas: HTMLCanvasElement) {
   loop {
     now = await Window.next_frame()
     if game.show is not none { continue }
-    if scene_number != game.scene_number { (scene_number, started) = (game.scene_number, now) }
+    if scene_number != game.scene_number {
+      (scene_number, started) = (game.scene_number, now)
+      strike_up()
+    }
 
     // Someone who has asked for less motion sees each scene as it ends.
     paint(context, if screen.prefers_stillness() { 60.0 } else { (now - started) / 1000.0 })
+  }
+}
+
+fn strike_up() {
+  match game.scene {
+    :lineup => {}
+    :hatching(clutch) => for i in 0..clutch.size { band.pop(lineup.seconds_in_egg(i)) }
+    :troupe(_) => for i, it in @flyers { band.boing(it.jump.height, F64(i) * traces.stagger) }
+    :study(_) => for it in @flyers { band.boing(it.jump.height, study.windup) }
   }
 }
 

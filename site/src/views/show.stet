@@ -2,6 +2,7 @@
 // leaving the page changes nothing.
 import browser
 import widgets/dialog
+import ../band
 import ../game
 import ../paint/figure { look_of }
 import ../paint/gala { Number, applause }
@@ -57,6 +58,21 @@ pub view Evening(show: Show) {
   live numbers = show.outcomes.map(outcome => number_of(outcome))
   live cast = @numbers.flat_map(number => number.flyers.map(flyer => flyer.look) + number.idlers)
   live is_over = @playing >= show.outcomes.size
+
+  task introduce {
+    restart on @playing
+
+    number = @numbers.get(@playing) else return
+    band.drum_roll(gala.drum_roll)
+    for flyer in number.flyers { band.boing(flyer.jump.height, gala.drum_roll) }
+  }
+
+  task react {
+    restart on @landed
+
+    if @landed == 0 { return }
+    if show.outcomes[@landed - 1].came_off() { band.fanfare() } else { band.sad_trombone() }
+  }
 
   fn play(canvas: HTMLCanvasElement) {
     context = canvas.get_context("2d") else return
