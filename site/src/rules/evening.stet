@@ -100,7 +100,26 @@ pub fn Show.takings(self) -> Int { gate_money + @outcomes.sum(outcome => outcome
 // Plays the show, takes the money, and moves on to the next morning.
 pub fn Circus.hold_show(edit self) -> Show {
   claim @purse == old @purse + result.takings() and @day == old @day + 1
-  claim every outcome in result.outcomes { outcome.came_off() or outcome.takings == 0 }
+  claim every outcome in result.outcomes {
+    outcome.takings == if outcome.came_off() { old @fee_for(outcome.act) } else { 0 }
+  }
+
+  // Each player was cast for its act, and jumps as its own body and energy say.
+  claim every outcome in result.outcomes {
+    every player in outcome.players {
+      (old @cast()).has(Part { act: outcome.act, flea: player.flea })
+        and player.jump == (old @fleas)[player.flea].next_jump()
+    }
+  }
+
+  // No flea appears in two acts.
+  claim every one in result.outcomes {
+    every other in result.outcomes {
+      one.act == other.act or every a in one.players {
+        every b in other.players { a.flea != b.flea }
+      }
+    }
+  }
 
   cast = @cast()
   performances = @perform(cast)
