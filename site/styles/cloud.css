@@ -1,0 +1,47 @@
+/* The cloud of measurements */
+
+.cloud { gap: 4px; padding: 8px 10px }
+.cloud > header { justify-content: center; color: var(--faded-ink); font-style: italic }
+.cloud select { width: auto; background-color: #fffaf0; font-weight: bold }
+.plot { position: relative; margin: auto 0 }
+.plot canvas { display: block; width: 100%; height: auto }
+.plot canvas.pointing { cursor: pointer }
+
+.plot .notice {
+  position: absolute;
+  top: 42%;
+  left: 53%;
+  translate: -50%;
+  white-space: nowrap;
+  padding: 3px 12px;
+  border-radius: 99px;
+  background: var(--dark-paper);
+  font-size: 0.88rem;
+  font-style: italic;
+  pointer-events: none;
+}
+
+.legend {
+  display: flex;
+  flex-wrap: wrap;
+  justify-content: center;
+  gap: 0 12px;
+  margin: 0;
+  padding: 0;
+  list-style: none;
+  color: var(--faded-ink);
+  font-size: 0.82rem;
+}
+
+.legend li { display: flex; align-items: center; gap: 4px; margin: 0 }
+
+.legend .wedge {
+  width: 13px;
+  height: 11px;
+  background: #a9d49a;
+  clip-path: polygon(0 0, 100% 0, 50% 100%);
+}
+
+.legend .pattern { width: 16px; border-top: 2px dashed }
+.legend .speck.prospect { width: 6px; height: 6px; background: var(--pink) }
+.legend .speck { width: 4px; height: 4px; border-radius: 50%; background: currentColor }

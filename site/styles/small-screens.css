@@ -1,0 +1,38 @@
+/* Smaller screens */
+
+/* The advice is given room for its longest sentence, so that nothing moves between two clicks. */
+@media (max-width: 1250px) {
+  .advice { min-height: 3.7em }
+}
+
+@media (max-width: 1050px) {
+  main { grid-template-columns: repeat(2, minmax(0, 1fr)) }
+  .roster { order: 1 }
+  .cloud, .flea-card { order: 2 }
+  .nursery { order: 3 }
+  .bill, .books { order: 4 }
+}
+
+@media (max-width: 760px) {
+  .circus { padding-inline: 8px }
+  main { grid-template-columns: minmax(0, 1fr) }
+  .ring { display: contents }
+  .ring > canvas, .toolbar { border-radius: 8px }
+  .marquee { justify-content: space-between; gap: 4px 8px }
+  .marquee h1 { width: 100%; text-align: center }
+  .marquee dl { gap: 14px }
+  .marquee dt { font-size: 0.62rem; letter-spacing: 0.06em }
+  .marquee dd { font-size: 1.05rem }
+  .advice { min-height: 5.3em; font-size: 0.95rem }
+  .caption { width: 100%; text-align: center }
+  .toolbar button { flex: 1; padding-inline: 6px }
+  .reviews li { grid-template-columns: 1fr auto }
+  .reviews span { grid-row: 2; grid-column: 1 / -1 }
+  .show footer { flex-wrap: wrap }
+}
+
+/* On a phone the ring stays in view, since buttons far down the page start things there. */
+@media (max-width: 520px) and (min-height: 620px) {
+  html { scroll-padding-top: 62vw }
+  .ring > canvas { position: sticky; top: 0; z-index: 5; box-shadow: 0 2px 8px #1d0507 }
+}
