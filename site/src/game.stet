@@ -21,8 +21,11 @@ pub live beginners = @troupe.filter(flea => flea.records.is_empty())
 pub live cast = @current.cast()
 pub live off_cue = @cast.filter(part => not @current.is_on_cue(part))
 
-var chosen_id: FleaId = 0
-pub live chosen: Flea = @current.fleas.get(@chosen_id) else @current.fleas[0]
+// Until the owner chooses a flea, it's the oldest that hasn't retired.
+var chosen_id: FleaId? = none
+
+pub live chosen: Flea =
+  @current.fleas.get(@chosen_id else @troupe.first()?.id else 0) else @current.fleas[0]
 
 var parent_ids: List<FleaId> = []
 pub live parents = @parent_ids.filter_map(id => @troupe.first_where(flea => flea.id == id))
@@ -65,15 +68,13 @@ pub action start_over() {
   )
   if not is_sure { return }
   @saved.set(Circus(new_seed()))
-  (@chosen_id, @parent_ids) = (0, [])
+  (@chosen_id, @parent_ids) = (none, [])
   clear_the_ring()
 }
 
-pub fn study(energy: Int) { start_scene(:study(energy)) }
-
 pub fn choose(id: FleaId, energy: Int = full_energy) {
   @chosen_id = id
-  study(energy)
+  start_scene(:study(energy))
 }
 
 // The first click on a flea studies it, and a second picks it as a parent.
@@ -95,7 +96,7 @@ pub fn rehearse_everyone() { start_scene(:troupe(rehearse(@troupe))) }
 pub fn rehearse_beginners() { start_scene(:troupe(rehearse(@beginners))) }
 
 pub fn rehearse_chosen() {
-  for attempt in rehearse([@chosen]) { study(attempt.jump.energy) }
+  for attempt in rehearse([@chosen]) { choose(attempt.flea, energy: attempt.jump.energy) }
 }
 
 fn rehearse(take fleas: List<Flea>) -> List<Attempt> {

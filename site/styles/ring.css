@@ -41,7 +41,9 @@
   display: grid;
   justify-items: center;
   gap: 0;
+  align-content: space-between;
   width: 100%;
+  height: 100%;
   padding: 2px 0;
   border-radius: 6px;
 }
@@ -64,7 +66,7 @@
   font-size: 0.8rem;
 }
 
-.roster .name { font-size: 0.8rem; white-space: nowrap }
+.roster .name { padding: 1px 2px; font-size: 0.8rem; line-height: 1.1; text-align: center }
 .portrait { width: 44px; height: 40px; flex: none }
 
 .drops { display: inline-flex; gap: 1.5px; padding: 2px 0 }

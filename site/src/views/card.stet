@@ -101,7 +101,7 @@ view Records(records: List<Jump>) {
           class="plain"
           aria-label="Trace the jump on {row.energy.with_noun("drop")}"
           aria-pressed={game.scene == :study(row.energy)}
-          on.click={game.study(row.energy)}
+          on.click={game.choose(game.chosen.id, energy: row.energy)}
         >
           <Drops energy={row.energy}/>
         </button>

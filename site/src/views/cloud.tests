@@ -57,6 +57,19 @@ test "a click picks the dot under it, and a click on bare paper picks nothing" {
   expect text_of(tab, ".flea-card h2") == "Dot"
 }
 
+test "a second click on a dot, or Enter, picks it as a parent" {
+  tab = rehearsed()
+  for _ in 0..2 { click_in_cloud(tab, dot_x, dot_y) }
+  expect text_of(tab, ".parent strong") == "Dot"
+  expect color(tab, dot_x, dot_y + 9.0) == (214, 51, 108)
+  tab.press("right")
+  tab.press("enter")
+  expect text_of(tab, ".parent strong") == "Dot | Pip"
+
+  // Every child of these two has one copy of each of Dot's genes, for 405° and 56° of poise.
+  expect color(tab, 36.0 + (405.0 / 360.0 - 0.5) * 124.0, 308.0 - 56.0 * 3.0).1 < 70
+}
+
 test "the arrow keys step through the dots, and do nothing while there are none" {
   tab = open_circus(circus_of([Genome {}, springy]))
   tab.press_in(css("#cloud"), "left")

@@ -75,6 +75,18 @@ test "a full circus says who will retire, and keeping a flea saves it" {
   expect text_of(tab, ".parent strong") == "Pip"
 }
 
+test "a retired flea can still be looked at, but the page doesn't open on one" {
+  tab = paired(purse: 200)
+  for _ in 0..3 { hatch(tab) }
+  tab.click("Hire one 90p")
+  tab.reload()
+  expect text_of(tab, ".flea-card h2") == "Dot"
+  tab.click("Alba")
+  tab.click("Family tree")
+  tab.click(css(".forebear", text: "Pip"))
+  expect tab.is_visible("Retired") and tab.count(css(".flea-card button")) == 0
+}
+
 test "a stray's first rehearsal announces its act, and its second doesn't" {
   tab = open_circus(circus_of([], purse: 90))
   tab.click("Hire one 90p")
