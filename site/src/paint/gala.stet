@@ -23,6 +23,17 @@ pub fn Number.lands_at(self) -> F64 {
   drum_roll + (@flyers.map(flyer => seconds_aloft(flyer.jump)).max() else 0.5)
 }
 
+// How long the audience has been cheering. It's negative before the landing, and after a flop.
+fn Number.cheering(self, seconds: F64) -> F64 {
+  if @came_off { seconds - @lands_at() } else { -1.0 }
+}
+
+test "the audience cheers only an act that came off, and only once it's over" {
+  number = Number { act: :bell, flyers: [], idlers: [], came_off: true }
+  expect number.cheering(drum_roll) < 0.0 and number.cheering(9.0) > 0.0
+  expect Number { ..number, came_off: false }.cheering(9.0) < 0.0
+}
+
 // The camera takes in both what the act asks for and what its players do.
 fn camera_of(number: Number, frame: Frame) -> Camera {
   stunt = number.act.stunt()
@@ -63,7 +74,7 @@ pub fn paint_number(pen: Pen, frame: Frame, number: Number, seconds: F64) {
     paint_sleeper(pen, lane(camera, number.flyers.size + i), look)
   }
 
-  paint_house(pen, frame, if number.came_off { seconds - number.lands_at() } else { -1.0 })
+  paint_house(pen, frame, number.cheering(seconds))
 }
 
 fn paint_sleeper(pen: Pen, camera: Camera, look: Look) {

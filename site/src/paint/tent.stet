@@ -68,13 +68,20 @@ fn paint_sawdust(pen: Pen, frame: Frame, floor: F64) {
   box(pen, at(0.0, frame.height - 14.0), frame.width, 2.5, gold)
 }
 
+// Each mark's length in millimeters, and its label. They thin out as the camera draws back.
+fn ruler_marks(scale: F64) -> List<(Int, Text)> {
+  step = if scale > 0.9 { 50 } else if scale > 0.45 { 100 } else { 200 }
+  List.filled_by(40, i => (i * step, "{i * step / 10}{if i == 1 { " cm" } else { "" }}"))
+}
+
+expect ruler_marks(1.0)[..3] == [(0, "0"), (50, "5 cm"), (100, "10")]
+expect ruler_marks(0.5)[3] == (300, "30")
+
 pub fn paint_rulers(pen: Pen, frame: Frame, camera: Camera) {
-  step = if camera.scale > 0.9 { 50 } else if camera.scale > 0.45 { 100 } else { 200 }
   floor = camera.origin.y + floor_drop
-  for i in 0..40 {
-    (length, label) = (F64(i * step), "{i * step / 10}{if i == 1 { " cm" } else { "" }}")
-    mark = camera.place(length, length)
-    if i > 0 and mark.y > 34.0 {
+  for (length, label) in ruler_marks(camera.scale) {
+    mark = camera.place(F64(length), F64(length))
+    if length > 0 and mark.y > 34.0 {
       line(pen, [at(44.0, mark.y), at(frame.width, mark.y)], "rgb(251 241 217 / 0.1)", 1.0)
       write(pen, label, at(38.0, mark.y), "rgb(251 241 217 / 0.7)", size: 12.0, align: :right)
     }

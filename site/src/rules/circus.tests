@@ -153,6 +153,13 @@ test "a rare flea opens its act by rehearsing, and not by being born" {
   expect Act.all.count(act => circus.is_open(act)) == 8 and circus.is_open(:moon)
 }
 
+test "the ringmaster wants new acts first, and then the best paid" {
+  staged = [Act.triple, :bell].map(act => Premiere { act, day: 1, fleas: [] })
+  circus = Circus { ..Circus(1), premieres: staged }
+  expect circus.wanted_acts()
+    == [:dynasty, :double, :teacup, :twins, :parade, :pratfall, :triple, :bell]
+}
+
 test "tonight's cast are the last to retire" {
   var circus = Circus { ..with_stars([bell_ringer]), purse: 1000 }
   for _ in 0..3 { circus.breed(1, 2) }

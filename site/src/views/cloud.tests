@@ -49,6 +49,16 @@ test "gold is for a completed third turn, and green for any other stuck landing"
   expect color(tab, 390.0, 280.0) == paper
 }
 
+test "the family pattern runs between the ordinary fleas, and a rare one doesn't bend it" {
+  tab = open_circus(circus_of([Genome {}, springy, Genome {}.with_copies(:pillbug, 2)]))
+  tab.click("Rehearse everyone")
+
+  // The plain fleas have 248° and 90° of poise. Four fifths of the way to Dot is in the band's
+  // lower half, and between two wedges.
+  (x, y) = (59.4 + (dot_x - 59.4) * 0.8, 38.0 + (dot_y - 38.0) * 0.8)
+  expect color(tab, x - 10.0, y + 6.0) != paper and color(tab, x + 18.0, y - 11.0) == paper
+}
+
 test "a click picks the dot under it, and a click on bare paper picks nothing" {
   tab = rehearsed()
   click_in_cloud(tab, dot_x + 40.0, dot_y)

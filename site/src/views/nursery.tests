@@ -36,7 +36,8 @@ test "a clutch is four children of the picked pair, even at a double click" {
   expect text_of(tab, ".caption") == "Welcome, Alba, Bingo, Coco and Dash"
   tab.click("Coco")
   expect text_of(tab, ".flea-card hgroup p") == "Generation 2, child of Pip and Dot"
-  tab.click("Try out 16 new")
+  tab.click("Rehearse")
+  tab.click("Try out 15 new")
   expect saved_in(tab).fleas.all(flea => flea.records.size == 1)
 }
 

@@ -1,5 +1,6 @@
 import test_tabs { css, open_tab, role, wait }
 import ../helpers { circus_of, open_circus, color_in, springy, text_of }
+import ../rules/genes { Genome }
 
 with test_tabs
 
@@ -44,4 +45,27 @@ test "the trace is the recorded arc, with a bead for the completed turn" {
   expect on_arc.0 > 200 and on_arc.1 < 120
   expect color_in(tab, "#ring", 820.0, 410.0, 150.0).0 < 120
   expect color_in(tab, "#ring", 820.0, 435.4 - 6.0, 70.4) == (242, 185, 59)
+}
+
+test "the wedge at the landing is as wide as the flea's poise" {
+  tab = open_circus(circus_of([springy]))
+  tab.click("Rehearse")
+
+  // By now the flea is in the air again, and out of the way. Its poise is 20°.
+  wait(5.5s)
+  inside = color_in(tab, "#ring", 820.0, 592.6, 234.6)
+  outside = color_in(tab, "#ring", 820.0, 605.7, 239.4)
+  expect inside.1 > inside.0 and outside.1 < outside.0
+}
+
+test "each flea in a rehearsal leaves its own arc, and the stuck landings are counted" {
+  // Pip sprawls and the plain fleas stumble. Only Dot, with Velvet, has the poise to stick it.
+  tab = open_circus(circus_of([springy, Genome {}.with_copies(:velvet, 1)]))
+  tab.click("Rehearse everyone")
+  expect text_of(tab, ".caption") == "12 jumped, and 1 stuck the landing"
+
+  // Dot jumps 108 mm high and 241 long, on the same scale as above, in hsl(137 80% 62%).
+  wait(5s)
+  top = color_in(tab, "#ring", 820.0, 234.3 + 120.5 * 1.268, 274.0 - 108.0 * 1.268)
+  expect top.1 > 180 and top.0 < 120
 }
