@@ -5,6 +5,7 @@
   <meta name="viewport" content="width=device-width, initial-scale=1">
   <title>The Flea Circus Dynasty</title>
   <meta name="description" content="Breed twelve ordinary fleas into a troupe that can land a triple somersault.">
+  <link rel="icon" href="/icon.svg">
   %SCRIPTS%
   %STYLES%
 </head>
