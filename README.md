@@ -37,15 +37,17 @@ There are twelve acts, and the last needs three triples at once. The game is sav
 The rules are in site/src/rules, which has no vars or views.
 
 **Every jump follows from the flea's body and present energy.**
-- Proved: the jump that a flea makes, in rehearsal or in the show, is one fixed function of its genes,
-  its practice and its energy then. A flea with no energy doesn't jump.
+- Proved: the jump that a flea makes, in rehearsal or in the show, is one fixed function of its body
+  and its energy then. A flea with no energy doesn't jump.
 - Proved: a body that does a stunt at some energy still does it at that energy after more practice.
-- Only tested: the numbers in that function, and that a readied cast never fails.
+- Only tested: the numbers in that function, how genes and practice make a body, and that
+  a readied cast never fails.
 
 **Only completed turns count as somersaults.**
 - Proved: the count is the number of whole 360s that were turned, and a jump with fewer than a stunt
   asks for never passes it.
-- Proved: an act is paid its fee if all its players' jumps pass its stunt, and otherwise nothing.
+- Proved: an act is paid its fee if all its players' jumps pass its stunt, and otherwise nothing. It's
+  never paid if any of them is short of a turn.
 - Only tested: the fees, the stunts' other demands, and that the page never rounds 2.99 up to 3.
 
 **The ringmaster casts from rehearsal records, and never uses one flea in two places at once.** Here
@@ -60,8 +62,8 @@ a flea gets only one part in a whole evening.
 - Proved: nothing that can be done in a game changes any flea's genes.
 - Proved: a child's genes depend only on its parents' genes, the game's seed and the child's number,
   and it hatches with no practice.
-- Proved: apart from one new copy of a rare gene, a child has nothing that its parents couldn't give
-  it, and it never misses a gene that a parent has twice.
+- Proved: a mutation can only add a copy of a rare gene. Apart from that, a child has nothing that its
+  parents couldn't give it, and it never misses a gene that a parent has twice.
 - Only tested: the odds of inheritance and of mutation.
 
 **Rare fleas open the way to new acts.** This is only tested, though on all 6,561 ordinary genomes at

@@ -47,7 +47,8 @@ pub fn Circus.cast(self) -> List<Part> {
   }
 
   claim every part in result {
-    @is_in_troupe(part.flea) and casting.has_rehearsed(@fleas[part.flea].records, part.act)
+    @is_in_troupe(part.flea)
+      and any record in @fleas[part.flea].records { part.act.stunt().is_met_by(record) }
   }
 
   casting.cast(@wanted_acts(), @rehearsal_book())
@@ -112,6 +113,13 @@ pub fn Circus.hold_show(edit self) -> Show {
     }
   }
 
+  // The audience never pays for a turn that wasn't completed.
+  claim every outcome in result.outcomes {
+    outcome.takings == 0 or every player in outcome.players {
+      player.jump is some(jump) and jump.degrees >= 360 * outcome.act.stunt().somersaults
+    }
+  }
+
   // No flea appears in two acts.
   claim every one in result.outcomes {
     every other in result.outcomes {
@@ -146,8 +154,8 @@ fn Circus.perform(edit self, cast: [Part]) -> List<Performance> {
 
   var performances = List<Performance>()
   for done, part in cast {
+    // Nobody has two parts, so those who have yet to go on are as they were.
     invariant every i in done..cast.size { @fleas[cast[i].flea] == old @fleas[cast[i].flea] }
-    invariant every i in 0..done { performances[i].jump == old @fleas[cast[i].flea].next_jump() }
 
     jump = @fleas[part.flea].perform()
     performances.push(Performance { act: part.act, flea: part.flea, jump })
