@@ -98,6 +98,29 @@ pub data Show { day: Size, outcomes: List<Outcome> }
 
 pub fn Show.takings(self) -> Int { gate_money + @outcomes.sum(outcome => outcome.takings) }
 
+spec fn has_no_flea_in_two_acts(outcomes: [Outcome]) -> Bool {
+  every one in outcomes {
+    every other in outcomes {
+      one.act == other.act or every a in one.players {
+        every b in other.players { a.flea != b.flea }
+      }
+    }
+  }
+}
+
+// This is a lemma so that the show's own proof has less to search.
+proof fn one_part_means_one_act(cast: [Part], outcomes: [Outcome]) {
+  require every a in cast {
+    every b in cast { a.act == b.act or a.flea != b.flea }
+  }
+
+  require every outcome in outcomes {
+    every player in outcome.players { cast.has(Part { act: outcome.act, flea: player.flea }) }
+  }
+
+  claim has_no_flea_in_two_acts(outcomes)
+}
+
 // Plays the show, takes the money, and moves on to the next morning.
 pub fn Circus.hold_show(edit self) -> Show {
   claim @purse == old @purse + result.takings() and @day == old @day + 1
@@ -120,18 +143,12 @@ pub fn Circus.hold_show(edit self) -> Show {
     }
   }
 
-  // No flea appears in two acts.
-  claim every one in result.outcomes {
-    every other in result.outcomes {
-      one.act == other.act or every a in one.players {
-        every b in other.players { a.flea != b.flea }
-      }
-    }
-  }
+  claim has_no_flea_in_two_acts(result.outcomes)
 
   cast = @cast()
   performances = @perform(cast)
   outcomes = running_order(cast).map(act => @judge(act, performances))
+  proof one_part_means_one_act(cast, outcomes)
   show = Show { day: @day, outcomes }
   @note_premieres(show)
   @purse += show.takings()
@@ -183,6 +200,8 @@ fn Circus.note_premieres(edit self, show: Show) {
 }
 
 fn Circus.sleep(edit self) {
+  claim @day == old @day + 1 and @purse == old @purse
+
   for edit flea in @fleas { flea.set_energy(min(flea.energy + nights_rest, full_energy)) }
   @day += 1
   @clutches_today = 0
