@@ -24,8 +24,8 @@ The ringmaster says what to do next, at the top of the page. A day goes like thi
 3. **Breed.** A clutch is four eggs, and a flea can breed from the day after it hatches. About one in
    sixteen has a new rare gene, which opens an act once that flea has rehearsed. A hired stray always
    has one. There are 24 beds, and the oldest fleas retire to make room, with tonight's cast going
-   last. The parents and the fleas that you *keep* never do, and a newcomer is kept for you if no
-   kept flea has its rare gene.
+   last. The parents that you've picked and the fleas that you *keep* never do, for a clutch or for
+   a stray, and a newcomer is kept for you if no kept flea has its rare gene.
 4. **Put on the show.** The ringmaster casts up to four acts, new ones first and then the best paid.
    *Ready the cast* brings each player to an energy at which it has done its stunt. An act pays only
    if all its players bring it off, and pays double the first time.

@@ -147,7 +147,8 @@ pub action breed() {
 pub action hire_stray() {
   skip if running
 
-  @saved.change(it => it.hire_stray()) catch _ { return report_refusal() }
+  picked = @parents.map(parent => parent.id)
+  @saved.change(it => it.hire_stray(picked)) catch _ { return report_refusal() }
   choose(@current.fleas.size - 1)
   await sleep(purchase_pause)
 }

@@ -37,6 +37,13 @@ pub type Circus {
       and every id, before in old @fleas { @fleas[id].genome == before.genome }
   }
 
+  // A flea that's kept never retires.
+  claim every method {
+    every id, before in old @fleas {
+      if before.is_kept { @fleas[id].is_retired == before.is_retired }
+    }
+  }
+
 pub Circus is Json
 
 pub fn Circus.new(seed: u32) -> Circus {

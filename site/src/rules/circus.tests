@@ -83,9 +83,18 @@ test "there's no room if too many are kept" {
   expect circus.breed(0, 1) fails Refusal.no_room
 }
 
+test "a stray takes neither parent's bed, even if it's the last that's free" {
+  var circus = full_house()
+  expect circus.stray_terms([]).leavers == [0] and circus.stray_terms([1, 0]).leavers == [2]
+  for id in 2..24 { circus.set_kept(id, true) }
+  expect circus.hire_stray([0, 1]) fails Refusal.no_room
+  circus.hire_stray([0])
+  expect everyone(circus)[..2] == [0, 2]
+}
+
 test "strays bring each rare gene in turn, are kept, and can breed at once" {
   var circus = rich()
-  for _ in 0..4 { circus.hire_stray() }
+  for _ in 0..4 { circus.hire_stray([]) }
   expect circus.fleas[12..].flat_map(flea => flea.genome.rarities()) == genes.rare_genes
   expect circus.purse == 640 and circus.fleas[12].is_kept
   circus.breed(12, 13)
@@ -178,7 +187,7 @@ fn play(edit circus: Circus, move: Move) {
     :feed(n) => circus.feed(ids[n % ids.size])
     :feast => circus.feast()
     :breed(a, b) => circus.breed(ids[a % ids.size], ids[b % ids.size]) catch _ { return }
-    :hire => circus.hire_stray() catch _ { return }
+    :hire => circus.hire_stray([]) catch _ { return }
     :ready => circus.ready_the_cast()
     :show => _ = circus.hold_show()
   }

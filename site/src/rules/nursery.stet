@@ -31,11 +31,18 @@ pub fn Circus.clutch_terms(self, first: FleaId, second: FleaId) -> Terms {
   @terms(price, clutch_size, [first, second])
 }
 
-pub fn Circus.stray_terms(self) -> Terms { @terms(stray_price, 1, []) }
+// The parents are the fleas that the owner has picked for the next clutch.
+pub fn Circus.stray_terms(self, parents: [FleaId]) -> Terms { @terms(stray_price, 1, parents) }
 
 // The oldest fleas retire to make room, but never one that's kept or spared, and tonight's cast go
 // last.
 fn Circus.terms(self, price: Size, newcomers: Size, spared: [FleaId]) -> Terms {
+  claim if succeeds {
+    every id in result.leavers {
+      @is_in_troupe(id) and not @fleas[id].is_kept and not spared.has(id)
+    }
+  }
+
   if @purse < price { fail Refusal.too_poor }
   troupe = @troupe()
   excess = max(troupe.size + newcomers - troupe_limit, 0)
@@ -48,6 +55,12 @@ fn Circus.terms(self, price: Size, newcomers: Size, spared: [FleaId]) -> Terms {
 }
 
 fn Circus.accept(edit self, terms: Terms) {
+  proved require every id in terms.leavers { id < @fleas.size and not @fleas[id].is_kept }
+  claim @purse == old @purse - terms.price and @fleas.size == old @fleas.size
+  claim every id, before in old @fleas {
+    @fleas[id].is_retired == (before.is_retired or terms.leavers.has(id))
+  }
+
   @purse -= terms.price
   for id in terms.leavers { @fleas[id].is_retired = true }
 }
@@ -63,6 +76,7 @@ fn Circus.newcomer(self, genome: genes.Genome, origin: Origin, generation: Int) 
 
 pub fn Circus.breed(edit self, first: FleaId, second: FleaId) {
   claim if fails { identical(self, old self) } else { @fleas.size == old @fleas.size + clutch_size }
+  claim if succeeds { @is_in_troupe(first) and @is_in_troupe(second) }
 
   // A child comes of its parents' genes and its own luck, and has none of their practice.
   claim every id in old @fleas.size..@fleas.size {
@@ -75,16 +89,19 @@ pub fn Circus.breed(edit self, first: FleaId, second: FleaId) {
   @clutches_today += 1
   generation = max(@fleas[first].generation, @fleas[second].generation) + 1
   for _ in 0..clutch_size {
+    invariant @is_in_troupe(first) and @is_in_troupe(second)
+
     genome = genes.conceive(@fleas[first].genome, @fleas[second].genome, luck(@seed, @fleas.size))
     @fleas.push(@newcomer(genome, :child(first, second), generation))
   }
 }
 
 // A stray is an ordinary flea with one copy of whichever rare gene the troupe has least of.
-pub fn Circus.hire_stray(edit self) {
+pub fn Circus.hire_stray(edit self, parents: [FleaId]) {
   claim if fails { identical(self, old self) } else { @purse == old @purse - stray_price }
+  claim every id in parents { @is_in_troupe(id) or not old @is_in_troupe(id) }
 
-  terms = @stray_terms()
+  terms = @stray_terms(parents)
   troupe = @troupe()
   gene = genes.rare_genes.min_by(gene => troupe.sum(flea => Int(flea.genome.copies(gene))))
     else panic("there are no rare genes")

@@ -17,7 +17,8 @@ fn clutch_offer() -> Offer {
 }
 
 fn stray_offer() -> Offer {
-  :open(game.current.stray_terms() catch why { return :refused(why) })
+  picked = game.parents.map(parent => parent.id)
+  :open(game.current.stray_terms(picked) catch why { return :refused(why) })
 }
 
 fn explain(offer: Offer) -> Text {
@@ -28,7 +29,8 @@ fn explain(offer: Offer) -> Text {
     :refused(:too_young(id)) => "{name_of(id)} hatched today, and can breed tomorrow."
     :refused(:nursery_shut) => "The nursery is shut until tomorrow."
     :refused(:too_poor) => "The purse won't stretch to it before tonight's show."
-    :refused(:no_room) => "There's room for {troupe_limit} fleas, and too many of them are kept."
+    :refused(:no_room) =>
+      "There's room for {troupe_limit} fleas, and too many are kept or picked as parents."
   }
 }
 

@@ -1,4 +1,4 @@
-import test_tabs { BrowserTab, css, wait }
+import test_tabs { BrowserTab, becomes_true, css, open_tab, wait }
 import ../helpers { circus_of, open_circus, pick_parent, saved_in, springy, text_of }
 import ../rules/genes { Genome }
 
@@ -66,6 +66,9 @@ test "a full circus says who will retire, and keeping a flea saves it" {
   tab = paired(purse: 200)
   for _ in 0..3 { hatch(tab) }
   expect text_of(tab, ".terms") == "The nursery is shut until tomorrow."
+  expect tab.has_text(css(".stray"), "To make room, Fritz will retire.")
+  tab.click("Unpick Pip")
+  tab.click("Unpick Dot")
   expect tab.has_text(css(".stray"), "To make room, Pip will retire.")
   tab.click("Pip")
   tab.click("Keep")
@@ -73,12 +76,40 @@ test "a full circus says who will retire, and keeping a flea saves it" {
   tab.click("Hire one 90p")
   expect tab.texts(css(".roster .name"))[..2] == ["Pip", "Fritz"]
     and text_of(tab, "#purse") == "30p"
-  expect text_of(tab, ".parent strong") == "Pip"
+}
+
+test "hiring a stray doesn't retire a flea that's picked as a parent" {
+  tab = paired(purse: 200)
+  for _ in 0..3 { hatch(tab) }
+  tab.click("Hire one 90p")
+  expect saved_in(tab).fleas.filter(flea => flea.is_retired).map(flea => flea.id) == [2]
+  expect text_of(tab, ".parent strong") == "Pip | Dot"
+}
+
+test "no stray can be hired if only the parents could make room" {
+  var circus = circus_of([], purse: 200)
+  for _ in 0..3 { circus.breed(0, 1) }
+  for id in 2..24 { circus.set_kept(id, true) }
+  tab = open_circus(circus)
+  pick_parent(tab, "Pip")
+  expect tab.has_text(css(".stray"), "To make room, Dot will retire.")
+  pick_parent(tab, "Dot")
+  expect tab.is_disabled(css("#hire")) and tab.has_text(css(".stray"), "kept or picked as parents")
+}
+
+test "a pick is dropped if its flea retires in another tab, which has picks of its own" {
+  tab = paired(purse: 200)
+  for _ in 0..3 { hatch(tab) }
+  other = open_tab("/")
+  other.set_frame_rate(4)
+  other.click("Hire one 90p")
+  expect becomes_true(2s, () => text_of(tab, ".parent strong") == "Dot")
 }
 
 test "a retired flea can still be looked at, but the page doesn't open on one" {
   tab = paired(purse: 200)
   for _ in 0..3 { hatch(tab) }
+  tab.click("Unpick Pip")
   tab.click("Hire one 90p")
   tab.reload()
   expect text_of(tab, ".flea-card h2") == "Dot"
