@@ -14,11 +14,15 @@ pub fn has_rehearsed(records: [Jump], act: Act) -> Bool {
   records.any(jump => act.stunt().is_met_by(jump))
 }
 
+pub spec fn has_one_part_each(parts: [Part]) -> Bool {
+  every later in 0..parts.size {
+    every earlier in 0..later { parts[earlier].flea != parts[later].flea }
+  }
+}
+
 // No flea has two parts, and each has done its stunt in rehearsal.
 pub spec fn is_sound(parts: [Part], book: [Records]) -> Bool {
-  (every later in 0..parts.size {
-    every earlier in 0..later { parts[earlier].flea != parts[later].flea }
-  })
+  has_one_part_each(parts)
     and (every part in parts {
       part.flea < book.size and has_rehearsed(book[part.flea], part.act)
     })

@@ -42,13 +42,14 @@ fn Circus.rehearsal_book(self) -> List<casting.Records> {
 }
 
 pub fn Circus.cast(self) -> List<Part> {
-  claim every later in 0..result.size {
-    every earlier in 0..later { result[earlier].flea != result[later].flea }
-  }
-
+  claim casting.has_one_part_each(result)
   claim every part in result {
     @is_in_troupe(part.flea)
       and any record in @fleas[part.flea].records { part.act.stunt().is_met_by(record) }
+  }
+
+  claim every part in result {
+    @is_open(part.act) and casting.players_in(result, part.act) == part.act.players
   }
 
   casting.cast(@wanted_acts(), @rehearsal_book())
@@ -56,6 +57,14 @@ pub fn Circus.cast(self) -> List<Part> {
 
 // The acts of a cast in their running order, which saves the best for last.
 pub fn running_order(cast: [Part]) -> List<Act> {
+  claim every act: Act {
+    result.has(act) == any part in cast { part.act == act }
+  }
+
+  claim every later in 0..result.size {
+    every earlier in 0..later { result[earlier] != result[later] }
+  }
+
   Act.all.filter(act => cast.any(part => part.act == act))
 }
 
@@ -98,27 +107,52 @@ pub data Show { day: Size, outcomes: List<Outcome> }
 
 pub fn Show.takings(self) -> Int { gate_money + @outcomes.sum(outcome => outcome.takings) }
 
-spec fn has_no_flea_in_two_acts(outcomes: [Outcome]) -> Bool {
-  every one in outcomes {
-    every other in outcomes {
-      one.act == other.act or every a in one.players {
-        every b in other.players { a.flea != b.flea }
+spec fn has_each_act_once(outcomes: [Outcome]) -> Bool {
+  every later in 0..outcomes.size {
+    every earlier in 0..later { outcomes[earlier].act != outcomes[later].act }
+  }
+}
+
+// No flea is in two of the acts, or in two places in one of them.
+spec fn has_each_flea_once(outcomes: [Outcome]) -> Bool {
+  every i, one in outcomes {
+    every j, other in outcomes {
+      every m, a in one.players {
+        every n, b in other.players { a.flea != b.flea or (i == j and m == n) }
       }
     }
   }
 }
 
-// This is a lemma so that the show's own proof has less to search.
-proof fn one_part_means_one_act(cast: [Part], outcomes: [Outcome]) {
-  require every a in cast {
-    every b in cast { a.act == b.act or a.flea != b.flea }
+// An act's players are just those who were cast for it.
+spec fn has_its_cast(outcome: Outcome, cast: [Part]) -> Bool {
+  outcome.players.size == casting.players_in(cast, outcome.act)
+    and (every player in outcome.players {
+      player.act == outcome.act and cast.has(Part { act: outcome.act, flea: player.flea })
+    })
+    and (every part in cast {
+      part.act != outcome.act or any player in outcome.players { player.flea == part.flea }
+    })
+    and (every later in 0..outcome.players.size {
+      every earlier in 0..later { outcome.players[earlier].flea != outcome.players[later].flea }
+    })
+}
+
+proof fn filtering_keeps_the_cast(cast: [Part], performances: [Performance], outcome: Outcome) {
+  require casting.has_one_part_each(cast)
+  require performances.size == cast.size
+  require every i, part in cast {
+    performances[i].act == part.act and performances[i].flea == part.flea
   }
 
-  require every outcome in outcomes {
-    every player in outcome.players { cast.has(Part { act: outcome.act, flea: player.flea }) }
-  }
+  require outcome.players == performances.filter(player => player.act == outcome.act)
+  claim has_its_cast(outcome, cast)
+}
 
-  claim has_no_flea_in_two_acts(outcomes)
+proof fn one_part_means_one_place(cast: [Part], outcomes: [Outcome]) {
+  require casting.has_one_part_each(cast) and has_each_act_once(outcomes)
+  require every outcome in outcomes { has_its_cast(outcome, cast) }
+  claim has_each_flea_once(outcomes)
 }
 
 // Plays the show, takes the money, and moves on to the next morning.
@@ -128,11 +162,26 @@ pub fn Circus.hold_show(edit self) -> Show {
     outcome.takings == if outcome.came_off() { old @fee_for(outcome.act) } else { 0 }
   }
 
-  // Each player was cast for its act, and jumps as its own body and energy say.
+  // Each act that was cast is played once, by all of its cast and nobody else.
+  claim every part in old @cast() {
+    any outcome in result.outcomes { outcome.act == part.act }
+  }
+
+  claim has_each_act_once(result.outcomes) and has_each_flea_once(result.outcomes)
   claim every outcome in result.outcomes {
-    every player in outcome.players {
-      (old @cast()).has(Part { act: outcome.act, flea: player.flea })
-        and player.jump == (old @fleas)[player.flea].next_jump()
+    has_its_cast(outcome, old @cast()) and outcome.players.size == outcome.act.players
+  }
+
+  // Each player jumps as its own body and energy say.
+  claim every outcome in result.outcomes {
+    every player in outcome.players { player.jump == (old @fleas)[player.flea].next_jump() }
+  }
+
+  // The audience never pays for an act if anyone who was cast for it fails.
+  claim every outcome in result.outcomes {
+    outcome.takings == 0 or every part in old @cast() {
+      part.act != outcome.act
+        or ((old @fleas)[part.flea].next_jump() is some(jump) and part.act.stunt().is_met_by(jump))
     }
   }
 
@@ -143,12 +192,14 @@ pub fn Circus.hold_show(edit self) -> Show {
     }
   }
 
-  claim has_no_flea_in_two_acts(result.outcomes)
-
   cast = @cast()
   performances = @perform(cast)
   outcomes = running_order(cast).map(act => @judge(act, performances))
-  proof one_part_means_one_act(cast, outcomes)
+  prove every outcome in outcomes { has_its_cast(outcome, cast) } by {
+    filtering_keeps_the_cast(cast, performances, outcome)
+  }
+
+  proof one_part_means_one_place(cast, outcomes)
   show = Show { day: @day, outcomes }
   @note_premieres(show)
   @purse += show.takings()
@@ -159,10 +210,7 @@ pub fn Circus.hold_show(edit self) -> Show {
 // What counts on the night is a flea's body and energy then, and not what the records say.
 fn Circus.perform(edit self, cast: [Part]) -> List<Performance> {
   proved require every part in cast { part.flea < @fleas.size }
-  proved require every later in 0..cast.size {
-    every earlier in 0..later { cast[earlier].flea != cast[later].flea }
-  }
-
+  proved require casting.has_one_part_each(cast)
   claim result.size == cast.size
   claim every i, part in cast {
     result[i]
