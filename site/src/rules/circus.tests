@@ -246,3 +246,14 @@ test "a careful owner lands the triple in a few weeks at most, and never in the 
   days = List.filled_by(20, seed => days_to_the_triple(u32(seed)))
   expect days.all(day => 4 <= day <= 30)
 }
+
+// The first release wrote this. Its records were made with less practice than their fleas now have.
+const first_release: [u8] = embed "first-release.json"
+
+test "a game that the first release saved is still read, and its readied cast doesn't fail" {
+  var circus = json.try_decode<Circus>(first_release.utf8_lossy()) else panic("it can't be read")
+  expect circus.day == 2 and circus.fleas[0].records.map(jump => Int(jump.poise)) == [73, 73, 75]
+  circus.ready_the_cast()
+  show = circus.hold_show()
+  expect show.outcomes.size == 2 and show.outcomes.all(outcome => outcome.came_off())
+}

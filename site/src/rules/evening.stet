@@ -32,9 +32,11 @@ pub fn Circus.fee_for(self, act: Act) -> Int {
   if @premiere_of(act) is none { 2 * act.fee } else { act.fee }
 }
 
+fn Circus.wanted_acts(self) -> List<Act> { @by_preference(Act.all.filter(act => @is_open(act))) }
+
 // The ringmaster wants new acts first, and then the best paid.
-fn Circus.wanted_acts(self) -> List<Act> {
-  Act.all.filter(act => @is_open(act)).sorted_by(act => (@premiere_of(act) is not none, -act.fee))
+fn Circus.by_preference(self, acts: [Act]) -> List<Act> {
+  acts.sorted_by(act => (@premiere_of(act) is not none, -act.fee))
 }
 
 fn Circus.rehearsal_book(self) -> List<casting.Records> {
@@ -70,28 +72,77 @@ pub fn running_order(cast: [Part]) -> List<Act> {
 
 // Of the levels of energy at which a flea has done its stunt, the nearest to what it has now.
 pub fn Circus.cue_for(self, part: Part) -> Effort {
+  claim any record in @fleas[part.flea].records {
+    record.energy == result and part.act.stunt().is_met_by(record)
+  }
+
   flea = @fleas[part.flea]
   good = flea.records.filter(jump => part.act.stunt().is_met_by(jump)).map(jump => jump.energy)
   good.min_by(energy => ((Int(energy) - flea.energy).abs(), energy))
     else panic("a flea was cast without a record")
 }
 
-pub fn Circus.is_on_cue(self, part: Part) -> Bool { @fleas[part.flea].energy == @cue_for(part) }
+pub fn Circus.is_on_cue(self, part: Part) -> Bool {
+  claim if result { @fleas[part.flea].is_primed_for(part.act.stunt()) }
+
+  @fleas[part.flea].energy == @cue_for(part)
+}
 
 pub fn Circus.price_of_cue(self, part: Part) -> Int {
   max(Int(@cue_for(part)) - @fleas[part.flea].energy, 0) * drop_price
 }
 
+// All that the ringmaster goes by is the same in both.
+spec fn has_same_books(one: Circus, other: Circus) -> Bool {
+  one.premieres == other.premieres
+    and one.fleas.size == other.fleas.size
+    and every id, a in one.fleas {
+      b = other.fleas[id]
+      a.genome == b.genome and a.records == b.records and a.is_retired == b.is_retired
+    }
+}
+
+proof fn same_books_give_the_same_cast(one: Circus, other: Circus) {
+  require has_same_books(one, other)
+  claim one.cast() == other.cast()
+
+  prove every gene: genes.Gene { one.has_discovered(gene) == other.has_discovered(gene) }
+  prove every act: Act { one.is_open(act) == other.is_open(act) }
+  proof filter_same(Act.all, act => one.is_open(act), act => other.is_open(act))
+  prove identical(one.premieres, other.premieres)
+  prove one.wanted_acts() == other.wanted_acts()
+  prove one.rehearsal_book() == other.rehearsal_book()
+}
+
+// A player is left unready only if there isn't the money to fill it up.
+spec fn Circus.has_seen_to(self, part: Part) -> Bool {
+  flea = @fleas[part.flea]
+  flea.is_primed_for(part.act.stunt()) or @purse < (full_energy - flea.energy) * drop_price
+}
+
 // Brings each player to its cue, with a meal or a turn on the treadmill. If the money won't stretch
 // to everyone, the best acts come first.
 pub fn Circus.ready_the_cast(edit self) {
-  for part in @cast().sorted_by(part => -part.act.fee) {
+  claim @cast() == old @cast() and @purse <= old @purse
+  claim every part in old @cast() { @has_seen_to(part) }
+
+  best_first = @cast().sorted_by(part => -part.act.fee)
+  prove every a in best_first {
+    every b in best_first { a.flea != b.flea or a == b }
+  }
+
+  for done, part in best_first {
+    invariant has_same_books(self, old self) and @purse <= old @purse
+    invariant every i in 0..done { @has_seen_to(best_first[i]) }
+
     price = @price_of_cue(part)
     if price > @purse { continue }
     cue = @cue_for(part)
     @purse -= price
     @fleas[part.flea].set_energy(cue)
   }
+
+  proof same_books_give_the_same_cast(self, old self)
 }
 
 // A player's jump is none if it was too tired to leave the floor.
@@ -177,6 +228,13 @@ pub fn Circus.hold_show(edit self) -> Show {
     every player in outcome.players { player.jump == (old @fleas)[player.flea].next_jump() }
   }
 
+  // The records can be trusted: a player on the energy of a good rehearsal never fails.
+  claim every outcome in result.outcomes {
+    every player in outcome.players {
+      if (old @fleas)[player.flea].is_primed_for(player.act.stunt()) { player.came_off() }
+    }
+  }
+
   // The audience never pays for an act if anyone who was cast for it fails.
   claim every outcome in result.outcomes {
     outcome.takings == 0 or every part in old @cast() {
@@ -193,6 +251,14 @@ pub fn Circus.hold_show(edit self) -> Show {
   }
 
   cast = @cast()
+  prove every part in cast {
+    if @fleas[part.flea].is_primed_for(part.act.stunt()) {
+      @fleas[part.flea].next_jump() is some(jump) and part.act.stunt().is_met_by(jump)
+    }
+  } by {
+    flea.a_primed_flea_never_fails(@fleas[part.flea], part.act.stunt())
+  }
+
   performances = @perform(cast)
   outcomes = running_order(cast).map(act => @judge(act, performances))
   prove every outcome in outcomes { has_its_cast(outcome, cast) } by {

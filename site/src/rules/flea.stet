@@ -3,6 +3,7 @@ import json { Json }
 import ./body { Body, Practice, grow, most_practice }
 import ./genes { Genome }
 import ./jump { Energy, Jump, full_energy, leap }
+import ./stunt { Stunt, a_stunt_is_never_lost }
 
 // Fleas are numbered in the order that they join the circus.
 pub type FleaId = Size
@@ -23,8 +24,16 @@ pub type Flea {
   pub is_kept: Bool = false,
   pub is_retired: Bool = false,
 }
+  // Each record is a jump that this flea's body made, with no more practice than it has now. A
+  // saved flea is tested for this as it's read.
+  claim every record in @records { is_own_jump(record, @genome, @practice) }
+
   // Nothing that happens to a flea changes what it passes on.
   claim every method { @genome == old @genome }
+
+spec fn is_own_jump(record: Jump, genome: Genome, practice: Practice) -> Bool {
+  any then in 0..=practice { record == leap(grow(genome, then), record.energy) }
+}
 
 pub Flea is Json
 
@@ -45,6 +54,24 @@ pub fn Flea.next_jump(self) -> Jump? {
   leap(@body(), @energy)
 }
 
+// It has a record of this stunt, made on just the energy that it has now.
+pub spec fn Flea.is_primed_for(self, stunt: Stunt) -> Bool {
+  any record in @records { record.energy == @energy and stunt.is_met_by(record) }
+}
+
+pub proof fn a_primed_flea_never_fails(flea: Flea, stunt: Stunt) {
+  claim if flea.is_primed_for(stunt) { flea.next_jump() is some(jump) and stunt.is_met_by(jump) }
+
+  if flea.energy == 0 { return }
+  prove every then in 0..=flea.practice {
+    if stunt.is_met_by(leap(grow(flea.genome, then), flea.energy)) {
+      stunt.is_met_by(leap(flea.body(), flea.energy))
+    }
+  } by {
+    a_stunt_is_never_lost(stunt, flea.genome, flea.energy, then, flea.practice)
+  }
+}
+
 // The record that the flea is measured by. Its first rehearsal is at full energy, so these are fair
 // to compare.
 pub fn Flea.measurement(self) -> Jump? { @records.first() }
@@ -63,6 +90,7 @@ pub fn Flea.rehearse(edit self) -> Jump? {
   claim result == old @next_jump()
   claim if result is some(jump) { @records.has(jump) } else { identical(self, old self) }
   claim every record in @records { result == record or (old @records).has(record) }
+  claim every record in old @records { record.energy == old @energy or @records.has(record) }
 
   jump = try @perform()
   @records.retain(record => record.energy != jump.energy)
@@ -73,4 +101,8 @@ pub fn Flea.rehearse(edit self) -> Jump? {
 }
 
 // A meal raises a flea's energy, and a turn on the treadmill lowers it.
-pub fn Flea.set_energy(edit self, energy: Energy) { @energy = energy }
+pub fn Flea.set_energy(edit self, energy: Energy) {
+  claim identical(self, Flea { ..old self, energy })
+
+  @energy = energy
+}

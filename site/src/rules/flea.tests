@@ -33,3 +33,19 @@ test "a performance is tiring, but isn't a rehearsal" {
   expect flea.perform() == leap(grow(Genome {}, 0), 5)
   expect flea.energy == 4 and flea.practice == 0 and flea.measurement() is none
 }
+
+test "a saved flea is read only if its records are jumps that its own body has made" {
+  var flea = newborn()
+  first = flea.rehearse() else panic("it's fed")
+  saved = json.encode(flea)
+  expect json.try_decode<Flea>(saved) == flea
+
+  // With one point of practice, its poise could be one more than it was, but not two.
+  forged = each(
+    Jump { ..first, degrees: 1080 },
+    Jump { ..first, energy: 4 },
+    Jump { ..first, poise: first.poise + 2 },
+    Jump { ..first, poise: first.poise - 1 },
+  )
+  expect json.try_decode<Flea>(saved.replace(json.encode(first), json.encode(forged))) is none
+}
