@@ -1,10 +1,11 @@
 // The whole game: the fleas, the purse and the calendar. This file has the troupe's daily care.
 import json { Json }
 import ./acts { Act }
+import ./body { grow, most_practice }
 import ./casting { Part }
 import ./flea { Flea, FleaId, Origin }
 import ./genes
-import ./jump { Effort, Jump, full_energy }
+import ./jump { Effort, Jump, full_energy, leap }
 
 part nursery, evening
 
@@ -67,12 +68,63 @@ pub fn Circus.is_in_troupe(self, id: FleaId) -> Bool {
 // A jump, and who made it.
 pub data Attempt { flea: FleaId, jump: Jump }
 
+spec fn jumps_by(attempts: [Attempt], id: FleaId) -> Int {
+  attempts.count(attempt => attempt.flea == id)
+}
+
+// Each attempt is the jump of a flea's body and energy at that moment. Since the rehearsal began,
+// it has lost a drop and gained a point of practice for each of its earlier jumps.
+spec fn are_true_jumps(attempts: [Attempt], fleas: [Flea]) -> Bool {
+  every i, attempt in attempts {
+    attempt.flea < fleas.size
+      and is_true_jump(attempt.jump, fleas[attempt.flea], jumps_by(attempts[..i], attempt.flea))
+  }
+}
+
+spec fn is_true_jump(jump: Jump, flea: Flea, earlier: Int) -> Bool {
+  earlier >= 0
+    and jump.energy == flea.energy - earlier
+    and jump == leap(grow(flea.genome, min(flea.practice + earlier, most_practice)), jump.energy)
+}
+
+spec fn has_rehearsed_times(now: Flea, before: Flea, jumps: Int) -> Bool {
+  now.energy == before.energy - jumps
+    and now.practice == min(before.practice + jumps, most_practice)
+    and now.is_retired == before.is_retired
+    and (jumps > 0 or now == before)
+}
+
 // Each of these fleas jumps once, unless it's spent.
 pub fn Circus.rehearse(edit self, ids: [FleaId]) -> List<Attempt> {
   claim @purse == old @purse and @fleas.size == old @fleas.size
+  claim are_true_jumps(result, old @fleas)
+  claim every attempt in result { @fleas[attempt.flea].records.has(attempt.jump) }
+
+  // A flea in the troupe jumps as often as it's asked, until it's spent, and no other flea changes.
+  claim every id, before in old @fleas {
+    asked = if before.is_retired { 0 } else { ids.count(it => it == id) }
+    jumps_by(result, id) == min(asked, before.energy)
+      and has_rehearsed_times(@fleas[id], before, jumps_by(result, id))
+  }
 
   var attempts = List<Attempt>()
-  for id in ids {
+  for done, id in ids {
+    invariant @fleas.size == old @fleas.size
+    invariant every other, before in old @fleas {
+      asked = if before.is_retired { 0 } else { ids[..done].count(it => it == other) }
+      jumps_by(attempts, other) == min(asked, before.energy)
+    }
+
+    invariant every other, before in old @fleas {
+      has_rehearsed_times(@fleas[other], before, jumps_by(attempts, other))
+    }
+
+    invariant are_true_jumps(attempts, old @fleas)
+    invariant every attempt in attempts {
+      @fleas[attempt.flea].records.has(attempt.jump)
+        and attempt.jump.energy > @fleas[attempt.flea].energy
+    }
+
     if not @is_in_troupe(id) { continue }
     jump = @fleas[id].rehearse() else continue
     attempts.push(Attempt { flea: id, jump })

@@ -12,6 +12,13 @@ test "a rehearsal leaves out the spent, and anyone who isn't there" {
   expect circus.rehearse([2, 3, 99]).map(attempt => attempt.flea) == [2]
 }
 
+test "a rehearsal gives the jumps that were just made, each more tired than the last" {
+  var circus = with_stars([bell_ringer])
+  jumps =
+    circus.rehearse([0, 1, 0]).map(it => (Int(it.flea), Int(it.jump.energy), Int(it.jump.height)))
+  expect jumps == [(0, 5, 164), (1, 5, 102), (0, 4, 154)]
+}
+
 test "a feast costs a penny a drop" {
   var circus = Circus(1)
   _ = circus.rehearse([0, 0, 0, 1])

@@ -89,6 +89,15 @@ pub fn Flea.perform(edit self) -> Jump? {
 pub fn Flea.rehearse(edit self) -> Jump? {
   claim result == old @next_jump()
   claim if result is some(jump) { @records.has(jump) } else { identical(self, old self) }
+  claim if result is not none {
+    identical(self, Flea {
+      ..old self,
+      energy: old @energy - 1,
+      practice: min(old @practice + 1, most_practice),
+      records: @records,
+    })
+  }
+
   claim every record in @records { result == record or (old @records).has(record) }
   claim every record in old @records { record.energy == old @energy or @records.has(record) }
 
