@@ -10,3 +10,7 @@ test "an act's demands name everything that it's judged by" {
   expect demands(Act.pinhead.stunt()) == "15 cm high, 100° of poise, stick the landing"
   expect demands(Act.teacup.stunt()) == "34 cm long, no falling over"
 }
+
+test "turns are never rounded up to one that wasn't completed" {
+  for degrees in 0..=3600 { expect turns(degrees).starts_with("{degrees / 360}.") }
+}

@@ -1,6 +1,7 @@
 // The acts that the circus can put on.
 import json { Json }
 import ./genes { Gene }
+import ./jump { Jump }
 import ./stunt { Stunt }
 
 // Each of an act's players does the same stunt, at the same moment. Fees are in pence.
@@ -34,6 +35,23 @@ pub table Act.stunt(self) -> Stunt {
   :wheels   => Stunt { finish: :stuck, somersaults: 2, ceiling: 105 }
   :triple   => Stunt { finish: :stuck, somersaults: 3 }
   :dynasty  => Stunt { finish: :stuck, somersaults: 3 }
+}
+
+// This is what the owner asked for, in the jump's own numbers: three whole turns or more, and down
+// within its poise of upright.
+spec fn is_a_stuck_triple(jump: Jump) -> Bool {
+  past = jump.degrees % 360
+  jump.degrees >= 1080 and (past <= jump.poise or 360 - past <= jump.poise)
+}
+
+pub proof fn only_a_stuck_triple_will_do(jump: Jump) {
+  claim Act.triple.stunt().is_met_by(jump) == is_a_stuck_triple(jump)
+  claim Act.dynasty.stunt().is_met_by(jump) == is_a_stuck_triple(jump) and Act.dynasty.players == 3
+}
+
+// Whatever else an act asks for, its somersaults count only if they're stuck.
+pub proof fn no_stumbled_somersault_will_do(act: Act, jump: Jump) {
+  claim if act.stunt().somersaults > 0 and act.stunt().is_met_by(jump) { jump.landing() == :stuck }
 }
 
 // What has to happen before the ringmaster thinks of an act.

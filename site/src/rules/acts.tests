@@ -1,6 +1,6 @@
 import ./body { grow, most_practice }
 import ./genes { Genome }
-import ./jump { leap }
+import ./jump { Jump, leap }
 
 // The acts that some flea can do with full practice, trying all 6,561 mixes of the common genes on
 // top of the given rare ones, at every energy.
@@ -34,4 +34,13 @@ test "a rare gene is enough for the act that it opens" {
 test "Amber and Pillbug each lead to the triple" {
   gene = each(Gene.amber, Gene.pillbug)
   expect within_reach(Genome {}.with_copies(gene, 2)).has(:triple)
+}
+
+test "a triple that's stumbled, or one degree short, does for neither act that asks for one" {
+  stunt = each(Act.triple, Act.dynasty).stunt()
+  stuck = Jump { energy: 5, height: 200, distance: 300, degrees: 1120, poise: 40 }
+  stumbled = Jump { ..stuck, degrees: 1121 }
+  expect stunt.is_met_by(stuck) and stunt.is_met_by(Jump { ..stuck, degrees: 1080 })
+  expect stumbled.landing() == :stumbled and stunt.fault_in(stumbled) == :wrong_landing
+  expect stunt.fault_in(Jump { ..stuck, degrees: 1079 }) == :too_few_turns
 }

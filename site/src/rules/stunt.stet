@@ -40,7 +40,17 @@ pub fn Stunt.fault_in(self, jump: Jump) -> Fault? {
   none
 }
 
-pub fn Stunt.is_met_by(self, jump: Jump) -> Bool { @fault_in(jump) is none }
+pub fn Stunt.is_met_by(self, jump: Jump) -> Bool {
+  // A jump passes if it meets every demand, and for no other reason.
+  claim result
+    == (jump.degrees >= 360 * @somersaults
+      and @height <= jump.height <= (@ceiling else jump.height)
+      and jump.distance >= @distance
+      and jump.poise >= (@poise else jump.poise)
+      and @finish.is_met_by(jump))
+
+  @fault_in(jump) is none
+}
 
 fn Finish.is_met_by(self, jump: Jump) -> Bool {
   match self {

@@ -34,6 +34,30 @@ test "rare fleas reveal their acts, and a premiere earns a rosette" {
   expect poster(tab, 11).ends_with("★ Day 1, by Fritz")
 }
 
+test "the posters give every act's players, demands and fee" {
+  var circus = circus_of(all_stars)
+  _ = circus.rehearse(circus.troupe().map(flea => flea.id))
+  circus.ready_the_cast()
+  _ = circus.hold_show()
+  tab = open_circus(circus)
+  posters =
+    List.filled_by(12, i => text_of(tab, ".playbills li:nth-child({i + 1}) > :nth-child(-n+3)"))
+  expect posters == [
+    "The Pratfall | 1 flea: land upside down | 8p a night",
+    "The Matchbox Parade | 3 fleas: 8 cm high, no falling over | 12p a night",
+    "The Tumbling Twins | 2 fleas: 1 somersault, stick the landing | 16p a night",
+    "Ring the Bell | 1 flea: 16 cm high, any landing | 20p a night",
+    "The Teacup Leap | 1 flea: 34 cm long, no falling over | 24p a night",
+    "The Double | 1 flea: 2 somersaults, stick the landing | 40p a night",
+    "Angel on a Pinhead | 1 flea: 15 cm high, 100° of poise, stick the landing | 50p a night",
+    "Over the Moon | 1 flea: 23 cm high, stick the landing | 60p a night",
+    "The Channel Crossing | 1 flea: 65 cm long, stick the landing | 65p a night",
+    "The Catherine Wheels | 2 fleas: 2 somersaults, no higher than 10.5 cm, stick the landing | 70p a night",
+    "The Triple | 1 flea: 3 somersaults, stick the landing | 100p a night",
+    "The Flying Dynasty | 3 fleas: 3 somersaults, stick the landing | 250p a night",
+  ]
+}
+
 test "the ledger puts the most turns first, and leads to a flea's card" {
   tab = open_circus(circus_of([Genome {}, springy, Genome {}.with_copies(:amber, 1)]))
   tab.click("Ledger")
