@@ -38,6 +38,14 @@ pub type Circus {
       and every id, before in old @fleas { @fleas[id].genome == before.genome }
   }
 
+  // An act that has opened never shuts again, whoever retires.
+  claim every method {
+    every act: Act { @is_open(act) or not old @is_open(act) }
+  }
+
+  // Only a show can give an act its premiere, and nothing takes one away.
+  claim every method except [hold_show, note_premieres] { @premieres == old @premieres }
+
   // A flea that's kept never retires.
   claim every method {
     every id, before in old @fleas {

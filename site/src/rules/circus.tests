@@ -169,6 +169,26 @@ test "a rare flea opens its act by rehearsing, and not by being born" {
   expect Act.all.count(act => circus.is_open(act)) == 8 and circus.is_open(:moon)
 }
 
+test "each rare gene opens just its own act, which stays open when its last flea has retired" {
+  (gene, act) = each(
+    (genes.Gene.amber, Act.moon),
+    (genes.Gene.pillbug, Act.wheels),
+    (genes.Gene.velvet, Act.pinhead),
+    (genes.Gene.comet, Act.channel),
+  )
+  var circus = Circus { ..with_stars([genes.Genome {}.with_copies(gene, 1)]), purse: 1000 }
+  shut = Act.all.filter(it => not circus.is_open(it))
+  _ = circus.rehearse([0])
+  expect shut.filter(it => circus.is_open(it)) == [act]
+
+  while circus.is_in_troupe(0) {
+    _ = circus.hold_show()
+    circus.breed(1, 2)
+  }
+
+  expect shut.filter(it => circus.is_open(it)) == [act]
+}
+
 test "the ringmaster wants new acts first, and then the best paid" {
   staged = [Act.triple, :bell].map(act => Premiere { act, day: 1, fleas: [] })
   circus = Circus { ..Circus(1), premieres: staged }

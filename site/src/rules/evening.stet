@@ -14,12 +14,22 @@ pub fn Circus.premiere_of(self, act: Act) -> Premiere? {
   @premieres.first_where(premiere => premiere.act == act)
 }
 
-// A rare gene is discovered when a flea that has it first rehearses.
+spec fn Circus.has_staged(self, act: Act) -> Bool {
+  any premiere in @premieres { premiere.act == act }
+}
+
+// A rare gene is discovered when a flea that has it first rehearses, and stays so after it retires.
 pub fn Circus.has_discovered(self, gene: genes.Gene) -> Bool {
   @fleas.any(flea => flea.genome.copies(gene) > 0 and not flea.records.is_empty())
 }
 
 pub fn Circus.is_open(self, act: Act) -> Bool {
+  claim if act.opening() is :by_rare_gene(gene) {
+    result == any flea in @fleas { flea.genome.copies(gene) > 0 and flea.records.size > 0 }
+  }
+
+  claim if act == :dynasty { result == @has_staged(:triple) }
+
   match act.opening() {
     :from_the_start => true
     :by_rare_gene(gene) => @has_discovered(gene)
@@ -29,6 +39,8 @@ pub fn Circus.is_open(self, act: Act) -> Bool {
 
 // An act pays double until it has come off once.
 pub fn Circus.fee_for(self, act: Act) -> Int {
+  claim result == act.fee * if @has_staged(act) { 1 } else { 2 }
+
   if @premiere_of(act) is none { 2 * act.fee } else { act.fee }
 }
 
@@ -213,6 +225,13 @@ pub fn Circus.hold_show(edit self) -> Show {
     outcome.takings == if outcome.came_off() { old @fee_for(outcome.act) } else { 0 }
   }
 
+  // An act has its premiere when it first comes off, so it pays double only once.
+  claim every act: Act {
+    @has_staged(act)
+      == (old @has_staged(act)
+        or any outcome in result.outcomes { outcome.act == act and outcome.came_off() })
+  }
+
   // Each act that was cast is played once, by all of its cast and nobody else.
   claim every part in old @cast() {
     any outcome in result.outcomes { outcome.act == part.act }
@@ -306,6 +325,13 @@ fn Circus.judge(self, act: Act, performances: [Performance]) -> Outcome {
 }
 
 fn Circus.note_premieres(edit self, show: Show) {
+  claim identical(self, Circus { ..old self, premieres: @premieres })
+  claim every act: Act {
+    @has_staged(act)
+      == (old @has_staged(act)
+        or any outcome in show.outcomes { outcome.act == act and outcome.is_premiere })
+  }
+
   for outcome in show.outcomes {
     if not outcome.is_premiere { continue }
     fleas = outcome.players.map(player => player.flea)
