@@ -43,6 +43,12 @@ fn Circus.terms(self, price: Size, newcomers: Size, spared: [FleaId]) -> Terms {
     }
   }
 
+  // Just enough go for the newcomers to have beds.
+  claim if succeeds {
+    result.price == price
+      and result.leavers.size == max(@troupe().size + newcomers - troupe_limit, 0)
+  }
+
   if @purse < price { fail Refusal.too_poor }
   troupe = @troupe()
   excess = max(troupe.size + newcomers - troupe_limit, 0)
@@ -65,8 +71,18 @@ fn Circus.accept(edit self, terms: Terms) {
   for id in terms.leavers { @fleas[id].is_retired = true }
 }
 
+spec fn Circus.has_kept_carrier(self, gene: genes.Gene) -> Bool {
+  any flea in @fleas {
+    flea.is_kept and not flea.is_retired and flea.genome.copies(gene) > 0
+  }
+}
+
 // So that a rare gene isn't lost by an oversight, a newcomer is kept if no kept flea has it yet.
 fn Circus.newcomer(self, genome: genes.Genome, origin: Origin, generation: Int) -> Flea {
+  // Each rare gene that it has is in a kept flea, which is the newcomer if there's no other.
+  claim result.is_kept
+    == any gene in genes.rare_genes { genome.copies(gene) > 0 and not @has_kept_carrier(gene) }
+
   kept = @troupe().filter(other => other.is_kept)
   var newcomer = Flea(@fleas.size, genome, origin, generation, @day)
   newcomer.is_kept =
@@ -77,6 +93,17 @@ fn Circus.newcomer(self, genome: genes.Genome, origin: Origin, generation: Int) 
 pub fn Circus.breed(edit self, first: FleaId, second: FleaId) {
   claim if fails { identical(self, old self) } else { @fleas.size == old @fleas.size + clutch_size }
   claim if succeeds { @is_in_troupe(first) and @is_in_troupe(second) }
+
+  // Neither parent hatched today, and a flea can't be both of them.
+  claim if succeeds {
+    first != second
+      and not old @is_too_young(@fleas[first])
+      and not old @is_too_young(@fleas[second])
+  }
+
+  claim every id in old @fleas.size..@fleas.size {
+    @fleas[id].origin == :child(first, second) and @is_too_young(@fleas[id])
+  }
 
   // A child comes of its parents' genes and its own luck, and has none of their practice.
   claim every id in old @fleas.size..@fleas.size {
@@ -99,6 +126,10 @@ pub fn Circus.breed(edit self, first: FleaId, second: FleaId) {
 // A stray is an ordinary flea with one copy of whichever rare gene the troupe has least of.
 pub fn Circus.hire_stray(edit self, parents: [FleaId]) {
   claim if fails { identical(self, old self) } else { @purse == old @purse - stray_price }
+  claim if succeeds {
+    @fleas.size == old @fleas.size + 1 and not @fleas[old @fleas.size].genome.is_ordinary()
+  }
+
   claim every id in parents { @is_in_troupe(id) or not old @is_in_troupe(id) }
 
   terms = @stray_terms(parents)

@@ -1,0 +1,82 @@
+import ./genes { Gene, Genome }
+import ../helpers { all_stars, circus_of }
+
+fn carrying(rarities: [Gene]) -> Genome {
+  var genome = Genome {}
+  for gene in rarities { genome = genome.with_copies(gene, 1) }
+  genome
+}
+
+test "a flea that hatched today can't be either parent, and is a generation above its younger one" {
+  (first, second) = each((0, 12), (12, 0))
+  var circus = circus_of([], purse: 99)
+  circus.breed(0, 1)
+  expect circus.breed(first, second) fails Refusal.too_young(12)
+  _ = circus.hold_show()
+  circus.breed(first, second)
+  expect circus.fleas[16].generation == 3
+}
+
+test "a newcomer is kept if any one of its rare genes is in no kept flea" {
+  var circus = circus_of([carrying([:amber]), carrying([:comet])])
+  circus.set_kept(0, true)
+  kept = [carrying([]), carrying([:amber]), carrying([:comet]), carrying([:amber, :comet])].map(
+    genome => circus.newcomer(genome, :stray, 1).is_kept
+  )
+  expect kept == [false, false, true, true]
+}
+
+test "a stray brings back a rare gene that has retired" {
+  var circus = circus_of([carrying([:amber]), carrying([:pillbug])], purse: 90)
+  circus.fleas[0].is_retired = true
+  circus.hire_stray([])
+  expect genes.rare_genes.map(gene => Int(circus.fleas[12].genome.copies(gene))) == [1, 0, 0, 0]
+}
+
+// Who has to go, found one at a time: the oldest that has no part tonight, or else the oldest.
+fn leavers_by_hand(circus: Circus, newcomers: Int, parents: [FleaId]) -> List<FleaId>? {
+  players = circus.cast().map(part => part.flea)
+  var staying = circus.fleas.filter(flea => not flea.is_retired).map(flea => flea.id)
+  var leavers = List<FleaId>()
+  while staying.size + newcomers > 24 {
+    free = staying.filter(id => not circus.fleas[id].is_kept and not parents.has(id))
+    leaver = free.first_where(id => not players.has(id)) else try free.first()
+    staying.retain(id => id != leaver)
+    leavers.push(leaver)
+  }
+
+  leavers
+}
+
+fn retired(circus: Circus) -> List<FleaId> {
+  circus.fleas.filter(flea => flea.is_retired).map(flea => flea.id)
+}
+
+type Bed = Int where 0 <= it < 20
+
+test "a clutch or a stray retires the same fleas as a plain search, whoever is kept or cast" (
+  free: List<Bed>,
+  rehearsed: List<Bed>,
+  strays: Bed,
+  first: Bed,
+  second: Bed,
+  is_clutch: Bool,
+) {
+  var circus = circus_of(all_stars, purse: 1000)
+  for _ in 0..2 { circus.breed(9, 10) }
+  for _ in 0..strays % 5 { circus.hire_stray([]) }
+  _ = circus.hold_show()
+  _ = circus.rehearse(rehearsed.map(id => FleaId(id)))
+  for id in 0..20 { circus.set_kept(id, not free.has(id)) }
+
+  parents: List<FleaId> = [first, if second == first { (first + 1) % 20 } else { second }]
+  leavers = leavers_by_hand(circus, if is_clutch { 4 } else { 1 }, parents)
+  {
+    if is_clutch { circus.breed(parents[0], parents[1]) } else { circus.hire_stray(parents) }
+  } catch why {
+    expect why == :no_room and leavers is none
+    return
+  }
+
+  expect leavers.map(ids => ids.sorted()) == retired(circus)
+}
