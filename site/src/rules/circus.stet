@@ -46,6 +46,13 @@ pub type Circus {
   // Only a show can give an act its premiere, and nothing takes one away.
   claim every method except [hold_show, note_premieres] { @premieres == old @premieres }
 
+  // Records and practice come of rehearsal alone, so neither a show nor a meal adds to them.
+  claim every method except [rehearse] {
+    every id, before in old @fleas {
+      @fleas[id].records == before.records and @fleas[id].practice == before.practice
+    }
+  }
+
   // A flea that's kept never retires.
   claim every method {
     every id, before in old @fleas {

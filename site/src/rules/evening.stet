@@ -52,6 +52,12 @@ fn Circus.by_preference(self, acts: [Act]) -> List<Act> {
 }
 
 fn Circus.rehearsal_book(self) -> List<casting.Records> {
+  // He's shown all the records of everyone in the troupe, and no others.
+  claim result.size == @fleas.size
+  claim every id, flea in @fleas {
+    if flea.is_retired { result[id].is_empty() } else { result[id] == flea.records }
+  }
+
   @fleas.map(flea => if flea.is_retired { List<Jump>() } else { flea.records })
 }
 
@@ -341,6 +347,7 @@ fn Circus.note_premieres(edit self, show: Show) {
 
 fn Circus.sleep(edit self) {
   claim @day == old @day + 1 and @purse == old @purse
+  claim every id, before in old @fleas { @fleas[id].energy == min(before.energy + 2, 5) }
 
   for edit flea in @fleas { flea.set_energy(min(flea.energy + nights_rest, full_energy)) }
   @day += 1
