@@ -47,6 +47,19 @@ test "drilled and starved parents have the very same children as idle ones" (see
   expect drilled.fleas[12..] == idle.fleas[12..] and genomes(drilled) == genomes(idle)
 }
 
+test "each game has its own founders, and each child its own luck" {
+  expect genomes(Circus(1)) != genomes(Circus(2))
+  mixed = genes.Genome { counts: [1; 12] }
+  var children = List<genes.Genome>()
+  for seed in [u32(1), 2] {
+    var circus = Circus { ..with_stars([mixed, mixed]), seed }
+    circus.breed(0, 1)
+    children.extend(genomes(circus)[12..])
+  }
+
+  expect Set.of(children).size == 8
+}
+
 test "clutches get dearer through the day, and then the nursery shuts" {
   var circus = rich()
   for purse in [990, 970, 920] {

@@ -29,3 +29,19 @@ test "ordinary fleas differ, and have every common gene among them" {
     expect strangers.any(genome => genome.copies(gene) > 0) == not gene.is_rare
   }
 }
+
+// How many of 1,000 children get both of these genes from one parent, which has a copy of each.
+fn heirs_of(one: Gene, other: Gene, is_first: Bool) -> Int {
+  carrier = Genome {}.with_copies(one, 1).with_copies(other, 1)
+  (first, second) = if is_first { (carrier, Genome {}) } else { (Genome {}, carrier) }
+  children = List.filled_by(1000, luck => cross(first, second, luck))
+  children.count(child => child.copies(one) == 1 and child.copies(other) == 1)
+}
+
+test "each gene comes from either parent half the time, whether or not another one does" {
+  is_first = each(true, false)
+  for i, gene in Gene.all {
+    expect 440 < heirs_of(gene, gene, is_first) < 560
+    expect 200 < heirs_of(gene, Gene.all[(i + 1) % 12], is_first) < 300
+  }
+}
