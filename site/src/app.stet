@@ -13,6 +13,9 @@ import ./views/ring { Ring }
 import ./views/roster { Roster }
 import ./views/show { Evening }
 
+// A dynasty is thrown away only once the owner has said yes.
+claim before game.replace_the_circus() { dialog.confirm returned true }
+
 view Page() {
   <div class="circus light">
     <Marquee/>

@@ -66,7 +66,11 @@ pub action start_over() {
     decline: "Keep this one",
     is_destructive: true,
   )
-  if not is_sure { return }
+  if is_sure { replace_the_circus() }
+}
+
+// This is public only so that app.stet can claim when it's called.
+pub fn replace_the_circus() {
   @saved.set(Circus(new_seed()))
   (@chosen_id, @parent_ids) = (none, [])
   clear_the_ring()

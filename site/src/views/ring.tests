@@ -58,6 +58,15 @@ test "the wedge at the landing is as wide as the flea's poise" {
   expect inside.1 > inside.0 and outside.1 < outside.0
 }
 
+test "the ring shows the jumps that were just made, and not the fleas' best" {
+  // On five drops this flea sticks its single, and on its last drop it doesn't.
+  tab = open_circus(circus_of([Genome {}.with_copies(:tuck, 1)]))
+  tab.click("Rehearse everyone")
+  expect text_of(tab, ".caption") == "12 jumped, and 1 stuck the landing"
+  for _ in 0..4 { tab.click("Rehearse everyone") }
+  expect text_of(tab, ".caption") == "12 jumped, and 0 stuck the landing"
+}
+
 test "each flea in a rehearsal leaves its own arc, and the stuck landings are counted" {
   // Pip sprawls and the plain fleas stumble. Only Dot, with Velvet, has the poise to stick it.
   tab = open_circus(circus_of([springy, Genome {}.with_copies(:velvet, 1)]))
