@@ -123,21 +123,9 @@ pub fn Circus.rehearse(edit self, ids: [FleaId]) -> List<Attempt> {
   }
 
   var attempts = List<Attempt>()
-  for done, id in ids {
-    invariant @fleas.size == old @fleas.size
-    invariant every other, before in old @fleas {
-      asked = if before.is_retired { 0 } else { ids[..done].count(it => it == other) }
-      jumps_by(attempts, other) == min(asked, before.energy)
-    }
-
+  for id in ids {
     invariant every other, before in old @fleas {
       has_rehearsed_times(@fleas[other], before, jumps_by(attempts, other))
-    }
-
-    invariant are_true_jumps(attempts, old @fleas)
-    invariant every attempt in attempts {
-      @fleas[attempt.flea].records.has(attempt.jump)
-        and attempt.jump.energy > @fleas[attempt.flea].energy
     }
 
     if not @is_in_troupe(id) { continue }

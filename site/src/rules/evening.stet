@@ -124,10 +124,7 @@ proof fn same_books_give_the_same_cast(one: Circus, other: Circus) {
   require has_same_books(one, other)
   claim one.cast() == other.cast()
 
-  prove every gene: genes.Gene { one.has_discovered(gene) == other.has_discovered(gene) }
-  prove every act: Act { one.is_open(act) == other.is_open(act) }
   proof filter_same(Act.all, act => one.is_open(act), act => other.is_open(act))
-  prove identical(one.premieres, other.premieres)
   prove one.wanted_acts() == other.wanted_acts()
   prove one.rehearsal_book() == other.rehearsal_book()
 }
@@ -288,6 +285,11 @@ pub fn Circus.hold_show(edit self) -> Show {
   outcomes = running_order(cast).map(act => @judge(act, performances))
   prove every outcome in outcomes { has_its_cast(outcome, cast) } by {
     filtering_keeps_the_cast(cast, performances, outcome)
+  }
+
+  // Saying this of the performances spares the claim about each player's jump a long search.
+  prove every player in performances {
+    player.flea < old @fleas.size and player.jump == (old @fleas)[player.flea].next_jump()
   }
 
   proof one_part_means_one_place(cast, outcomes)

@@ -63,6 +63,8 @@ pub proof fn a_primed_flea_never_fails(flea: Flea, stunt: Stunt) {
   claim if flea.is_primed_for(stunt) { flea.next_jump() is some(jump) and stunt.is_met_by(jump) }
 
   if flea.energy == 0 { return }
+
+  // The record was made with some earlier amount of practice, and more practice loses no stunt.
   prove every then in 0..=flea.practice {
     if stunt.is_met_by(leap(grow(flea.genome, then), flea.energy)) {
       stunt.is_met_by(leap(flea.body(), flea.energy))
