@@ -167,7 +167,13 @@ pub fn Performance.came_off(self) -> Bool { @jump is some(jump) and @act.stunt()
 
 pub data Outcome { act: Act, players: List<Performance>, takings: Int, is_premiere: Bool }
 
-pub fn Outcome.came_off(self) -> Bool { @players.all(player => player.came_off()) }
+pub fn Outcome.came_off(self) -> Bool {
+  claim result == every player in @players {
+    player.jump is some(jump) and player.act.stunt().is_met_by(jump)
+  }
+
+  @players.all(player => player.came_off())
+}
 
 pub data Show { day: Size, outcomes: List<Outcome> }
 
@@ -204,6 +210,10 @@ spec fn has_its_cast(outcome: Outcome, cast: [Part]) -> Bool {
     })
 }
 
+spec fn is_next_jump(player: Performance, fleas: [Flea]) -> Bool {
+  player.flea < fleas.size and player.jump == fleas[player.flea].next_jump()
+}
+
 proof fn filtering_keeps_the_cast(cast: [Part], performances: [Performance], outcome: Outcome) {
   require casting.has_one_part_each(cast)
   require performances.size == cast.size
@@ -224,6 +234,7 @@ proof fn one_part_means_one_place(cast: [Part], outcomes: [Outcome]) {
 // Plays the show, takes the money, and moves on to the next morning.
 pub fn Circus.hold_show(edit self) -> Show {
   claim @purse == old @purse + result.takings() and @day == old @day + 1
+  claim @purse == old @purse + gate_money + result.outcomes.sum(outcome => outcome.takings)
   claim every outcome in result.outcomes {
     outcome.takings == if outcome.came_off() { old @fee_for(outcome.act) } else { 0 }
   }
@@ -247,13 +258,16 @@ pub fn Circus.hold_show(edit self) -> Show {
 
   // Each player jumps as its own body and energy say.
   claim every outcome in result.outcomes {
-    every player in outcome.players { player.jump == (old @fleas)[player.flea].next_jump() }
+    every player in outcome.players { is_next_jump(player, old @fleas) }
   }
 
   // The records can be trusted: a player on the energy of a good rehearsal never fails.
   claim every outcome in result.outcomes {
     every player in outcome.players {
-      if (old @fleas)[player.flea].is_primed_for(player.act.stunt()) { player.came_off() }
+      if (old @fleas).get(player.flea) is some(before)
+          and before.is_primed_for(player.act.stunt()) {
+        player.came_off()
+      }
     }
   }
 
@@ -287,11 +301,8 @@ pub fn Circus.hold_show(edit self) -> Show {
     filtering_keeps_the_cast(cast, performances, outcome)
   }
 
-  // Saying this of the performances spares the claim about each player's jump a long search.
-  prove every player in performances {
-    player.flea < old @fleas.size and player.jump == (old @fleas)[player.flea].next_jump()
-  }
-
+  // Saying this of the performances spares the claims about each player a long search.
+  prove every player in performances { is_next_jump(player, old @fleas) }
   proof one_part_means_one_place(cast, outcomes)
   show = Show { day: @day, outcomes }
   @note_premieres(show)
@@ -324,6 +335,8 @@ fn Circus.perform(edit self, cast: [Part]) -> List<Performance> {
 
 // An act is paid only if every one of its players brings it off.
 fn Circus.judge(self, act: Act, performances: [Performance]) -> Outcome {
+  claim result.act == act and every player in result.players { performances.has(player) }
+
   players = performances.filter(player => player.act == act)
   if not players.all(player => player.came_off()) {
     return Outcome { act, players, takings: 0, is_premiere: false }

@@ -77,6 +77,10 @@ spec fn Circus.has_kept_carrier(self, gene: genes.Gene) -> Bool {
   }
 }
 
+spec fn Circus.keeps_the_rarities_of(self, flea: Flea) -> Bool {
+  every gene in genes.rare_genes { flea.genome.copies(gene) == 0 or @has_kept_carrier(gene) }
+}
+
 // So that a rare gene isn't lost by an oversight, a newcomer is kept if no kept flea has it yet.
 fn Circus.newcomer(self, genome: genes.Genome, origin: Origin, generation: Int) -> Flea {
   // Each rare gene that it has is in a kept flea, which is the newcomer if there's no other.
@@ -96,14 +100,16 @@ pub fn Circus.breed(edit self, first: FleaId, second: FleaId) {
 
   // Neither parent hatched today, and a flea can't be both of them.
   claim if succeeds {
-    first != second
-      and not old @is_too_young(@fleas[first])
-      and not old @is_too_young(@fleas[second])
+    first != second and every id in [first, second] {
+      @fleas[id].origin is :founder | :stray or @fleas[id].joined_on != @day
+    }
   }
 
   claim every id in old @fleas.size..@fleas.size {
-    @fleas[id].origin == :child(first, second) and @is_too_young(@fleas[id])
+    @fleas[id].origin == :child(first, second) and @fleas[id].joined_on == @day
   }
+
+  claim every id in old @fleas.size..@fleas.size { @keeps_the_rarities_of(@fleas[id]) }
 
   // A child comes of its parents' genes and its own luck, and has none of their practice.
   claim every id in old @fleas.size..@fleas.size {
@@ -130,6 +136,7 @@ pub fn Circus.hire_stray(edit self, parents: [FleaId]) {
     @fleas.size == old @fleas.size + 1 and not @fleas[old @fleas.size].genome.is_ordinary()
   }
 
+  claim if succeeds { @keeps_the_rarities_of(@fleas[old @fleas.size]) }
   claim every id in parents { @is_in_troupe(id) or not old @is_in_troupe(id) }
 
   terms = @stray_terms(parents)
