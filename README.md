@@ -34,29 +34,40 @@ There are twelve acts, and the last needs three triples at once. The game is sav
 
 ## The rules that it keeps
 
-The rules are in site/src/rules, which has no vars or views.
+The rules are in site/src/rules, which has no vars or views. A proof is about calls that return, so it
+doesn't rule out a panic.
 
 **Every jump follows from the flea's body and present energy.**
 - Proved: the jump that a flea makes, in rehearsal or in the show, is one fixed function of its body
   and its energy then. A flea with no energy doesn't jump.
-- Proved: a body that does a stunt at some energy still does it at that energy after more practice.
-- Only tested: the numbers in that function, how genes and practice make a body, and that
-  a readied cast never fails.
+- Proved: a rehearsal gives the page just the jumps that were made, and writes each in its flea's
+  records. Every flea in the troupe that's asked jumps unless it's spent, and no other flea changes.
+- Proved: each of a flea's records is a jump that its own body made, with no more practice than it has
+  now. Only rehearsal changes records or practice.
+- Proved: a player that goes on with the energy of a good record brings off its stunt, however much it
+  has practiced since. *Ready the cast* leaves the cast as it was, and brings each player to such an
+  energy, unless what's left in the purse couldn't fill that player up.
+- Only tested: the numbers in that function, how genes and practice make a body, and, in readying the
+  cast, which energy is chosen, what it costs and who comes first.
 
 **Only completed turns count as somersaults.**
-- Proved: the count is the number of whole 360s that were turned, and a jump with fewer than a stunt
-  asks for never passes it.
-- Proved: an act is paid its fee if all its players' jumps pass its stunt, and otherwise nothing. It's
-  never paid if any of them is short of a turn.
-- Only tested: the fees, the stunts' other demands, and that the page never rounds 2.99 up to 3.
+- Proved: the count is the number of whole 360s that were turned. A jump passes a stunt if it meets
+  every demand, and not otherwise, so one that's short of a turn never does.
+- Proved: The Triple and The Flying Dynasty pass just the jumps that complete three turns or more and
+  stick the landing. No act that asks for somersaults passes a stumble.
+- Proved: an act is paid its fee if the jumps of everyone who was cast for it pass its stunt, and
+  otherwise nothing. The fee is double until the act has come off once, and never after.
+- Only tested: the fees, what the other acts demand, where a stumble becomes a fall, and that the page
+  never rounds 2.99 up to 3.
 
 **The ringmaster casts from rehearsal records, and never uses one flea in two places at once.** Here
 a flea gets only one part in a whole evening.
-- Proved: every player is in the troupe and has a record that passes its stunt, no flea has two parts,
-  and an act is cast in full or not at all.
-- Proved: everyone who plays in an act was cast for it, and no flea plays in two acts.
-- Only tested: that he takes every act that he could, in his order of preference. That's compared
-  with a search of every casting.
+- Proved: every player is in the troupe and has a record that passes its stunt, and no flea has two
+  parts. An act is cast in full or not at all, and only if it's open.
+- Proved: each act that was cast is played once, by all of its cast and nobody else. No flea is in two
+  acts, or twice in one.
+- Only tested: that he casts anything at all. He takes every act that he could, up to four, in his order
+  of preference, and for the first six acts that's compared with a search of every casting.
 
 **Rehearsal never changes what a flea passes on.** It adds a little balance to the flea itself.
 - Proved: nothing that can be done in a game changes any flea's genes.
@@ -64,15 +75,36 @@ a flea gets only one part in a whole evening.
   and it hatches with no practice.
 - Proved: a mutation can only add a copy of a rare gene. Apart from that, a child has nothing that its
   parents couldn't give it, and it never misses a gene that a parent has twice.
-- Only tested: the odds of inheritance and of mutation.
+- Only tested: the odds of inheritance and of mutation, and that each gene changes several things.
 
-**Rare fleas open the way to new acts.** This is only tested, though on all 6,561 ordinary genomes at
-every energy: none of them can do the triple, or any act that a rare gene opens. Another test plays
-twenty games with a simple strategy, and lands the triple in each within 4 to 30 days.
+**Rare fleas open the way to new acts.**
+- Proved: an act that waits for a rare gene is open just when a flea with that gene has rehearsed, and
+  The Flying Dynasty just when The Triple has come off. An open act never shuts, whoever retires.
+- Proved: the twelve founders have no rare gene, and a hired stray always has one.
+- Only tested: which gene opens which act, and that no ordinary flea can do the triple or any act that
+  a rare gene opens. That's tried on all 6,561 ordinary genomes, at every energy and full practice.
+  Another test plays twenty games with a simple strategy, and lands the triple in each within 4 to 30
+  days.
 
-Nothing is proved about what the page shows. Page tests read back its figures and lists, and some
-pixels of the ring and the cloud. The show's scenery is run by a test but was checked only by eye,
-and nobody has listened to the sound.
+**Parents and kept fleas never retire to make room.**
+- Proved: a kept flea never retires. A clutch retires neither of its parents, and a stray retires none
+  of the fleas that it's told are the parents. A refused purchase changes nothing.
+- Proved: a clutch's parents are two fleas in the troupe, and neither hatched that day. After a
+  purchase, each rare gene that a newcomer has is in some kept flea in the troupe.
+- Only tested: that the page passes on the parents that you've picked, that a fair purchase goes
+  through, that no more newcomers are kept than that takes, and that the oldest go first, the cast last
+  and the troupe stays within 24. Who retires is compared with a plain search.
+- Picks aren't saved. A reload or a show clears them, and one tab doesn't know of another's.
+
+**Checked at run time.** A saved game is checked whenever it's read. If a flea is out of its place,
+comes before its parents, or has a record that its body couldn't have made, the page says that the
+save couldn't be read and starts a new circus. So a change to how genes make a body, or how a body
+jumps, needs an upgrade for old saves, and `stet check` stops until that's settled.
+
+**The page.** It's proved, on Stet's experimental model of a page, that the step which replaces your
+circus comes only after a yes in a dialog. Nothing is proved about what the page shows. Page tests read
+back its figures and lists, and some pixels of the ring and the cloud. The show's scenery is run by a
+test but was checked only by eye, and nobody has listened to the sound.
 
 ## The code
 
