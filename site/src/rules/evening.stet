@@ -296,7 +296,15 @@ pub fn Circus.hold_show(edit self) -> Show {
   }
 
   performances = @perform(cast)
-  outcomes = running_order(cast).map(act => @judge(act, performances))
+  acts = running_order(cast)
+  outcomes = acts.map(act => @judge(act, performances))
+
+  // These two steps find each part's outcome for the prover, which is slow to do so by itself.
+  prove every i, act in acts { outcomes[i].act == act }
+  prove every part in cast {
+    any outcome in outcomes { outcome.act == part.act }
+  }
+
   prove every outcome in outcomes { has_its_cast(outcome, cast) } by {
     filtering_keeps_the_cast(cast, performances, outcome)
   }
