@@ -54,6 +54,23 @@ test "the forecast spans the pair's possible children, and warns of a pure line"
   expect tab.has_text(css(".forecast"), "much alike")
 }
 
+test "two carriers of a rare gene in a pure line aren't told that they have nothing to give" {
+  // Each turns 2.60 times. A child with no Pillbug turns 780°, and one with two sticks a triple.
+  carrier = Genome { counts: [2, 2, 0, 2, 2, 0, 2, 2, 0, 1, 0, 0] }
+  tab = open_circus(circus_of([carrier, carrier]))
+  pick_parent(tab, "Pip")
+  pick_parent(tab, "Dot")
+  expect text_of(tab, ".forecast")
+    == "Most children should make 2.16 to 3.08 turns, with 39° to 46° of poise."
+}
+
+test "a cross of two pure lines is forecast, and isn't told to cross with another line" {
+  tab = open_circus(circus_of([springy]))
+  pick_parent(tab, "Pip")
+  pick_parent(tab, "Dot")
+  expect text_of(tab, ".forecast") == "Most children should make 1.12 turns, with 56° of poise."
+}
+
 test "the nursery says why it won't breed" {
   tab = paired(purse: 29)
   hatch(tab)
