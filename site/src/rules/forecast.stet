@@ -1,6 +1,6 @@
 // What a pair of fleas can be expected to have.
 import ./body { grow }
-import ./genes { Genome, cross }
+import ./genes { Gene, Genome, cross }
 import ./jump { Jump, full_energy, leap }
 
 const imagined_children = 100
@@ -21,7 +21,16 @@ pub fn usual_range(jumps: [Jump], measure: fn(Jump) -> Int) -> (Int, Int) {
 }
 
 // A pair like this has nothing new to give, and its line needs crossing with another.
-pub fn has_bred_true(jumps: [Jump]) -> Bool { Set.of(jumps).size <= 3 }
+pub fn has_bred_true(first: Genome, second: Genome) -> Bool {
+  // Short of a mutation, every child that they could have is a copy of them both.
+  claim if result {
+    every luck: Int {
+      cross(first, second, luck) == first and cross(first, second, luck) == second
+    }
+  }
+
+  Set.of(imagine(first, second)).size <= 3
+}
 
 test "the usual range leaves out the extremes" {
   jumps =
@@ -29,7 +38,22 @@ test "the usual range leaves out the extremes" {
   expect usual_range(jumps, jump => jump.height) == (2, 17)
 }
 
-test "two pure lines have bred true, and two mixed ones haven't" {
-  (pure, mixed) = (Genome { counts: [2; 12] }, Genome { counts: [1; 12] })
-  expect has_bred_true(imagine(pure, Genome {})) and not has_bred_true(imagine(mixed, mixed))
+test "a pair has bred true just when none of its children differs from either parent" (
+  has_twice: [Bool; 12],
+) {
+  var line = Genome {}
+  for i, is_there in has_twice {
+    line.counts[i] = if is_there { 2 } else { 0 }
+  }
+
+  // The pair are of one pure line, apart from any number of copies of any one gene.
+  for gene in Gene.all {
+    for mine in 0..=2 {
+      for yours in 0..=2 {
+        (one, other) = (line.with_copies(gene, mine), line.with_copies(gene, yours))
+        children = List.filled_by(30, luck => cross(one, other, luck))
+        expect has_bred_true(one, other) == children.all(child => child == one and child == other)
+      }
+    }
+  }
 }

@@ -34,8 +34,8 @@ fn explain(offer: Offer) -> Text {
   }
 }
 
-fn describe_children(jumps: [Jump]) -> Text {
-  if has_bred_true(jumps) {
+fn describe_children(first: Flea, second: Flea, jumps: [Jump]) -> Text {
+  if has_bred_true(first.genome, second.genome) {
     return "Their children would be much alike. For something new, cross one with another line."
   }
 
@@ -64,8 +64,8 @@ pub view Nursery() {
       <span aria-hidden="true">"×"</span>
       <Parent flea={game.parents.get(1)}/>
     </div>
-    if not game.prospects.is_empty() {
-      <p class="forecast">{describe_children(game.prospects)}</p>
+    if game.parents is [first, second] {
+      <p class="forecast">{describe_children(first, second, game.prospects)}</p>
     }
     if not @note.is_empty() { <p class="hint terms">{@note}</p> }
     <div class="buttons">
