@@ -75,7 +75,10 @@ a flea gets only one part in a whole evening.
   and it hatches with no practice.
 - Proved: a mutation can only add a copy of a rare gene. Apart from that, a child has nothing that its
   parents couldn't give it, and it never misses a gene that a parent has twice.
-- Only tested: the odds of inheritance and of mutation, and that each gene changes several things.
+- Proved: the nursery's test for a line that needs crossing passes a pair only if, mutations apart,
+  every child would be a copy of them both.
+- Only tested: the odds of inheritance and of mutation, that each gene changes several things, and the
+  rest of the nursery's forecast.
 
 **Rare fleas open the way to new acts.**
 - Proved: an act that waits for a rare gene is open just when a flea with that gene has rehearsed, and

@@ -21,6 +21,10 @@ pub fn signed(number: Int) -> Text {
   if number < 0 { "−{-number}" } else { "+{number}" }
 }
 
+pub fn span(low: Str, high: Str) -> Text {
+  if low == high { low } else { "{low} to {high}" }
+}
+
 pub fn somersaults(jump: Jump) -> Text {
   if jump.somersaults() == 0 { "no somersault" } else { jump.somersaults().with_noun("somersault") }
 }

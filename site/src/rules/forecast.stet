@@ -29,7 +29,7 @@ pub fn has_bred_true(first: Genome, second: Genome) -> Bool {
     }
   }
 
-  Set.of(imagine(first, second)).size <= 3
+  first == second and not first.counts.has(1)
 }
 
 test "the usual range leaves out the extremes" {

@@ -41,8 +41,8 @@ fn describe_children(first: Flea, second: Flea, jumps: [Jump]) -> Text {
 
   (fewest, most) = usual_range(jumps, jump => jump.degrees)
   (least, best) = usual_range(jumps, jump => jump.poise)
-  "Most children should make {words.turns(fewest)} to {words.turns(most)} turns, "
-    + "with {words.angle(least)} to {words.angle(best)} of poise."
+  "Most children should make {words.span(words.turns(fewest), words.turns(most))} turns, "
+    + "with {words.span(words.angle(least), words.angle(best))} of poise."
 }
 
 pub view Nursery() {
