@@ -56,6 +56,37 @@ test "a cue is the nearest energy with a good record, and the cheaper of two tha
   expect cues == [3, 3, 3, 3, 3, 5]
 }
 
+fn takings_by_act(edit circus: Circus) -> List<(Act, Int)> {
+  circus.hold_show().outcomes.map(outcome => (outcome.act, outcome.takings))
+}
+
+test "the last penny readies an act that it can pay for, and not half of a better one" {
+  var circus = circus_of(all_stars, purse: 1)
+  _ = circus.rehearse([3, 4, 5])
+  circus.ready_the_cast()
+  expect takings_by_act(edit circus) == [(:moon, 120), (:wheels, 0)]
+}
+
+test "the last penny goes to the act that pays most tonight, which may be a premiere" {
+  var circus = circus_of(all_stars, purse: 1)
+  circus.premieres = [Act.double, :triple].map(act => Premiere { act, day: 1, fleas: [0] })
+  _ = circus.rehearse([0, 5])
+  circus.ready_the_cast()
+  expect takings_by_act(edit circus) == [(:moon, 120), (:triple, 0)]
+}
+
+// It sticks a double on five drops or on one, and on nothing in between.
+const in_and_out = genes.Genome { counts: [2, 0, 1, 0, 2, 0, 1, 2, 1, 2, 1, 0] }
+
+test "with no money, a player is exercised down to a good record that's further off" {
+  var circus = circus_of([in_and_out], purse: 4)
+  _ = circus.rehearse([0, 0, 0, 0, 0])
+  circus.feast()
+  expect circus.purse == 0 and circus.fleas[0].energy == 4
+  circus.ready_the_cast()
+  expect takings_by_act(edit circus) == [(:double, 80)]
+}
+
 test "a kept flea and a stray are cast like any other" {
   var circus = circus_of([springy], purse: 90)
   circus.hire_stray([])
