@@ -94,6 +94,11 @@ pub fn Circus.cue_for(self, part: Part) -> Effort {
     record.energy == result and part.act.stunt().is_met_by(record)
   }
 
+  // No good record would take fewer drops to reach.
+  claim every record in @fleas[part.flea].records {
+    if part.act.stunt().is_met_by(record) { result <= max(record.energy, @fleas[part.flea].energy) }
+  }
+
   flea = @fleas[part.flea]
   good = flea.records.filter(jump => part.act.stunt().is_met_by(jump)).map(jump => jump.energy)
   good.min_by(energy => ((Int(energy) - flea.energy).abs(), energy))
@@ -108,6 +113,18 @@ pub fn Circus.is_on_cue(self, part: Part) -> Bool {
 
 pub fn Circus.price_of_cue(self, part: Part) -> Int {
   max(Int(@cue_for(part)) - @fleas[part.flea].energy, 0) * drop_price
+}
+
+// What it costs to bring all of an act's players to their cues.
+pub fn Circus.price_of_act(self, cast: [Part], act: Act) -> Int {
+  cast.filter(part => part.act == act).sum(part => @price_of_cue(part))
+}
+
+// Each of the act's players is on the energy of a good record, so it can't fail.
+spec fn Circus.is_sure_of(self, cast: [Part], act: Act) -> Bool {
+  every part in cast {
+    part.act != act or @fleas[part.flea].is_primed_for(act.stunt())
+  }
 }
 
 // All that the ringmaster goes by is the same in both.
@@ -140,6 +157,17 @@ spec fn Circus.has_seen_to(self, part: Part) -> Bool {
 pub fn Circus.ready_the_cast(edit self) {
   claim @cast() == old @cast() and @purse <= old @purse
   claim every part in old @cast() { @has_seen_to(part) }
+
+  // An act is left in doubt only if what's left in the purse couldn't make it sure.
+  claim every part in old @cast() {
+    @is_sure_of(old @cast(), part.act) or @purse < @price_of_act(old @cast(), part.act)
+  }
+
+  // No flea is fed or exercised for an act that's still left in doubt.
+  claim every id, before in old @fleas {
+    @fleas[id] == before
+      or any part in old @cast() { part.flea == id and @is_sure_of(old @cast(), part.act) }
+  }
 
   best_first = @cast().sorted_by(part => -part.act.fee)
   prove every a in best_first {

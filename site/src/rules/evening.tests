@@ -87,6 +87,51 @@ test "with no money, a player is exercised down to a good record that's further 
   expect takings_by_act(edit circus) == [(:double, 80)]
 }
 
+type Drops = Int where 0 <= it <= 5
+
+fn drops_fed(before: Circus, after: Circus, players: [Part]) -> Int {
+  players.sum(part => max(after.fleas[part.flea].energy - before.fleas[part.flea].energy, 0))
+}
+
+// The fewest drops that would bring each player to a good record.
+fn drops_needed(circus: Circus, players: [Part]) -> Int {
+  players.sum(part => {
+    flea = circus.fleas[part.flea]
+    good = flea.records.filter(jump => part.act.stunt().is_met_by(jump))
+    good.map(jump => max(Int(jump.energy) - flea.energy, 0)).min() else panic("it has no record")
+  })
+}
+
+test "readying pays a penny a drop, and no act goes short for one that pays less tonight" (
+  rehearsals: [Drops; 12],
+  energies: [Drops; 12],
+  is_staged: [Bool; 12],
+  purse: Drops,
+) {
+  var circus = circus_of(all_stars + [in_and_out], purse: purse)
+  for id in 0..12 {
+    _ = circus.rehearse(List.filled(rehearsals[id], id))
+    circus.fleas[id].set_energy(energies[id])
+    if is_staged[id] {
+      circus.premieres.push(Premiere { act: Act.all[id], day: 1, fleas: [] })
+    }
+  }
+
+  (before, cast) = (copy circus, circus.cast())
+  circus.ready_the_cast()
+  expect before.purse - circus.purse == drops_fed(before, circus, cast)
+  for act in running_order(cast) {
+    players = cast.filter(part => part.act == act)
+    lesser = cast.filter(part => before.fee_for(part.act) < before.fee_for(act))
+    if players.all(part => circus.is_on_cue(part)) {
+      expect drops_fed(before, circus, players) == drops_needed(before, players)
+    } else {
+      expect drops_fed(before, circus, players) == 0
+      expect drops_needed(before, players) > circus.purse + drops_fed(before, circus, lesser)
+    }
+  }
+}
+
 test "a kept flea and a stray are cast like any other" {
   var circus = circus_of([springy], purse: 90)
   circus.hire_stray([])
