@@ -28,7 +28,8 @@ The ringmaster says what to do next, at the top of the page. A day goes like thi
    a stray, and a newcomer is kept for you if no kept flea has its rare gene.
 4. **Put on the show.** The ringmaster casts up to four acts, new ones first and then the best paid.
    *Ready the cast* brings each player to an energy at which it has done its stunt. An act pays only
-   if all its players bring it off, and pays double the first time.
+   if all its players bring it off, and pays double the first time. So a short purse readies whole
+   acts, starting with those that pay most tonight.
 
 There are twelve acts, and the last needs three triples at once. The game is saved in the browser.
 
@@ -45,10 +46,12 @@ doesn't rule out a panic.
 - Proved: each of a flea's records is a jump that its own body made, with no more practice than it has
   now. Only rehearsal changes records or practice.
 - Proved: a player that goes on with the energy of a good record brings off its stunt, however much it
-  has practiced since. *Ready the cast* leaves the cast as it was, and brings each player to such an
-  energy, unless what's left in the purse couldn't fill that player up.
+  has practiced since.
+- Proved: *Ready the cast* leaves the cast as it was. It brings all of an act's players to such an
+  energy, unless what's left in the purse couldn't buy the fewest drops that would do that, and then
+  it leaves them as they were.
 - Only tested: the numbers in that function, how genes and practice make a body, and, in readying the
-  cast, which energy is chosen, what it costs and who comes first.
+  cast, that just those drops are paid for and which act comes first.
 
 **Only completed turns count as somersaults.**
 - Proved: the count is the number of whole 360s that were turned. A jump passes a stunt if it meets

@@ -88,7 +88,8 @@ pub fn running_order(cast: [Part]) -> List<Act> {
   Act.all.filter(act => cast.any(part => part.act == act))
 }
 
-// Of the levels of energy at which a flea has done its stunt, the nearest to what it has now.
+// Of the levels of energy at which a flea has done its stunt, the cheapest to reach, and then the
+// nearest to what it has now.
 pub fn Circus.cue_for(self, part: Part) -> Effort {
   claim any record in @fleas[part.flea].records {
     record.energy == result and part.act.stunt().is_met_by(record)
@@ -101,7 +102,7 @@ pub fn Circus.cue_for(self, part: Part) -> Effort {
 
   flea = @fleas[part.flea]
   good = flea.records.filter(jump => part.act.stunt().is_met_by(jump)).map(jump => jump.energy)
-  good.min_by(energy => ((Int(energy) - flea.energy).abs(), energy))
+  good.min_by(energy => (energy > flea.energy, (Int(energy) - flea.energy).abs()))
     else panic("a flea was cast without a record")
 }
 
@@ -111,12 +112,27 @@ pub fn Circus.is_on_cue(self, part: Part) -> Bool {
   @fleas[part.flea].energy == @cue_for(part)
 }
 
+// The price of the fewest drops that would bring a player to the energy of a good record.
+spec fn least_price(part: Part, fleas: [Flea]) -> Int {
+  flea = fleas.get(part.flea) else return 0
+  good = flea.records.filter(jump => part.act.stunt().is_met_by(jump))
+  max((good.map(jump => Int(jump.energy)).min() else 0) - flea.energy, 0) * drop_price
+}
+
+spec fn least_price_of_act(cast: [Part], act: Act, fleas: [Flea]) -> Int {
+  cast.filter(part => part.act == act).sum(part => least_price(part, fleas))
+}
+
 pub fn Circus.price_of_cue(self, part: Part) -> Int {
+  claim result == least_price(part, @fleas)
+
   max(Int(@cue_for(part)) - @fleas[part.flea].energy, 0) * drop_price
 }
 
 // What it costs to bring all of an act's players to their cues.
 pub fn Circus.price_of_act(self, cast: [Part], act: Act) -> Int {
+  claim result == least_price_of_act(cast, act, @fleas)
+
   cast.filter(part => part.act == act).sum(part => @price_of_cue(part))
 }
 
@@ -146,21 +162,26 @@ proof fn same_books_give_the_same_cast(one: Circus, other: Circus) {
   prove one.rehearsal_book() == other.rehearsal_book()
 }
 
-// A player is left unready only if there isn't the money to fill it up.
-spec fn Circus.has_seen_to(self, part: Part) -> Bool {
-  flea = @fleas[part.flea]
-  flea.is_primed_for(part.act.stunt()) or @purse < (full_energy - flea.energy) * drop_price
+proof fn same_players_cost_the_same(cast: [Part], act: Act, one: [Flea], other: [Flea]) {
+  require every part in cast {
+    part.act != act or one.get(part.flea) == other.get(part.flea)
+  }
+
+  claim least_price_of_act(cast, act, one) == least_price_of_act(cast, act, other)
+
+  players = cast.filter(part => part.act == act)
+  proof sum_same(players, part => least_price(part, one), part => least_price(part, other))
 }
 
-// Brings each player to its cue, with a meal or a turn on the treadmill. If the money won't stretch
-// to everyone, the best acts come first.
+// Readies the cast an act at a time, since an act pays only if all its players bring it off. If the
+// money won't stretch to them all, those that pay most tonight come first.
 pub fn Circus.ready_the_cast(edit self) {
   claim @cast() == old @cast() and @purse <= old @purse
-  claim every part in old @cast() { @has_seen_to(part) }
 
   // An act is left in doubt only if what's left in the purse couldn't make it sure.
   claim every part in old @cast() {
-    @is_sure_of(old @cast(), part.act) or @purse < @price_of_act(old @cast(), part.act)
+    @is_sure_of(old @cast(), part.act)
+      or @purse < least_price_of_act(old @cast(), part.act, old @fleas)
   }
 
   // No flea is fed or exercised for an act that's still left in doubt.
@@ -169,23 +190,52 @@ pub fn Circus.ready_the_cast(edit self) {
       or any part in old @cast() { part.flea == id and @is_sure_of(old @cast(), part.act) }
   }
 
-  best_first = @cast().sorted_by(part => -part.act.fee)
-  prove every a in best_first {
-    every b in best_first { a.flea != b.flea or a == b }
-  }
-
-  for done, part in best_first {
+  cast = @cast()
+  best_first = running_order(cast).sorted_by(act => -@fee_for(act))
+  for done, act in best_first {
     invariant has_same_books(self, old self) and @purse <= old @purse
-    invariant every i in 0..done { @has_seen_to(best_first[i]) }
+    invariant every i in 0..done {
+      @is_sure_of(cast, best_first[i])
+        or @purse < least_price_of_act(cast, best_first[i], old @fleas)
+    }
 
-    price = @price_of_cue(part)
-    if price > @purse { continue }
-    cue = @cue_for(part)
-    @purse -= price
-    @fleas[part.flea].set_energy(cue)
+    invariant every id, before in old @fleas {
+      @fleas[id] == before or any part in cast { part.flea == id and @is_sure_of(cast, part.act) }
+    }
+
+    prove @is_sure_of(cast, act)
+        or least_price_of_act(cast, act, @fleas) == least_price_of_act(cast, act, old @fleas) by {
+      if not @is_sure_of(cast, act) { same_players_cost_the_same(cast, act, @fleas, old @fleas) }
+    }
+
+    if @price_of_act(cast, act) <= @purse { @ready_act(cast, act) }
   }
 
   proof same_books_give_the_same_cast(self, old self)
+}
+
+// Brings each of an act's players to its cue, with a meal or a turn on the treadmill.
+fn Circus.ready_act(edit self, cast: [Part], act: Act) {
+  proved require every part in cast { part.flea < @fleas.size }
+  proved require casting.has_one_part_each(cast)
+  claim has_same_books(self, old self) and @is_sure_of(cast, act)
+  claim @purse == old @purse - least_price_of_act(cast, act, old @fleas) and @purse <= old @purse
+  claim every id, before in old @fleas { @fleas[id] == before or cast.has(Part { act, flea: id }) }
+
+  claim every other: Act { @is_sure_of(cast, other) or not old @is_sure_of(cast, other) }
+
+  @purse -= @price_of_act(cast, act)
+  for done, part in cast {
+    invariant has_same_books(self, old self)
+    invariant @is_sure_of(cast[..done], act)
+    invariant every id, before in old @fleas {
+      @fleas[id] == before or cast.has(Part { act, flea: id })
+    }
+
+    if part.act != act { continue }
+    cue = @cue_for(part)
+    @fleas[part.flea].set_energy(cue)
+  }
 }
 
 // A player's jump is none if it was too tired to leave the floor.

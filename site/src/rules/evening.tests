@@ -39,7 +39,7 @@ test "a show uses a drop and a night gives back two, but it isn't a rehearsal" {
   expect after.energy == 3 and after.records == before.records and after.practice == 3
 }
 
-test "a cue is the nearest energy with a good record, and the cheaper of two that are as near" {
+test "a cue is the cheapest energy with a good record, and the nearest of those that are free" {
   var circus = circus_of([genes.Genome {}.with_copies(:tuck, 1)])
   part = Part { act: :parade, flea: 0 }
   for drops in [5, 3] {

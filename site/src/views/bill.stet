@@ -10,7 +10,8 @@ import ../words
 
 pub view Bill() {
   live price = game.off_cue.sum(part => game.current.price_of_cue(part))
-  live can_ready = game.off_cue.any(part => game.current.price_of_cue(part) <= game.current.purse)
+  live can_ready =
+    game.off_cue.any(part => game.current.price_of_act(game.cast, part.act) <= game.current.purse)
 
   <section class="panel bill" aria-label="Tonight's bill">
     <header>

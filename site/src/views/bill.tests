@@ -34,6 +34,13 @@ test "a short purse readies the best act first" {
     and tab.is_disabled("Ready the cast 3p")
 }
 
+test "a purse that would feed only some of an act's players isn't spent on them" {
+  tab = open_circus(circus_of([springy], purse: 3))
+  tab.click("Rehearse everyone")
+  tab.click(css("#ready"))
+  expect text_of(tab, "#purse") == "2p" and tab.is_disabled("Ready the cast 3p")
+}
+
 test "a flea that did its stunt only when tired is exercised, for nothing" {
   // A plain flea turns 233° on four drops and 218° on three, where it first lands on its back.
   tab = open_circus(circus_of([Genome {}]))
