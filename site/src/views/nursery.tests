@@ -123,6 +123,29 @@ test "a pick is dropped if its flea retires in another tab, which has picks of i
   expect becomes_true(2s, () => text_of(tab, ".parent strong") == "Dot")
 }
 
+test "a stray spares the picked parents after a reload, and in another tab" {
+  is_reloaded = each(true, false)
+  tab = paired(purse: 200)
+  for _ in 0..3 { hatch(tab) }
+  if is_reloaded { tab.reload() }
+  hirer = if is_reloaded { tab } else { open_tab("/") }
+  hirer.set_frame_rate(4)
+  hirer.click("Hire one 90p")
+  wait(1s)
+  expect saved_in(tab).fleas.filter(flea => flea.is_retired).map(flea => flea.id) == [2]
+  expect text_of(tab, ".parent strong") == "Pip | Dot"
+}
+
+test "starting over in another tab doesn't leave the new circus's fleas picked" {
+  tab = paired()
+  other = open_tab("/")
+  other.set_frame_rate(4)
+  other.click("Start a new circus")
+  other.click("Start afresh")
+  wait(1s)
+  expect tab.count(css(".parent.vacant")) == 2
+}
+
 test "a retired flea can still be looked at, but the page doesn't open on one" {
   tab = paired(purse: 200)
   for _ in 0..3 { hatch(tab) }
