@@ -24,6 +24,9 @@ pub type Circus {
   pub readonly fleas: List<Flea>,
   pub readonly clutches_today: Size = 0,
   pub readonly premieres: List<Premiere> = [],
+
+  // The fleas that the owner has picked for the next clutch.
+  pub readonly parents: List<FleaId> = [],
 }
   claim @fleas.size >= founders
   claim every id, flea in @fleas { flea.id == id }
@@ -52,6 +55,10 @@ pub type Circus {
       @fleas[id].records == before.records and @fleas[id].practice == before.practice
     }
   }
+
+  // A picked parent never retires, and stays picked until the owner says otherwise or the day ends.
+  claim every id in @parents { id < @fleas.size and not @fleas[id].is_retired }
+  claim every method except [hold_show, sleep] { @parents == old @parents }
 
   // A flea that's kept never retires.
   claim every method {
