@@ -93,14 +93,14 @@ a flea gets only one part in a whole evening.
   days.
 
 **Parents and kept fleas never retire to make room.**
-- Proved: a kept flea never retires. A clutch retires neither of its parents, and a stray retires none
-  of the fleas that it's told are the parents. A refused purchase changes nothing.
+- Proved: a flea never retires while it's kept or picked as a parent, and a clutch retires neither of
+  its parents. Only a pick or a show changes who is picked. A refused purchase changes nothing.
 - Proved: a clutch's parents are two fleas in the troupe, and neither hatched that day. After a
   purchase, each rare gene that a newcomer has is in some kept flea in the troupe.
-- Only tested: that the page passes on the parents that you've picked, that a fair purchase goes
+- Only tested: that the page saves the parents that you've picked, that a fair purchase goes
   through, that no more newcomers are kept than that takes, and that the oldest go first, the cast last
   and the troupe stays within 24. Who retires is compared with a plain search.
-- Picks aren't saved. A reload or a show clears them, and one tab doesn't know of another's.
+- Picks are saved with the game, so every tab has the same ones. A show clears them.
 
 **Checked at run time.** A saved game is checked whenever it's read. If a flea is out of its place,
 comes before its parents, or has a record that its body couldn't have made, the page says that the

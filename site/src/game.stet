@@ -27,8 +27,7 @@ var chosen_id: FleaId? = none
 pub live chosen: Flea =
   @current.fleas.get(@chosen_id else @troupe.first()?.id else 0) else @current.fleas[0]
 
-var parent_ids: List<FleaId> = []
-pub live parents = @parent_ids.filter_map(id => @troupe.first_where(flea => flea.id == id))
+pub live parents = @current.parents.map(id => @current.fleas[id])
 
 pub live prospects: List<Jump> = match @parents {
   [first, second] => forecast.imagine(first.genome, second.genome)
@@ -72,7 +71,7 @@ pub action start_over() {
 // This is public only so that app.stet can claim when it's called.
 pub fn replace_the_circus() {
   @saved.set(Circus(new_seed()))
-  (@chosen_id, @parent_ids) = (none, [])
+  @chosen_id = none
   clear_the_ring()
 }
 
@@ -86,13 +85,11 @@ pub fn pick(id: FleaId) {
   if id == @chosen.id and @scene is :study(_) { toggle_parent(id) } else { choose(id) }
 }
 
-pub fn is_parent(id: FleaId) -> Bool { @parents.any(parent => parent.id == id) }
+pub fn is_parent(id: FleaId) -> Bool { @current.parents.has(id) }
 
-// A third parent takes the place of the second, so that one flea can be tried with several mates.
 pub fn toggle_parent(id: FleaId) {
-  if not @current.is_in_troupe(id) { return }
-  others = @parents.map(parent => parent.id).filter(other => other != id)
-  @parent_ids = if is_parent(id) { others } else { others[..min(others.size, 1)] + [id] }
+  is_picked = not is_parent(id)
+  @saved.change(it => it.set_parent(id, is_picked))
 }
 
 pub fn rehearse_everyone() { start_scene(:troupe(rehearse(@troupe))) }
@@ -130,7 +127,6 @@ pub fn set_kept(id: FleaId, is_kept: Bool) { @saved.change(it => it.set_kept(id,
 pub fn start_show() {
   if @show is not none { return }
   @show = @saved.change(it => it.hold_show())
-  @parent_ids = []
   start_scene(:lineup)
 }
 
@@ -142,7 +138,7 @@ const purchase_pause = 1s
 pub action breed() {
   skip if running
 
-  [first, second] = @parents.map(parent => parent.id) else return
+  [first, second] = @current.parents else return
   @saved.change(it => it.breed(first, second)) catch _ { return report_refusal() }
   start_scene(:hatching(@current.fleas[@current.fleas.size - clutch_size..]))
   await sleep(purchase_pause)
@@ -151,8 +147,7 @@ pub action breed() {
 pub action hire_stray() {
   skip if running
 
-  picked = @parents.map(parent => parent.id)
-  @saved.change(it => it.hire_stray(picked)) catch _ { return report_refusal() }
+  @saved.change(it => it.hire_stray()) catch _ { return report_refusal() }
   choose(@current.fleas.size - 1)
   await sleep(purchase_pause)
 }

@@ -58,7 +58,7 @@ pub type Circus {
 
   // A picked parent never retires, and stays picked until the owner says otherwise or the day ends.
   claim every id in @parents { id < @fleas.size and not @fleas[id].is_retired }
-  claim every method except [hold_show, sleep] { @parents == old @parents }
+  claim every method except [set_parent, hold_show, sleep] { @parents == old @parents }
 
   // A flea that's kept never retires.
   claim every method {

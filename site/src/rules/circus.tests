@@ -105,16 +105,19 @@ test "there's no room if too many are kept" {
 
 test "a stray takes neither parent's bed, even if it's the last that's free" {
   var circus = full_house()
-  expect circus.stray_terms([]).leavers == [0] and circus.stray_terms([1, 0]).leavers == [2]
+  expect circus.stray_terms().leavers == [0]
+  for id in [1, 0] { circus.set_parent(id, true) }
+  expect circus.stray_terms().leavers == [2]
   for id in 2..24 { circus.set_kept(id, true) }
-  expect circus.hire_stray([0, 1]) fails Refusal.no_room
-  circus.hire_stray([0])
+  expect circus.hire_stray() fails Refusal.no_room
+  circus.set_parent(1, false)
+  circus.hire_stray()
   expect everyone(circus)[..2] == [0, 2]
 }
 
 test "strays bring each rare gene in turn, are kept, and can breed at once" {
   var circus = rich()
-  for _ in 0..4 { circus.hire_stray([]) }
+  for _ in 0..4 { circus.hire_stray() }
   expect circus.fleas[12..].flat_map(flea => flea.genome.rarities()) == genes.rare_genes
   expect circus.purse == 640 and circus.fleas[12].is_kept
   circus.breed(12, 13)
@@ -217,7 +220,16 @@ test "tonight's cast are the last to retire" {
   expect circus.clutch_terms(1, 2).leavers == [3, 4, 5, 6]
 }
 
-type Move = rehearse_all | rehearse(u8) | feed(u8) | feast | breed(u8, u8) | hire | ready | show
+type Move =
+  | rehearse_all
+  | rehearse(u8)
+  | feed(u8)
+  | feast
+  | pick(u8)
+  | breed(u8, u8)
+  | hire
+  | ready
+  | show
 
 fn play(edit circus: Circus, move: Move) {
   ids = everyone(circus)
@@ -226,8 +238,9 @@ fn play(edit circus: Circus, move: Move) {
     :rehearse(n) => _ = circus.rehearse([ids[n % ids.size]])
     :feed(n) => circus.feed(ids[n % ids.size])
     :feast => circus.feast()
+    :pick(n) => circus.set_parent(ids[n % ids.size], true)
     :breed(a, b) => circus.breed(ids[a % ids.size], ids[b % ids.size]) catch _ { return }
-    :hire => circus.hire_stray([]) catch _ { return }
+    :hire => circus.hire_stray() catch _ { return }
     :ready => circus.ready_the_cast()
     :show => _ = circus.hold_show()
   }
@@ -239,7 +252,7 @@ test "after any play, the game saves, the troupe fits, and a readied cast never 
 ) {
   var circus = rich(seed)
   for move in moves { play(edit circus, move) }
-  expect 12 <= circus.troupe().size <= 24
+  expect 12 <= circus.troupe().size <= 24 and circus.parents.size <= 2
   expect circus.fleas.all(flea => (flea.measurement()?.energy else 5) == 5)
   expect json.try_decode<Circus>(json.encode(circus)) == circus
 

@@ -453,4 +453,5 @@ fn Circus.sleep(edit self) {
   for edit flea in @fleas { flea.set_energy(min(flea.energy + nights_rest, full_energy)) }
   @day += 1
   @clutches_today = 0
+  @parents = []
 }

@@ -134,7 +134,7 @@ test "readying pays a penny a drop, and no act goes short for one that pays less
 
 test "a kept flea and a stray are cast like any other" {
   var circus = circus_of([springy], purse: 90)
-  circus.hire_stray([])
+  circus.hire_stray()
   circus.set_kept(0, true)
   for _ in 0..5 { _ = circus.rehearse([0, 12]) }
   expect circus.cast().map(part => Int(part.flea)).sorted() == [0, 12]

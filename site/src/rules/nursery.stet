@@ -13,6 +13,20 @@ pub type Refusal = needs_two | too_young(FleaId) | nursery_shut | too_poor | no_
 // What it takes for new fleas to join.
 pub data Terms { price: Size, leavers: List<FleaId> }
 
+// A third parent takes the place of the second, so that one flea can be tried with several mates.
+pub fn Circus.set_parent(edit self, id: FleaId, is_picked: Bool) {
+  claim @parents.has(id) == (is_picked and @is_in_troupe(id))
+  claim identical(self, Circus { ..old self, parents: @parents })
+
+  if not @is_in_troupe(id) or @parents.has(id) == is_picked { return }
+  if is_picked {
+    @parents.truncate(1)
+    @parents.push(id)
+  } else {
+    @parents.retain(other => other != id)
+  }
+}
+
 // A flea has to be a day old to breed, so a dynasty gains one generation a day at most.
 pub fn Circus.is_too_young(self, flea: Flea) -> Bool {
   flea.origin is :child(_, _) and flea.joined_on == @day
@@ -31,15 +45,14 @@ pub fn Circus.clutch_terms(self, first: FleaId, second: FleaId) -> Terms {
   @terms(price, clutch_size, [first, second])
 }
 
-// The parents are the fleas that the owner has picked for the next clutch.
-pub fn Circus.stray_terms(self, parents: [FleaId]) -> Terms { @terms(stray_price, 1, parents) }
+pub fn Circus.stray_terms(self) -> Terms { @terms(stray_price, 1, []) }
 
-// The oldest fleas retire to make room, but never one that's kept or spared, and tonight's cast go
-// last.
+// The oldest fleas retire to make room, but never one that's kept, picked or spared, and tonight's
+// cast go last.
 fn Circus.terms(self, price: Size, newcomers: Size, spared: [FleaId]) -> Terms {
   claim if succeeds {
     every id in result.leavers {
-      @is_in_troupe(id) and not @fleas[id].is_kept and not spared.has(id)
+      @is_in_troupe(id) and not @fleas[id].is_kept and not @parents.has(id) and not spared.has(id)
     }
   }
 
@@ -54,14 +67,17 @@ fn Circus.terms(self, price: Size, newcomers: Size, spared: [FleaId]) -> Terms {
   excess = max(troupe.size + newcomers - troupe_limit, 0)
   cast = @cast()
   free_to_go = troupe
-    .filter(flea => not flea.is_kept and not spared.has(flea.id))
+    .filter(flea => not flea.is_kept and not @parents.has(flea.id) and not spared.has(flea.id))
     .sorted_by(flea => cast.any(part => part.flea == flea.id))
   if free_to_go.size < excess { fail Refusal.no_room }
   Terms { price, leavers: free_to_go[..excess].map(flea => flea.id) }
 }
 
 fn Circus.accept(edit self, terms: Terms) {
-  proved require every id in terms.leavers { id < @fleas.size and not @fleas[id].is_kept }
+  proved require every id in terms.leavers {
+    id < @fleas.size and not @fleas[id].is_kept and not @parents.has(id)
+  }
+
   claim @purse == old @purse - terms.price and @fleas.size == old @fleas.size
   claim every id, before in old @fleas {
     @fleas[id].is_retired == (before.is_retired or terms.leavers.has(id))
@@ -130,16 +146,15 @@ pub fn Circus.breed(edit self, first: FleaId, second: FleaId) {
 }
 
 // A stray is an ordinary flea with one copy of whichever rare gene the troupe has least of.
-pub fn Circus.hire_stray(edit self, parents: [FleaId]) {
+pub fn Circus.hire_stray(edit self) {
   claim if fails { identical(self, old self) } else { @purse == old @purse - stray_price }
   claim if succeeds {
     @fleas.size == old @fleas.size + 1 and not @fleas[old @fleas.size].genome.is_ordinary()
   }
 
   claim if succeeds { @keeps_the_rarities_of(@fleas[old @fleas.size]) }
-  claim every id in parents { @is_in_troupe(id) or not old @is_in_troupe(id) }
 
-  terms = @stray_terms(parents)
+  terms = @stray_terms()
   troupe = @troupe()
   gene = genes.rare_genes.min_by(gene => troupe.sum(flea => Int(flea.genome.copies(gene))))
     else panic("there are no rare genes")

@@ -29,7 +29,7 @@ test "a newcomer is kept if any one of its rare genes is in no kept flea" {
 test "a stray brings back a rare gene that has retired" {
   var circus = circus_of([carrying([:amber]), carrying([:pillbug])], purse: 90)
   circus.fleas[0].is_retired = true
-  circus.hire_stray([])
+  circus.hire_stray()
   expect genes.rare_genes.map(gene => Int(circus.fleas[12].genome.copies(gene))) == [1, 0, 0, 0]
 }
 
@@ -64,15 +64,19 @@ test "a clutch or a stray retires the same fleas as a plain search, whoever is k
 ) {
   var circus = circus_of(all_stars, purse: 1000)
   for _ in 0..2 { circus.breed(9, 10) }
-  for _ in 0..strays % 5 { circus.hire_stray([]) }
+  for _ in 0..strays % 5 { circus.hire_stray() }
   _ = circus.hold_show()
   _ = circus.rehearse(rehearsed.map(id => FleaId(id)))
   for id in 0..20 { circus.set_kept(id, not free.has(id)) }
 
   parents: List<FleaId> = [first, if second == first { (first + 1) % 20 } else { second }]
+  if not is_clutch {
+    for id in parents { circus.set_parent(id, true) }
+  }
+
   leavers = leavers_by_hand(circus, if is_clutch { 4 } else { 1 }, parents)
   {
-    if is_clutch { circus.breed(parents[0], parents[1]) } else { circus.hire_stray(parents) }
+    if is_clutch { circus.breed(parents[0], parents[1]) } else { circus.hire_stray() }
   } catch why {
     expect why == :no_room and leavers is none
     return

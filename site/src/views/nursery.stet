@@ -17,8 +17,7 @@ fn clutch_offer() -> Offer {
 }
 
 fn stray_offer() -> Offer {
-  picked = game.parents.map(parent => parent.id)
-  :open(game.current.stray_terms(picked) catch why { return :refused(why) })
+  :open(game.current.stray_terms() catch why { return :refused(why) })
 }
 
 fn explain(offer: Offer) -> Text {

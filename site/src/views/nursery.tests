@@ -114,15 +114,6 @@ test "no stray can be hired if only the parents could make room" {
   expect tab.is_disabled(css("#hire")) and tab.has_text(css(".stray"), "kept or picked as parents")
 }
 
-test "a pick is dropped if its flea retires in another tab, which has picks of its own" {
-  tab = paired(purse: 200)
-  for _ in 0..3 { hatch(tab) }
-  other = open_tab("/")
-  other.set_frame_rate(4)
-  other.click("Hire one 90p")
-  expect becomes_true(2s, () => text_of(tab, ".parent strong") == "Dot")
-}
-
 test "a stray spares the picked parents after a reload, and in another tab" {
   is_reloaded = each(true, false)
   tab = paired(purse: 200)
