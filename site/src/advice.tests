@@ -1,4 +1,4 @@
-import ./helpers { all_stars, circus_of }
+import ./helpers { all_stars, circus_of, springy }
 import ./rules/genes { Genome }
 
 fn said(circus: Circus, parents: Int = 0) -> Text { advise(circus, circus.cast(), parents) }
@@ -35,4 +35,20 @@ test "the goal moves on from the triple to the dynasty" {
     expect said(circus).starts_with(expected)
     expect ambition(circus).contains("three triples") == (circus.day == 2)
   }
+}
+
+test "the ringmaster doesn't ask for a cast to be readied that the purse can't feed" {
+  var circus = circus_of([each(springy, all_stars[0])], purse: 0)
+  rehearse_all(edit circus)
+  expect said(circus).ends_with("The purse won't feed the whole cast. Start the show, and hope.")
+}
+
+test "the ringmaster doesn't ask for eggs that there are no beds for" {
+  var circus = circus_of([], purse: 200)
+  for _ in 0..3 { circus.breed(0, 1) }
+  _ = circus.hold_show()
+  rehearse_all(edit circus)
+  for id in 0..24 { circus.set_kept(id, true) }
+  for id in 0..2 { circus.set_parent(id, true) }
+  expect said(circus, parents: 2).ends_with("Ready the cast.")
 }
