@@ -1,3 +1,4 @@
+import json
 import ./helpers { all_stars, circus_of, springy }
 import ./rules/genes { Genome }
 
@@ -51,4 +52,46 @@ test "the ringmaster doesn't ask for eggs that there are no beds for" {
   for id in 0..24 { circus.set_kept(id, true) }
   for id in 0..2 { circus.set_parent(id, true) }
   expect said(circus, parents: 2).ends_with("Ready the cast.")
+}
+
+type Few = Int where 0 <= it <= 12
+
+test "whatever the ringmaster asks for can be done, and he says all's set only if it is" (
+  rehearsals: Few,
+  meals: List<Few>,
+  purse: Few,
+  kept: Few,
+  picks: List<Few>,
+  has_stars: Bool,
+) {
+  // The third morning, with every bed taken and just this much in the purse.
+  var circus = circus_of(if has_stars { all_stars[..] } else { [springy][..] }, purse: 70)
+  for _ in 0..2 { circus.breed(10, 11) }
+  _ = circus.hold_show()
+  circus.breed(10, 11)
+  _ = circus.hold_show()
+  for _ in 0..=rehearsals % 5 { rehearse_all(edit circus) }
+  for id in meals { circus.feed(id) }
+  circus = with_purse(circus, purse)
+  for id in 0..12 + kept { circus.set_kept(id, true) }
+  for id in picks { circus.set_parent(id, true) }
+
+  advice = said(circus, parents: circus.parents.size)
+  var after = copy circus
+  if advice.contains("hatch some") {
+    expect after.breed(circus.parents[0], circus.parents[1]) succeeds
+  } else if advice.contains("Ready the cast") {
+    after.ready_the_cast()
+    expect after != circus
+  } else if advice.contains("All set") {
+    expect after.hold_show().outcomes.all(outcome => outcome.came_off())
+  } else if advice.contains("won't feed") {
+    after.ready_the_cast()
+    expect after == circus and circus.cast().any(part => not circus.is_on_cue(part))
+  }
+}
+
+fn with_purse(circus: Circus, purse: Int) -> Circus {
+  saved = json.encode(circus).replace("\"purse\":{circus.purse},", "\"purse\":{purse},")
+  json.try_decode<Circus>(saved) else panic("the saved game has another form")
 }
