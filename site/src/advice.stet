@@ -1,6 +1,7 @@
 // What the ringmaster says to do next, which is how the game teaches itself.
 import ./rules/casting { Part }
 import ./rules/circus { Circus, clutch_prices }
+import ./rules/flea { FleaId }
 import ./rules/names { name_of }
 
 // The most somersaults that any flea has turned in rehearsal, and stuck.
@@ -18,7 +19,7 @@ pub fn ambition(circus: Circus) -> Str {
   }
 }
 
-pub fn advise(circus: Circus, cast: [Part], parents: Int) -> Text {
+pub fn advise(circus: Circus, cast: [Part]) -> Text {
   if circus.fleas.all(flea => flea.records.is_empty()) {
     return "The owner wants a triple somersault, and all we have is ordinary fleas. "
       + "Rehearse everyone, and let's see what they can do."
@@ -30,19 +31,34 @@ pub fn advise(circus: Circus, cast: [Part], parents: Int) -> Text {
 
   if circus.premiere_of(:triple) is none
       and cast.first_where(it => it.act == :triple) is some(star) {
-    return "{name_of(star.flea)} has landed the triple in rehearsal! Ready the cast, and start the show."
+    news = "{name_of(star.flea)} has landed the triple in rehearsal!"
+    if circus.can_ready(cast) { return "{news} Ready the cast, and start the show." }
+    return "{news} {last_word(circus, cast)}"
   }
 
   if circus.clutches_today == 0 and circus.purse >= clutch_prices[0] {
-    if parents < 2 { return breeding_advice(circus) }
-    return "The pink specks in the cloud are children that this pair might have. If you like them, hatch some."
+    [first, second] = circus.parents else return breeding_advice(circus)
+    if can_breed(circus, first, second) {
+      return "The pink specks in the cloud are children that this pair might have. If you like them, hatch some."
+    }
   }
 
-  if cast.any(part => not circus.is_on_cue(part)) {
+  if circus.can_ready(cast) {
     return "A flea is sure of its stunt only on the energy that it rehearsed with. Ready the cast."
   }
 
-  "All set. Start the show when you like."
+  last_word(circus, cast)
+}
+
+fn can_breed(circus: Circus, first: FleaId, second: FleaId) -> Bool {
+  _ = circus.clutch_terms(first, second) catch _ { return false }
+  true
+}
+
+// What he says once there's no more readying to be done.
+fn last_word(circus: Circus, cast: [Part]) -> Str {
+  if cast.all(part => circus.is_on_cue(part)) { return "All set. Start the show when you like." }
+  "The purse won't feed the whole cast. Start the show, and hope."
 }
 
 fn breeding_advice(circus: Circus) -> Text {

@@ -2,7 +2,7 @@ import json
 import ./helpers { all_stars, circus_of, springy }
 import ./rules/genes { Genome }
 
-fn said(circus: Circus, parents: Int = 0) -> Text { advise(circus, circus.cast(), parents) }
+fn said(circus: Circus) -> Text { advise(circus, circus.cast()) }
 
 fn rehearse_all(edit circus: Circus) { _ = circus.rehearse(circus.troupe().map(flea => flea.id)) }
 
@@ -10,7 +10,9 @@ test "the ringmaster walks a new owner through a day" {
   var circus = circus_of([])
   expect said(circus).contains("Rehearse everyone")
   rehearse_all(edit circus)
-  expect said(circus).starts_with("Pick two parents") and said(circus, parents: 2).contains("hatch")
+  expect said(circus).starts_with("Pick two parents")
+  for id in 0..2 { circus.set_parent(id, true) }
+  expect said(circus).contains("hatch")
   circus.breed(0, 1)
   expect said(circus).contains("Try out the new ones")
   rehearse_all(edit circus)
@@ -51,7 +53,7 @@ test "the ringmaster doesn't ask for eggs that there are no beds for" {
   rehearse_all(edit circus)
   for id in 0..24 { circus.set_kept(id, true) }
   for id in 0..2 { circus.set_parent(id, true) }
-  expect said(circus, parents: 2).ends_with("Ready the cast.")
+  expect said(circus).ends_with("Ready the cast.")
 }
 
 type Few = Int where 0 <= it <= 12
@@ -76,7 +78,7 @@ test "whatever the ringmaster asks for can be done, and he says all's set only i
   for id in 0..12 + kept { circus.set_kept(id, true) }
   for id in picks { circus.set_parent(id, true) }
 
-  advice = said(circus, parents: circus.parents.size)
+  advice = said(circus)
   var after = copy circus
   if advice.contains("hatch some") {
     expect after.breed(circus.parents[0], circus.parents[1]) succeeds

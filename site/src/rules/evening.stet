@@ -136,6 +136,11 @@ pub fn Circus.price_of_act(self, cast: [Part], act: Act) -> Int {
   cast.filter(part => part.act == act).sum(part => @price_of_cue(part))
 }
 
+// Whether some act needs readying, and the purse can pay for it.
+pub fn Circus.can_ready(self, cast: [Part]) -> Bool {
+  cast.any(part => not @is_on_cue(part) and @price_of_act(cast, part.act) <= @purse)
+}
+
 // Each of the act's players is on the energy of a good record, so it can't fail.
 spec fn Circus.is_sure_of(self, cast: [Part], act: Act) -> Bool {
   every part in cast {

@@ -10,8 +10,6 @@ import ../words
 
 pub view Bill() {
   live price = game.off_cue.sum(part => game.current.price_of_cue(part))
-  live can_ready =
-    game.off_cue.any(part => game.current.price_of_act(game.cast, part.act) <= game.current.purse)
 
   <section class="panel bill" aria-label="Tonight's bill">
     <header>
@@ -21,7 +19,7 @@ pub view Bill() {
     <div class="buttons">
       <button
         id="ready"
-        disabled={not @can_ready}
+        disabled={not game.current.can_ready(game.cast)}
         data-tip="Feeds or exercises each player to the energy at which it did its stunt"
         on.click={game.ready_the_cast()}
       >

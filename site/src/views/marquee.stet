@@ -53,7 +53,7 @@ pub view Marquee() {
   </header>
   <p class="advice" role="status">
     <strong>"Ringmaster: "</strong>
-    {advice.advise(game.current, game.cast, game.parents.size)}
+    {advice.advise(game.current, game.cast)}
   </p>
   if @shows_rules { <Rules on.close={@shows_rules = false}/> }
 }
