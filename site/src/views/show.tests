@@ -37,6 +37,15 @@ test "a hungry player flops and isn't paid, and the review says why" {
   expect text_of(tab, "#takings strong") == "34p"
 }
 
+test "a double click on Skip stops at the bow, with the reviews and the takings" {
+  tab = rehearsed()
+  tab.click("Start the show")
+  wait(1s)
+  tab.double_click("Skip to the bow")
+  expect text_of(tab, ".flop span") == "Pip didn't get high enough"
+  expect tab.is_focused("On to day 2")
+}
+
 test "a spent player sleeps through its act" {
   tab = open_circus(circus_of([springy]))
   for _ in 0..5 { tab.click("Rehearse") }
