@@ -1,6 +1,6 @@
 import json
 import test_tabs { css, open_tab, wait }
-import ./helpers { all_stars, circus_of, open_circus, pick_parent, saved_in, text_of }
+import ./helpers { all_stars, circus_of, open_circus, pick_parent, saved_in, springy, text_of }
 
 with test_tabs
 
@@ -72,6 +72,30 @@ test "a purchase that another tab has made impossible is refused, and costs noth
   tab.click("Hire one 90p")
   expect tab.has_text(css(".toast"), "can't be done now")
   expect saved_in(tab).purse == 5 and saved_in(tab).fleas.size == 12
+}
+
+// All that's on the screen after each step of a day. These are the buttons that mean nothing twice.
+fn screens_of_a_day(clicks_twice: Bool) -> List<Text> {
+  tab = open_circus(circus_of([springy], purse: 300))
+  pick_parent(tab, "Pip")
+  pick_parent(tab, "Dot")
+  var screens = List<Text>()
+  for label in [
+    "Hatch", "Hire one", "Try out", "Ready the cast", "Start the show", "Skip", "On to day",
+  ] {
+    button = css("button", showing: label)
+    if clicks_twice { tab.double_click(button) } else { tab.click(button) }
+    wait(1s)
+    screens.push(tab.screen())
+  }
+
+  tab.close()
+  screens
+}
+
+test "a day that's played in double clicks goes just as it does in single ones" {
+  set_time_limit(120s)
+  expect screens_of_a_day(true) == screens_of_a_day(false)
 }
 
 test "a damaged save gives a new circus, and says so" {
