@@ -126,17 +126,19 @@ pub view Evening(show: Show) {
         <p id="takings">
           "Takings: " <strong>"{show.takings()}p"</strong> ", with {gate_money}p from the gate"
         </p>
+        // This is a button of its own, so that a double click on Skip doesn't press it too.
+        <button class="primary" autofocus on.click={game.leave_show()}>
+          "On to day {show.day + 1}"
+        </button>
+      } else {
+        <button
+          class="primary"
+          autofocus
+          on.click={(@playing, @landed) = (show.outcomes.size, show.outcomes.size)}
+        >
+          "Skip to the bow"
+        </button>
       }
-      <button
-        class="primary"
-        autofocus
-        on.click={
-          if @is_over { game.leave_show() }
-          (@playing, @landed) = (show.outcomes.size, show.outcomes.size)
-        }
-      >
-        if @is_over { "On to day {show.day + 1}" } else { "Skip to the bow" }
-      </button>
     </footer>
   </dialog.AlertDialog>
 }

@@ -21,6 +21,7 @@ test "the acts play in turn, and each is reviewed only once it has landed" {
   expect becomes_true(7s, () => tab.is_visible("Bravo!"))
   expect tab.texts(css(".reviews span"))[1] == "Pip brought it off, in a premiere"
   expect text_of(tab, "#takings") == "Takings: 74p, with 10p from the gate"
+  expect tab.is_focused("On to day 2")
   tab.click("On to day 2")
   expect text_of(tab, "#day") == "2" and text_of(tab, "#purse") == "110p"
   expect text_of(tab, ".bill .fee") == "12p | 20p"
@@ -42,8 +43,8 @@ test "a double click on Skip stops at the bow, with the reviews and the takings"
   tab.click("Start the show")
   wait(1s)
   tab.double_click("Skip to the bow")
-  expect text_of(tab, ".flop span") == "Pip didn't get high enough"
-  expect tab.is_focused("On to day 2")
+  expect text_of(tab, ".flop:last-child span") == "Pip didn't get high enough"
+  expect text_of(tab, "#takings strong") == "10p" and tab.is_focused("On to day 2")
 }
 
 test "a spent player sleeps through its act" {
