@@ -78,3 +78,14 @@ test "each flea in a rehearsal leaves its own arc, and the stuck landings are co
   top = color_in(tab, "#ring", 820.0, 234.3 + 120.5 * 1.268, 274.0 - 108.0 * 1.268)
   expect top.1 > 180 and top.0 < 120
 }
+
+test "with less motion, a study shows the flea where it came down" {
+  tab = open_circus(circus_of([Genome {}.with_copies(:stilt, 2)]))
+  tab.set_reduced_motion(true)
+  tab.click("Rehearse")
+  wait(1s)
+
+  // It jumps 120 mm high and 378 long, and lands at x = 737.6, where its shadow darkens the
+  // sawdust.
+  expect color_in(tab, "#ring", 820.0, 737.6, 295.0).0 < 180
+}
