@@ -32,8 +32,15 @@ pub fn paint(pen: Pen, frame: Frame, camera: Camera, flyer: Flyer, others: [Jump
   paint_exposures(pen, camera, flyer, share)
   paint_turns(pen, camera, jump, share, 9.0)
   if share == 1.0 { paint_verdict(pen, frame, camera, jump) }
-  paint_flyer(pen, camera, flyer, seconds.floor_mod(seconds_aloft(jump) + 3.0) - windup, 1.15)
+  paint_flyer(pen, camera, flyer, since_takeoff(jump, seconds), 1.15)
 }
+
+fn since_takeoff(jump: Jump, seconds: F64) -> F64 {
+  seconds.floor_mod(seconds_aloft(jump) + 3.0) - windup
+}
+
+// The moment to show if the picture has to be still.
+pub fn ending(_jump: Jump) -> F64 { 60.0 }
 
 fn paint_exposures(pen: Pen, camera: Camera, flyer: Flyer, share: F64) {
   pen.global_alpha = 0.55

@@ -76,7 +76,16 @@ fn animate(canvas: HTMLCanvasElement) {
     }
 
     // Someone who has asked for less motion sees each scene as it ends.
-    paint(context, if screen.prefers_stillness() { 60.0 } else { (now - started) / 1000.0 })
+    paint(context, if screen.prefers_stillness() { ending() } else { (now - started) / 1000.0 })
+  }
+}
+
+// A study goes round and round, and every other scene has settled within a minute.
+fn ending() -> F64 {
+  if game.scene is :study(_) and @flyers.first() is some(star) {
+    study.ending(star.jump)
+  } else {
+    60.0
   }
 }
 
