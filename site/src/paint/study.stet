@@ -40,7 +40,7 @@ fn since_takeoff(jump: Jump, seconds: F64) -> F64 {
 }
 
 // The moment to show if the picture has to be still.
-pub fn ending(_jump: Jump) -> F64 { 60.0 }
+pub fn ending(jump: Jump) -> F64 { windup + seconds_aloft(jump) + 2.0 }
 
 fn paint_exposures(pen: Pen, camera: Camera, flyer: Flyer, share: F64) {
   pen.global_alpha = 0.55
