@@ -94,7 +94,8 @@ a flea gets only one part in a whole evening.
 
 **Parents and kept fleas never retire to make room.**
 - Proved: a flea never retires while it's kept or picked as a parent, and a clutch retires neither of
-  its parents. Only a pick or a show changes who is picked. A refused purchase changes nothing.
+  its parents. Only a purchase retires anyone, and only a pick or a show changes who is picked. A
+  refused purchase changes nothing.
 - Proved: a clutch's parents are two fleas in the troupe, and neither hatched that day. After a
   purchase, each rare gene that a newcomer has is in some kept flea in the troupe.
 - Only tested: that the page saves the parents that you've picked, that a fair purchase goes

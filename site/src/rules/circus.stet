@@ -60,6 +60,11 @@ pub type Circus {
   claim every id in @parents { id < @fleas.size and not @fleas[id].is_retired }
   claim every method except [set_parent, hold_show, sleep] { @parents == old @parents }
 
+  // A flea leaves only to make room for a newcomer.
+  claim every method except [breed, hire_stray, accept] {
+    every id, before in old @fleas { @fleas[id].is_retired == before.is_retired }
+  }
+
   // A flea that's kept never retires.
   claim every method {
     every id, before in old @fleas {
