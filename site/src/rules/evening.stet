@@ -173,9 +173,6 @@ proof fn same_players_cost_the_same(cast: [Part], act: Act, one: [Flea], other: 
   }
 
   claim least_price_of_act(cast, act, one) == least_price_of_act(cast, act, other)
-
-  players = cast.filter(part => part.act == act)
-  proof sum_same(players, part => least_price(part, one), part => least_price(part, other))
 }
 
 // Readies the cast an act at a time, since an act pays only if all its players bring it off. If the
@@ -208,6 +205,7 @@ pub fn Circus.ready_the_cast(edit self) {
       @fleas[id] == before or any part in cast { part.flea == id and @is_sure_of(cast, part.act) }
     }
 
+    // An act that's still in doubt hasn't been touched, so it costs what it did at the start.
     prove @is_sure_of(cast, act)
         or least_price_of_act(cast, act, @fleas) == least_price_of_act(cast, act, old @fleas) by {
       if not @is_sure_of(cast, act) { same_players_cost_the_same(cast, act, @fleas, old @fleas) }
@@ -226,7 +224,6 @@ fn Circus.ready_act(edit self, cast: [Part], act: Act) {
   claim has_same_books(self, old self) and @is_sure_of(cast, act)
   claim @purse == old @purse - least_price_of_act(cast, act, old @fleas) and @purse <= old @purse
   claim every id, before in old @fleas { @fleas[id] == before or cast.has(Part { act, flea: id }) }
-
   claim every other: Act { @is_sure_of(cast, other) or not old @is_sure_of(cast, other) }
 
   @purse -= @price_of_act(cast, act)
