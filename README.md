@@ -104,14 +104,25 @@ a flea gets only one part in a whole evening.
 - Picks are saved with the game, so every tab has the same ones. A show clears them.
 
 **Checked at run time.** A saved game is checked whenever it's read. If a flea is out of its place,
-comes before its parents, or has a record that its body couldn't have made, the page says that the
-save couldn't be read and starts a new circus. So a change to how genes make a body, or how a body
-jumps, needs an upgrade for old saves, and `stet check` stops until that's settled.
+comes before its parents, is picked though it has retired, or has a record that its body couldn't have
+made, the page says that the save couldn't be read and starts a new circus. So a change to how genes
+make a body, or how a body jumps, needs an upgrade for old saves, and `stet check` stops until that's
+settled.
 
-**The page.** It's proved, on Stet's experimental model of a page, that the step which replaces your
-circus comes only after a yes in a dialog. Nothing is proved about what the page shows. Page tests read
-back its figures and lists, and some pixels of the ring and the cloud. The show's scenery is run by a
-test but was checked only by eye, and nobody has listened to the sound.
+**The page.** It's proved, on Stet's experimental model of a page, that the step which starts a new
+circus comes only after a yes in a dialog. That no other step overwrites the save isn't proved. Nor is
+anything about what the page shows. Page tests read back its figures and lists, and some pixels of the
+ring and the cloud. Another test checks, on drawn mornings, that the ringmaster asks for eggs or for
+the cast to be readied only when that can be done. The show's scenery is run by a test but was checked
+only by eye, and nobody has listened to the sound.
+
+## Open questions
+
+- **Should a save that can't be read be offered back?** Your first move in the new circus replaces it,
+  without asking. Its text is kept in the browser's storage under `circus.unread`, but the page doesn't
+  say so, and has no way to restore it.
+- **Should the twelve founders be saved as soon as they're seen?** Nothing is saved until your first
+  move, so a reload before that deals twelve others.
 
 ## The code
 
