@@ -33,6 +33,44 @@ The ringmaster says what to do next, at the top of the page. A day goes like thi
 
 There are twelve acts, and the last needs three triples at once. The game is saved in the browser.
 
+### Patrons
+
+From day 3, each morning brings three letters in place of yesterday's. Each orders exactly 1, 2 or 3
+somersaults, a band of height, a band of length and a stuck landing. Bands include both ends. When a
+letter arrives no record in the troupe passes it, and no jump could pass two of that morning's. If
+three such letters can't be found, fewer come. That morning's renown sets the terms.
+
+| Renown | Patrons | Fleas at once | Height band | Length band | Deposit | Fee |
+|-|-|-|-|-|-|-|
+| 0 or 1 | Village | 1 | 3 cm | 6 cm | 20p | 80p |
+| 2 to 4 | Town | 2 | 3 cm | 6 cm | 150p | 300p |
+| 5 or more | Court | 3 | 2 cm | 4 cm | 1,000p | 2,000p |
+
+- **Signing** pays the deposit, and turns a letter into a commission that runs for five shows,
+  including tonight's. It's refused if two are running or the purse is short.
+- **Casting.** Commissions are cast before any act, in the order signed, and each takes one of the
+  bill's four places. They open the show. Readying ranks one by its fee plus its deposit, and ahead of
+  an act that pays the same.
+- **Settling.** A commission that comes off pays its fee, returns its deposit and adds 1 renown. It's
+  never doubled, and never a premiere. After a flop it can be tried again, but after its fifth show the
+  deposit is lost, and so is 1 renown, down to 0. A night's gains count before its losses.
+- The first morning with 8 renown puts *By Royal Appointment* and that day on the sign for good.
+- A game that was saved before there were patrons opens with no renown, and has letters the next
+  morning, from day 3.
+
+### Aiming
+
+*Aim* at a letter, a commission or an open act. The cloud turns to the measures that matter and shades
+the target, and names the nearest flea. The nursery says about how many of the picked pair's children
+in 100 could do it, untrained, at some energy, leaving mutations aside.
+
+**The nearest flea** is the one with the record that misses by least in all, where each millimeter and
+each degree counts as one. A landing misses by the degrees that it's outside what would do. A tie goes
+to the oldest flea, and then to its freshest jump.
+
+An aim follows a letter that's signed, and ends when its letter or commission has gone. It isn't saved,
+so each tab has its own, and a reload ends it.
+
 ## The rules that it keeps
 
 The rules are in site/src/rules, which has no vars or views. A proof is about calls that return, so it
@@ -116,13 +154,13 @@ ring and the cloud. Another test checks, on drawn mornings, that the ringmaster 
 the cast to be readied only when that can be done. The show's scenery is run by a test but was checked
 only by eye, and nobody has listened to the sound.
 
-## Open questions
+## Limits
 
-- **Should a save that can't be read be offered back?** Your first move in the new circus replaces it,
+- **A save that can't be read isn't offered back.** Your first move in the new circus replaces it,
   without asking. Its text is kept in the browser's storage under `circus.unread`, but the page doesn't
   say so, and has no way to restore it.
-- **Should the twelve founders be saved as soon as they're seen?** Nothing is saved until your first
-  move, so a reload before that deals twelve others.
+- **The twelve founders aren't saved until your first move,** so a reload before that deals twelve
+  others.
 
 ## The code
 
