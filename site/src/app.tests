@@ -1,5 +1,5 @@
 import json
-import test_tabs { css, open_tab, wait }
+import test_tabs { BrowserTab, css, open_tab, wait }
 import ./helpers { all_stars, circus_of, open_circus, pick_parent, saved_in, springy, text_of }
 
 with test_tabs
@@ -120,4 +120,31 @@ test "the page fits a phone, with every book open" {
     tab.click(book)
     expect not tab.overflows_horizontally(css("html"))
   }
+}
+
+fn is_under_a_toast(tab: BrowserTab, button: Str) -> Bool {
+  tab.is_visible(css(".toast"))
+    and tab.bounding_boxes(css(".toast")).any(toast => toast.overlaps(tab.bounding_box(button)))
+}
+
+test "news of an act never covers the button that starts the show, or those in it" {
+  set_time_limit(120s)
+  (width, height) = each((360, 740), (360, 560), (740, 360), (900, 700), (1280, 720))
+  tab = open_circus(circus_of(all_stars))
+  tab.resize(width, height)
+  tab.click("Rehearse everyone")
+  expect tab.count(css(".toast")) == 3
+  tab.scroll_by(css("html"), 0.0, tab.bounding_box("Start the show").y - F64(height))
+  for _ in 0..height / 120 {
+    tab.scroll_by(css("html"), 0.0, 120.0)
+
+    // On a phone the ring stays at the top, and the button passes behind it.
+    if tab.bounding_box("Start the show").overlaps(tab.bounding_box(css("#ring"))) { break }
+    expect not is_under_a_toast(tab, "Start the show")
+  }
+
+  tab.press_in("Start the show", "enter")
+  expect not is_under_a_toast(tab, "Skip to the bow")
+  tab.click("Skip to the bow")
+  expect not is_under_a_toast(tab, "On to day 2")
 }

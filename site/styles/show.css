@@ -45,3 +45,6 @@ dialog.show::backdrop { background: #0b060f }
 
 .reviews :is(span, b) { color: #8fe0a6 }
 .reviews .flop :is(span, b) { color: #ff9d90 }
+
+/* News of an act would cover the show's button, and the acts' posters will still have it. */
+:root:has(dialog.show) .toast[data-kind="success"] { display: none }

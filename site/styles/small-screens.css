@@ -11,6 +11,10 @@
   .cloud, .flea-card { order: 2 }
   .nursery { order: 3 }
   .bill, .books { order: 4 }
+
+  /* The button that starts the show is at the right now, so news keeps to the left of it. */
+  .bill .buttons .primary { margin-left: auto }
+  .toasts { --toasts-inset: auto auto 1rem 8px; max-width: calc(100vw - 12.5rem) }
 }
 
 @media (max-width: 760px) {
@@ -35,4 +39,5 @@
 @media (max-width: 520px) and (min-height: 620px) {
   html { scroll-padding-top: 62vw }
   .ring > canvas { position: sticky; top: 0; z-index: 5; box-shadow: 0 2px 8px #1d0507 }
+  .toasts { --toasts-inset: 4px 8px auto auto; max-width: none; max-height: 57vw; overflow-y: auto }
 }
