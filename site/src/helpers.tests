@@ -2,6 +2,7 @@ import json
 import test_tabs { BrowserTab, css, open_blank_tab }
 import ./rules/circus { Circus }
 import ./rules/genes { Genome }
+import ./rules/letters { Letter }
 
 // Opens the page on a saved game.
 pub fn open_circus(saved: Circus) -> BrowserTab {
@@ -73,3 +74,7 @@ pub const all_stars = [
   Genome { counts: [1, 0, 0, 0, 1, 0, 2, 2, 0, 0, 0, 0] },
   Genome { counts: [1, 1, 2, 1, 1, 0, 1, 0, 0, 0, 0, 0] },
 ]
+
+// Two somersaults, 12 to 15 cm high and 20 to 26 cm long.
+pub const village_double =
+  Letter { day: 3, patron: "Mrs. Apple", rank: :village, somersaults: 2, height: 12, distance: 20 }

@@ -59,13 +59,27 @@ pub fn effects(gene: Gene) -> Text {
 // What an act asks of each of its players.
 pub fn demands(stunt: Stunt) -> Text {
   var parts = List<Text>()
-  if stunt.somersaults > 0 { parts.push(Int(stunt.somersaults).with_noun("somersault")) }
-  if stunt.height > 0 { parts.push("{whole_centimeters(stunt.height)} high") }
-  if stunt.ceiling is some(ceiling) { parts.push("no higher than {whole_centimeters(ceiling)}") }
-  if stunt.distance > 0 { parts.push("{whole_centimeters(stunt.distance)} long") }
+  if stunt.somersaults > 0 {
+    exactly = if stunt.most_somersaults == stunt.somersaults { "exactly " } else { "" }
+    parts.push("{exactly}{Int(stunt.somersaults).with_noun("somersault")}")
+  }
+
+  if stunt.height > 0 {
+    parts.push("{band(stunt.height, stunt.ceiling)} high")
+  } else if stunt.ceiling is some(ceiling) {
+    parts.push("no higher than {whole_centimeters(ceiling)}")
+  }
+
+  if stunt.distance > 0 { parts.push("{band(stunt.distance, stunt.farthest)} long") }
   if stunt.poise is some(poise) { parts.push("{angle(poise)} of poise") }
   parts.push(finish(stunt.finish))
   parts.join(", ")
+}
+
+// "12 to 15 cm", or just "12 cm" if there's no upper end.
+pub fn band(least: Size, most: Size?) -> Text {
+  low = whole_centimeters(least)
+  if most is some(high) { "{low.replace(" cm", "")} to {whole_centimeters(high)}" } else { low }
 }
 
 fn whole_centimeters(millimeters: Size) -> Text { centimeters(millimeters).replace(".0", "") }

@@ -1,3 +1,4 @@
+import ./helpers { village_double }
 import ./rules/acts { Act }
 
 expect [0, 359, 360, 1079, 1080].map(it => turns(it)) == ["0.00", "0.99", "1.00", "2.99", "3.00"]
@@ -9,6 +10,8 @@ test "an act's demands name everything that it's judged by" {
   expect demands(Act.wheels.stunt()) == "2 somersaults, no higher than 10.5 cm, stick the landing"
   expect demands(Act.pinhead.stunt()) == "15 cm high, 100° of poise, stick the landing"
   expect demands(Act.teacup.stunt()) == "34 cm long, no falling over"
+  expect demands(village_double.stunt())
+    == "exactly 2 somersaults, 12 to 15 cm high, 20 to 26 cm long, stick the landing"
 }
 
 test "turns are never rounded up to one that wasn't completed" {
