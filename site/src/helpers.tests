@@ -78,3 +78,20 @@ pub const all_stars = [
 // Two somersaults, 12 to 15 cm high and 20 to 26 cm long.
 pub const village_double =
   Letter { day: 3, patron: "Mrs. Apple", rank: :village, somersaults: 2, height: 12, distance: 20 }
+
+// The same circus on another day, with these letters, commissions and renown.
+pub fn with_patrons(
+  circus: Circus,
+  day: Int,
+  letters: [Letter] = [],
+  commissions: [Letter] = [],
+  renown: Int = 0,
+) -> Circus {
+  (unsigned, signed): (List<Letter>, List<Letter>) = (letters, commissions)
+  saved = json.encode(circus)
+    .replace("\"day\":{circus.day},\"purse\"", "\"day\":{day},\"purse\"")
+    .replace(`"letters":` + json.encode(circus.letters), `"letters":` + json.encode(unsigned))
+    .replace(`"commissions":[]`, `"commissions":` + json.encode(signed))
+    .replace(`"renown":0`, "\"renown\":{renown}")
+  json.try_decode<Circus>(saved) else panic("the saved game has another form")
+}

@@ -6,8 +6,9 @@ import ./casting { Part }
 import ./flea { Flea, FleaId, Origin }
 import ./genes
 import ./jump { Effort, Jump, full_energy, leap }
+import ./letters { Letter }
 
-part nursery, evening
+part nursery, evening, commissions
 
 pub const founders = 12
 pub const starting_purse = 40
@@ -27,6 +28,15 @@ pub type Circus {
 
   // The fleas that the owner has picked for the next clutch.
   pub readonly parents: List<FleaId> = [],
+
+  // This morning's letters that haven't been signed, and the commissions that are running, which
+  // are letters too, in the order that they were signed.
+  pub readonly letters: List<Letter> = [],
+  pub readonly commissions: List<Letter> = [],
+  pub readonly renown: Size = 0,
+
+  // The day of the Royal Appointment.
+  pub readonly appointed_on: Size? = none,
 }
   claim @fleas.size >= founders
   claim every id, flea in @fleas { flea.id == id }
@@ -70,6 +80,26 @@ pub type Circus {
     every id, before in old @fleas {
       if before.is_kept { @fleas[id].is_retired == before.is_retired }
     }
+  }
+
+  // No commission outlasts its fifth show.
+  claim @commissions.size <= most_commissions and @letters.size <= letters.letters_a_morning
+  claim every commission in @commissions { commission.day <= @day < commission.day + 5 }
+
+  // No letter can be signed twice, or after its day.
+  // allow(slow-guard): the claim above keeps both lists short.
+  claim are_distinct(@commissions)
+    and are_distinct(@letters)
+    and every letter in @letters { letter.day == @day and not @commissions.has(letter) }
+
+  // Only the morning brings letters, and only a show ends a commission or changes renown.
+  claim every method except [sign, hold_show, sleep] { @letters == old @letters }
+  claim every method except [sign, hold_show, settle] { @commissions == old @commissions }
+  claim every method except [hold_show, settle] { @renown == old @renown }
+
+  // The Royal Appointment is for good.
+  claim every method {
+    old @appointed_on is none or @appointed_on == old @appointed_on
   }
 
 pub Circus is Json

@@ -310,3 +310,10 @@ test "a game that the first release saved is still read, and its readied cast do
   show = circus.hold_show()
   expect show.outcomes.size == 2 and show.outcomes.all(outcome => outcome.came_off())
 }
+
+test "a game that was saved before there were patrons has no renown, and letters the next morning" {
+  var circus = json.try_decode<Circus>(first_release.utf8_lossy()) else panic("it can't be read")
+  expect circus.renown == 0 and circus.letters == [] and circus.commissions == []
+  _ = circus.hold_show()
+  expect circus.letters.map(letter => letter.rank) == [:village, :village, :village]
+}

@@ -255,7 +255,7 @@ pub fn Outcome.came_off(self) -> Bool {
   @players.all(player => player.came_off())
 }
 
-pub data Show { day: Size, outcomes: List<Outcome> }
+pub data Show { day: Size, outcomes: List<Outcome>, forfeits: List<Forfeit> = [] }
 
 pub fn Show.takings(self) -> Int { gate_money + @outcomes.sum(outcome => outcome.takings) }
 
@@ -392,7 +392,7 @@ pub fn Circus.hold_show(edit self) -> Show {
   // Saying this of the performances spares the claims about each player a long search.
   prove every player in performances { is_next_jump(player, old @fleas) }
   proof one_part_means_one_place(cast, outcomes)
-  show = Show { day: @day, outcomes }
+  show = Show { day: @day, outcomes, forfeits: @settle() }
   @note_premieres(show)
   @purse += show.takings()
   @sleep()
@@ -449,11 +449,14 @@ fn Circus.note_premieres(edit self, show: Show) {
 }
 
 fn Circus.sleep(edit self) {
+  proved require every commission in @commissions { @shows_left(commission) > 1 }
   claim @day == old @day + 1 and @purse == old @purse
   claim every id, before in old @fleas { @fleas[id].energy == min(before.energy + 2, 5) }
 
   for edit flea in @fleas { flea.set_energy(min(flea.energy + nights_rest, full_energy)) }
+  @letters = @tomorrows_letters()
   @day += 1
+  if @renown >= royal_renown and @appointed_on is none { @appointed_on = @day }
   @clutches_today = 0
   @parents = []
 }
