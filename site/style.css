@@ -6,6 +6,7 @@
 @import "./styles/cloud.css";
 @import "./styles/nursery.css";
 @import "./styles/bill.css";
+@import "./styles/patrons.css";
 @import "./styles/show.css";
 @import "./styles/books.css";
 @import "./styles/small-screens.css";

@@ -9,6 +9,7 @@ import ./views/card { Card }
 import ./views/cloud { Cloud }
 import ./views/marquee { Marquee }
 import ./views/nursery { Nursery }
+import ./views/patrons { Patrons }
 import ./views/ring { Ring }
 import ./views/roster { Roster }
 import ./views/show { Evening }
@@ -29,6 +30,7 @@ view Page() {
       <Bill/>
       <Card flea={game.chosen}/>
       <Nursery/>
+      <Patrons/>
       <Books/>
     </main>
     if game.show is some(show) { <Evening show={show}/> }

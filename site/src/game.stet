@@ -7,6 +7,8 @@ import ./rules/circus { Attempt, Circus, Show, clutch_size }
 import ./rules/flea { Flea, FleaId }
 import ./rules/forecast
 import ./rules/jump { Jump, full_energy }
+import ./rules/letters { Letter }
+import ./words
 
 // What's going on in the ring. A study is of the chosen flea's record at some level of energy.
 pub type Scene = lineup | troupe(List<Attempt>) | study(energy: Int) | hatching(List<Flea>)
@@ -149,6 +151,16 @@ pub action hire_stray() {
 
   @saved.change(it => it.hire_stray()) catch _ { return report_refusal() }
   choose(@current.fleas.size - 1)
+  await sleep(purchase_pause)
+}
+
+pub action sign(letter: Letter) {
+  skip if running
+
+  @saved.change(it => it.sign(letter)) catch why {
+    return toasts.show(words.obstacle(why, letter), kind: :warning)
+  }
+
   await sleep(purchase_pause)
 }
 

@@ -1,11 +1,15 @@
 // How the page puts numbers and rules into words.
+import ./rules/circus { Obstacle }
 import ./rules/flea { Flea }
 import ./rules/genes { Gene }
 import ./rules/jump { Jump }
+import ./rules/letters { Letter }
 import ./rules/names { name_of }
 import ./rules/stunt { Finish, Stunt }
 
 pub fn centimeters(millimeters: Size) -> Text { "{millimeters / 10}.{millimeters % 10} cm" }
+
+pub fn pence(amount: Int) -> Text { "{amount.with_commas()}p" }
 
 // This rounds down, so that a turn that wasn't completed never looks as if it was.
 pub fn turns(degrees: Size) -> Text {
@@ -54,6 +58,14 @@ pub fn effects(gene: Gene) -> Text {
     (gene.balance, "balance"), (gene.weight, "weight"),
   ]
   changes.filter(change => change.0 != 0).map(((by, name)) => "{signed(by)} {name}").join(", ")
+}
+
+pub fn obstacle(why: Obstacle, letter: Letter) -> Text {
+  match why {
+    :letter_gone => "The letter from {letter.patron} is no longer on offer."
+    :two_running => "Two commissions are running already."
+    :short_purse => "The purse won't stretch to the {pence(letter.rank.deposit)} deposit."
+  }
 }
 
 // What an act asks of each of its players.

@@ -10,7 +10,7 @@
   .roster { order: 1 }
   .cloud, .flea-card { order: 2 }
   .nursery { order: 3 }
-  .bill, .books { order: 4 }
+  .bill, .patrons, .books { order: 4 }
 
   /* The button that starts the show is at the right now, so news keeps to the left of it. */
   .bill .buttons .primary { margin-left: auto }

@@ -17,6 +17,7 @@ pub view Marquee() {
     <dl>
       <div><dt>"Day"</dt><dd id="day">"{game.current.day}"</dd></div>
       <div><dt>"Purse"</dt><dd id="purse">"{game.current.purse.with_commas()}p"</dd></div>
+      <div><dt>"Renown"</dt><dd id="renown">"{game.current.renown}"</dd></div>
       <div><dt>"Acts"</dt><dd id="acts">"{game.current.premieres.size} of {Act.all.size}"</dd></div>
       if game.current.premiere_of(:triple) is some(premiere) {
         <div><dt>"The Triple"</dt><dd id="goal">"★ Day {premiere.day}"</dd></div>

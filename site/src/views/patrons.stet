@@ -1,0 +1,65 @@
+// The commissions that are running, and this morning's letters.
+import icons { Icon }
+import ../game
+import ../rules/circus { first_letters_day, most_commissions }
+import ../rules/letters { Letter }
+import ../words
+
+pub view Patrons() {
+  <section class="panel patrons" id="patrons" tabindex="-1" aria-label="Patrons">
+    <header>
+      <h2>"Patrons"</h2>
+      <span class="hint">"{game.current.commissions.size} of {most_commissions} commissions"</span>
+    </header>
+    <ul>
+      for it in game.current.commissions key (it.day, it.patron) { <Commission letter={it}/> }
+      for it in game.current.letters key (it.day, it.patron) { <Unsigned letter={it}/> }
+    </ul>
+    if game.current.day < first_letters_day {
+      <p class="hint">"Word is getting round. Letters will come from day {first_letters_day}."</p>
+    } else if game.current.letters.is_empty() {
+      <p class="hint">"No letters are waiting. The post comes each morning."</p>
+    }
+  </section>
+}
+
+view Order(letter: Letter) {
+  <h3>{letter.patron} " " <small>{letter.rank.title}</small></h3>
+  <p>"{letter.rank.players.with_noun("flea")}: {words.demands(letter.stunt())}"</p>
+  <p class="fee">
+    "{words.pence(letter.rank.fee)} fee, {words.pence(letter.rank.deposit)} deposit"
+  </p>
+}
+
+view Commission(letter: Letter) {
+  live left = game.current.shows_left(letter)
+
+  <li class="commission">
+    <Order letter={letter}/>
+    <footer>
+      <strong class="shows-left" class.is-last={@left == 1}>
+        "{@left.with_noun("show")} left"
+      </strong>
+    </footer>
+  </li>
+}
+
+view Unsigned(letter: Letter) {
+  live obstacle = game.current.obstacle_to(letter)
+
+  <li class="letter">
+    <Order letter={letter}/>
+    if @obstacle is some(why) { <p class="hint">{words.obstacle(why, letter)}</p> }
+    <footer>
+      <button
+        class="sign"
+        aria-label="Sign with {letter.patron}"
+        disabled={@obstacle is not none or game.sign.running}
+        on.click={game.sign(letter)}
+      >
+        <Icon name={icons.pen_line}/>"Sign "
+        <span class="price">{words.pence(letter.rank.deposit)}</span>
+      </button>
+    </footer>
+  </li>
+}

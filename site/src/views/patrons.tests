@@ -1,0 +1,94 @@
+import json
+import test_tabs { BrowserTab, css, open_tab, wait }
+import ../helpers {
+  circus_of, open_circus, pick_parent, saved_in, text_of, village_double, with_patrons,
+}
+import ../rules/circus { Circus }
+import ../rules/letters { Letter }
+
+with test_tabs
+
+const three_letters = [
+  village_double,
+  Letter { ..village_double, patron: "Mr. Birch", somersaults: 1 },
+  Letter { ..village_double, patron: "Miss Cherry", height: 16 },
+]
+
+fn third_morning(purse: Int) -> Circus {
+  with_patrons(circus_of([], purse: purse), 3, letters: three_letters)
+}
+
+fn next_day(tab: BrowserTab) {
+  tab.click("Start the show")
+  tab.press("escape")
+}
+
+test "letters come on day 3, and are the same after a rehearsal, a clutch, a reload and in a new tab" {
+  set_time_limit(120s)
+  tab = open_circus(circus_of([]))
+  for _ in 0..2 {
+    expect tab.count(css(".letter")) == 0 and tab.has_text(css(".patrons"), "from day 3")
+    next_day(tab)
+  }
+
+  morning = text_of(tab, ".letter")
+  expect text_of(tab, ".letter small") == "Village | Village | Village"
+  tab.click("Rehearse everyone")
+  pick_parent(tab, "Pip")
+  pick_parent(tab, "Dot")
+  tab.click(css("#breed"))
+  tab.reload()
+  expect text_of(tab, ".letter") == morning and text_of(open_tab("/"), ".letter") == morning
+}
+
+test "a letter gives its patron, its stunt and its terms" {
+  court = Letter { ..village_double, rank: :court, somersaults: 3 }
+  tab = open_circus(with_patrons(circus_of([], purse: 1000), 3, letters: [court], renown: 5))
+  expect tab.texts(css(".letter > :not(footer)")) == [
+    "Mrs. Apple Court",
+    "3 fleas: exactly 3 somersaults, 12 to 14 cm high, 20 to 24 cm long, stick the landing",
+    "2,000p fee, 1,000p deposit",
+  ]
+  expect text_of(tab, "#renown") == "5"
+}
+
+test "signing pays one deposit, even at a double click" {
+  tab = open_circus(third_morning(55))
+  tab.double_click("Sign with Mr. Birch")
+  wait(2s)
+  expect text_of(tab, "#purse") == "35p" and tab.count(css(".letter")) == 2
+  expect text_of(tab, ".commission h3") == "Mr. Birch Village"
+  expect text_of(tab, ".shows-left") == "5 shows left"
+}
+
+test "a letter can be signed by keyboard with the last 20p, and the focus stays with the patrons" {
+  tab = open_circus(third_morning(20))
+  tab.press_in("Sign with Mrs. Apple", "enter")
+  expect text_of(tab, "#purse") == "0p" and tab.is_focused(css("#patrons"))
+}
+
+test "a letter that can't be signed says why" {
+  poor = open_circus(third_morning(19))
+  expect poor.is_disabled("Sign with Mrs. Apple")
+  expect poor.texts(css(".letter .hint"))[0] == "The purse won't stretch to the 20p deposit."
+  poor.close()
+
+  busy = open_circus(third_morning(540))
+  for patron in ["Mrs. Apple", "Mr. Birch"] {
+    busy.click("Sign with {patron}")
+    wait(1s)
+  }
+
+  expect text_of(busy, "#purse") == "500p" and busy.is_disabled("Sign with Miss Cherry")
+  expect text_of(busy, ".letter .hint") == "Two commissions are running already."
+}
+
+test "a letter that another tab has just signed is refused, and isn't paid for twice" {
+  tab = open_circus(third_morning(55))
+  var elsewhere = third_morning(55)
+  elsewhere.sign(village_double)
+  tab.store(:local, "circus", json.encode(elsewhere), is_heard: false)
+  tab.click("Sign with Mrs. Apple")
+  expect tab.has_text(css(".toast"), "The letter from Mrs. Apple is no longer on offer.")
+  expect saved_in(tab) == elsewhere
+}
