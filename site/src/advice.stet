@@ -30,7 +30,7 @@ pub fn advise(circus: Circus, cast: [Part]) -> Text {
   }
 
   if circus.premiere_of(:triple) is none
-      and cast.first_where(it => it.act == :triple) is some(star) {
+      and cast.first_where(it => it.booking == :act(:triple)) is some(star) {
     news = "{name_of(star.flea)} has landed the triple in rehearsal!"
     if circus.can_ready(cast) { return "{news} Ready the cast, and start the show." }
     return "{news} {last_word(circus, cast)}"

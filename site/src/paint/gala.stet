@@ -7,10 +7,10 @@ import ./pen { Frame, Pen, Point, at, box, cream, disc, gold, oval, scarlet, spe
 import ./props
 import ./tent
 import ./traces { Flyer, paint_flyer, paint_trace, paint_turns }
-import ../rules/acts { Act }
+import ../rules/bookings { Booking }
 
 // An act as it's played. `idlers` are the players that were too tired to jump.
-pub data Number { act: Act, flyers: List<Flyer>, idlers: List<Look>, came_off: Bool }
+pub data Number { booking: Booking, flyers: List<Flyer>, idlers: List<Look>, came_off: Bool }
 
 // These are in seconds.
 pub const drum_roll = 1.3
@@ -29,20 +29,20 @@ fn Number.cheering(self, seconds: F64) -> F64 {
 }
 
 test "the audience cheers only an act that came off, and only once it's over" {
-  number = Number { act: :bell, flyers: [], idlers: [], came_off: true }
+  number = Number { booking: :act(:bell), flyers: [], idlers: [], came_off: true }
   expect number.cheering(drum_roll) < 0.0 and number.cheering(9.0) > 0.0
   expect Number { ..number, came_off: false }.cheering(9.0) < 0.0
 }
 
 // The camera takes in both what the act asks for and what its players do.
 fn camera_of(number: Number, frame: Frame) -> Camera {
-  stunt = number.act.stunt()
+  stunt = number.booking.stunt()
   var height = max(stunt.height, stunt.ceiling else 0), distance = stunt.distance
   for flyer in number.flyers {
     (height, distance) = (max(height, flyer.jump.height), max(distance, flyer.jump.distance))
   }
 
-  width = frame.width - spacing * F64(number.act.players - 1)
+  width = frame.width - spacing * F64(number.booking.players() - 1)
   camera_for(Frame { width, height: frame.height - 14.0 }, height + height / 8, distance)
 }
 
@@ -56,12 +56,12 @@ pub fn paint_number(pen: Pen, frame: Frame, number: Number, seconds: F64) {
   if number.flyers.get(number.flyers.size / 2) is some(lead) {
     middle = lane(camera, number.flyers.size / 2)
     paint_spotlight(pen, frame, middle.along(lead.jump, share_done(lead.jump, since_takeoff)))
-    props.paint_marks(pen, middle, number.act.stunt(), lead.jump)
+    props.paint_marks(pen, middle, number.booking.stunt(), lead.jump)
   }
 
   for i, flyer in number.flyers {
     share = share_done(flyer.jump, since_takeoff)
-    props.paint(pen, lane(camera, i), number.act, flyer.jump, share, seconds)
+    props.paint(pen, lane(camera, i), number.booking, flyer.jump, share, seconds)
     paint_trace(pen, lane(camera, i), flyer, share, 2.0)
     paint_turns(pen, lane(camera, i), flyer.jump, share, 11.0)
   }

@@ -8,13 +8,14 @@ import ./pen {
   speckle, star, write,
 }
 import ./tent { floor_drop }
-import ../rules/acts { Act }
+import ../rules/bookings { Booking }
 import ../rules/jump { Jump }
 import ../rules/stunt { Stunt }
 import ../words
 
 // The crew set the props up by `jump`, which is the one that a player is about to make.
-pub fn paint(pen: Pen, camera: Camera, act: Act, jump: Jump, share: F64, seconds: F64) {
+pub fn paint(pen: Pen, camera: Camera, booking: Booking, jump: Jump, share: F64, seconds: F64) {
+  :act(act) = booking else return paint_hoops(pen, camera, jump, share)
   stunt = act.stunt()
   floor = camera.origin.y + floor_drop
   (bar, shore) = (bar_for(camera, stunt, jump), shore_for(camera, stunt))

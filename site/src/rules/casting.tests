@@ -1,35 +1,43 @@
+import ./acts { Act }
+
 const hop = Jump { energy: 5, height: 100, distance: 200, degrees: 20, poise: 60 }
 const flop = Jump { ..hop, degrees: 180 }
 const single = Jump { ..hop, degrees: 370 }
 const high = Jump { ..hop, height: 170, degrees: 110 }
 const far = Jump { ..hop, distance: 400 }
 
+fn cast_acts(wanted: [Act], book: [Records]) -> List<Part> {
+  cast(wanted.map(act => Booking.act(act)), book)
+}
+
 fn fleas_in(parts: [Part], act: Act) -> List<Int> {
-  parts.filter(part => part.act == act).map(part => Int(part.flea)).sorted()
+  parts.filter(part => part.booking == :act(act)).map(part => Int(part.flea)).sorted()
 }
 
 test "nobody is cast without a record" {
-  expect cast(Act.all, []) == []
-  expect cast(Act.all, [[], [], []]) == []
+  expect cast_acts(Act.all, []) == []
+  expect cast_acts(Act.all, [[], [], []]) == []
 }
 
 test "a flea that can do two acts gets only the one that's wanted more" {
-  expect cast([:bell, :pratfall], [[high, flop]]) == [Part { act: :bell, flea: 0 }]
-  expect cast([:pratfall, :bell], [[high, flop]]) == [Part { act: :pratfall, flea: 0 }]
+  expect cast_acts([:bell, :pratfall], [[high, flop]]) == [Part { booking: :act(:bell), flea: 0 }]
+  expect cast_acts([:pratfall, :bell], [[high, flop]])
+    == [Part { booking: :act(:pratfall), flea: 0 }]
 }
 
 test "one flea can't be both twins, and is left free for another act" {
-  expect cast([:twins, :pratfall], [[single, flop]]) == [Part { act: :pratfall, flea: 0 }]
+  expect cast_acts([:twins, :pratfall], [[single, flop]])
+    == [Part { booking: :act(:pratfall), flea: 0 }]
 }
 
 test "an all-rounder is moved to the part that only it can play" {
-  parts = cast([:bell, :teacup], [[high], [high, far]])
+  parts = cast_acts([:bell, :teacup], [[high], [high, far]])
   expect fleas_in(parts, :bell) == [0] and fleas_in(parts, :teacup) == [1]
 }
 
 test "an evening has four acts at most" {
   book: List<Records> = [[flop], [high], [far], [single], [single], [hop], [hop], [hop]]
-  parts = cast([:teacup, :bell, :twins, :parade, :pratfall], book)
+  parts = cast_acts([:teacup, :bell, :twins, :parade, :pratfall], book)
   expect parts.size == 7 and fleas_in(parts, :pratfall) == []
 }
 
@@ -69,6 +77,6 @@ test "the ringmaster takes the same acts as a search of every casting" (
     }
   }
 
-  expect cast(wanted, book).map(part => Int(part.act)).sorted()
-    == roles.map(act => Int(act)).sorted()
+  expect cast_acts(wanted, book).map(part => part.booking.title()).sorted()
+    == roles.map(act => Text(act.title)).sorted()
 }

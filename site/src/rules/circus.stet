@@ -2,6 +2,7 @@
 import json { Json }
 import ./acts { Act }
 import ./body { grow, most_practice }
+import ./bookings { Booking }
 import ./casting { Part }
 import ./flea { Flea, FleaId, Origin }
 import ./genes

@@ -155,7 +155,7 @@ test "a show with nobody rehearsed takes only the gate, and starts a new day" {
 test "a flea that's cast from its record fails if it goes on tired" {
   var circus = with_stars([bell_ringer])
   _ = circus.rehearse([0])
-  expect circus.cast() == [Part { act: :bell, flea: 0 }]
+  expect circus.cast() == [Part { booking: :act(:bell), flea: 0 }]
   show = circus.hold_show()
   expect not show.outcomes[0].came_off() and show.takings() == 10 and circus.premieres == []
 }

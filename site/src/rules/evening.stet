@@ -44,6 +44,14 @@ pub fn Circus.fee_for(self, act: Act) -> Int {
   if @premiere_of(act) is none { 2 * act.fee } else { act.fee }
 }
 
+// What a booking brings in if it comes off tonight.
+pub fn Circus.pay_for(self, booking: Booking) -> Int {
+  match booking {
+    :act(act) => @fee_for(act)
+    :commission(letter) => letter.rank.fee + letter.rank.deposit
+  }
+}
+
 fn Circus.wanted_acts(self) -> List<Act> { @by_preference(Act.all.filter(act => @is_open(act))) }
 
 // The ringmaster wants new acts first, and then the best paid.
@@ -65,49 +73,53 @@ pub fn Circus.cast(self) -> List<Part> {
   claim casting.has_one_part_each(result)
   claim every part in result {
     @is_in_troupe(part.flea)
-      and any record in @fleas[part.flea].records { part.act.stunt().is_met_by(record) }
+      and any record in @fleas[part.flea].records { part.booking.stunt().is_met_by(record) }
   }
 
   claim every part in result {
-    @is_open(part.act) and casting.players_in(result, part.act) == part.act.players
+    part.booking is :act(act)
+      and @is_open(act)
+      and casting.players_in(result, part.booking) == part.booking.players()
   }
 
-  casting.cast(@wanted_acts(), @rehearsal_book())
+  casting.cast(@wanted_acts().map(act => Booking.act(act)), @rehearsal_book())
 }
 
 // The acts of a cast in their running order, which saves the best for last.
-pub fn running_order(cast: [Part]) -> List<Act> {
-  claim every act: Act {
-    result.has(act) == any part in cast { part.act == act }
+pub fn running_order(cast: [Part]) -> List<Booking> {
+  claim every booking: Booking {
+    result.has(booking) == any part in cast { part.booking == booking }
   }
 
   claim every later in 0..result.size {
     every earlier in 0..later { result[earlier] != result[later] }
   }
 
-  Act.all.filter(act => cast.any(part => part.act == act))
+  Act.all.map(act => Booking.act(act)).filter(booking => cast.any(part => part.booking == booking))
 }
 
 // Of the levels of energy at which a flea has done its stunt, the cheapest to reach, and then the
 // nearest to what it has now.
 pub fn Circus.cue_for(self, part: Part) -> Effort {
   claim any record in @fleas[part.flea].records {
-    record.energy == result and part.act.stunt().is_met_by(record)
+    record.energy == result and part.booking.stunt().is_met_by(record)
   }
 
   // No good record would take fewer drops to reach.
   claim every record in @fleas[part.flea].records {
-    if part.act.stunt().is_met_by(record) { result <= max(record.energy, @fleas[part.flea].energy) }
+    if part.booking.stunt().is_met_by(record) {
+      result <= max(record.energy, @fleas[part.flea].energy)
+    }
   }
 
   flea = @fleas[part.flea]
-  good = flea.records.filter(jump => part.act.stunt().is_met_by(jump)).map(jump => jump.energy)
+  good = flea.records.filter(jump => part.booking.stunt().is_met_by(jump)).map(jump => jump.energy)
   good.min_by(energy => (energy > flea.energy, (Int(energy) - flea.energy).abs()))
     else panic("a flea was cast without a record")
 }
 
 pub fn Circus.is_on_cue(self, part: Part) -> Bool {
-  claim if result { @fleas[part.flea].is_primed_for(part.act.stunt()) }
+  claim if result { @fleas[part.flea].is_primed_for(part.booking.stunt()) }
 
   @fleas[part.flea].energy == @cue_for(part)
 }
@@ -115,12 +127,12 @@ pub fn Circus.is_on_cue(self, part: Part) -> Bool {
 // The price of the fewest drops that would bring a player to the energy of a good record.
 spec fn least_price(part: Part, fleas: [Flea]) -> Int {
   flea = fleas.get(part.flea) else return 0
-  good = flea.records.filter(jump => part.act.stunt().is_met_by(jump))
+  good = flea.records.filter(jump => part.booking.stunt().is_met_by(jump))
   max((good.map(jump => Int(jump.energy)).min() else 0) - flea.energy, 0) * drop_price
 }
 
-spec fn least_price_of_act(cast: [Part], act: Act, fleas: [Flea]) -> Int {
-  cast.filter(part => part.act == act).sum(part => least_price(part, fleas))
+spec fn least_price_of_booking(cast: [Part], booking: Booking, fleas: [Flea]) -> Int {
+  cast.filter(part => part.booking == booking).sum(part => least_price(part, fleas))
 }
 
 pub fn Circus.price_of_cue(self, part: Part) -> Int {
@@ -130,21 +142,21 @@ pub fn Circus.price_of_cue(self, part: Part) -> Int {
 }
 
 // What it costs to bring all of an act's players to their cues.
-pub fn Circus.price_of_act(self, cast: [Part], act: Act) -> Int {
-  claim result == least_price_of_act(cast, act, @fleas)
+pub fn Circus.price_of_booking(self, cast: [Part], booking: Booking) -> Int {
+  claim result == least_price_of_booking(cast, booking, @fleas)
 
-  cast.filter(part => part.act == act).sum(part => @price_of_cue(part))
+  cast.filter(part => part.booking == booking).sum(part => @price_of_cue(part))
 }
 
 // Whether some act needs readying, and the purse can pay for it.
 pub fn Circus.can_ready(self, cast: [Part]) -> Bool {
-  cast.any(part => not @is_on_cue(part) and @price_of_act(cast, part.act) <= @purse)
+  cast.any(part => not @is_on_cue(part) and @price_of_booking(cast, part.booking) <= @purse)
 }
 
 // Each of the act's players is on the energy of a good record, so it can't fail.
-spec fn Circus.is_sure_of(self, cast: [Part], act: Act) -> Bool {
+spec fn Circus.is_sure_of(self, cast: [Part], booking: Booking) -> Bool {
   every part in cast {
-    part.act != act or @fleas[part.flea].is_primed_for(act.stunt())
+    part.booking != booking or @fleas[part.flea].is_primed_for(booking.stunt())
   }
 }
 
@@ -167,12 +179,12 @@ proof fn same_books_give_the_same_cast(one: Circus, other: Circus) {
   prove one.rehearsal_book() == other.rehearsal_book()
 }
 
-proof fn same_players_cost_the_same(cast: [Part], act: Act, one: [Flea], other: [Flea]) {
+proof fn same_players_cost_the_same(cast: [Part], booking: Booking, one: [Flea], other: [Flea]) {
   require every part in cast {
-    part.act != act or one.get(part.flea) == other.get(part.flea)
+    part.booking != booking or one.get(part.flea) == other.get(part.flea)
   }
 
-  claim least_price_of_act(cast, act, one) == least_price_of_act(cast, act, other)
+  claim least_price_of_booking(cast, booking, one) == least_price_of_booking(cast, booking, other)
 }
 
 // Readies the cast an act at a time, since an act pays only if all its players bring it off. If the
@@ -182,74 +194,84 @@ pub fn Circus.ready_the_cast(edit self) {
 
   // An act is left in doubt only if what's left in the purse couldn't make it sure.
   claim every part in old @cast() {
-    @is_sure_of(old @cast(), part.act)
-      or @purse < least_price_of_act(old @cast(), part.act, old @fleas)
+    @is_sure_of(old @cast(), part.booking)
+      or @purse < least_price_of_booking(old @cast(), part.booking, old @fleas)
   }
 
   // No flea is fed or exercised for an act that's still left in doubt.
   claim every id, before in old @fleas {
     @fleas[id] == before
-      or any part in old @cast() { part.flea == id and @is_sure_of(old @cast(), part.act) }
+      or any part in old @cast() { part.flea == id and @is_sure_of(old @cast(), part.booking) }
   }
 
   cast = @cast()
-  best_first = running_order(cast).sorted_by(act => -@fee_for(act))
-  for done, act in best_first {
+  best_first = running_order(cast).sorted_by(booking => -@pay_for(booking))
+  for done, booking in best_first {
     invariant has_same_books(self, old self) and @purse <= old @purse
     invariant every i in 0..done {
       @is_sure_of(cast, best_first[i])
-        or @purse < least_price_of_act(cast, best_first[i], old @fleas)
+        or @purse < least_price_of_booking(cast, best_first[i], old @fleas)
     }
 
     invariant every id, before in old @fleas {
-      @fleas[id] == before or any part in cast { part.flea == id and @is_sure_of(cast, part.act) }
+      @fleas[id] == before
+        or any part in cast { part.flea == id and @is_sure_of(cast, part.booking) }
     }
 
     // An act that's still in doubt hasn't been touched, so it costs what it did at the start.
-    prove @is_sure_of(cast, act)
-        or least_price_of_act(cast, act, @fleas) == least_price_of_act(cast, act, old @fleas) by {
-      if not @is_sure_of(cast, act) { same_players_cost_the_same(cast, act, @fleas, old @fleas) }
+    prove @is_sure_of(cast, booking)
+        or least_price_of_booking(cast, booking, @fleas)
+          == least_price_of_booking(cast, booking, old @fleas) by {
+      if not @is_sure_of(cast, booking) {
+        same_players_cost_the_same(cast, booking, @fleas, old @fleas)
+      }
     }
 
-    if @price_of_act(cast, act) <= @purse { @ready_act(cast, act) }
+    if @price_of_booking(cast, booking) <= @purse { @ready_booking(cast, booking) }
   }
 
   proof same_books_give_the_same_cast(self, old self)
 }
 
 // Brings each of an act's players to its cue, with a meal or a turn on the treadmill.
-fn Circus.ready_act(edit self, cast: [Part], act: Act) {
+fn Circus.ready_booking(edit self, cast: [Part], booking: Booking) {
   proved require every part in cast { part.flea < @fleas.size }
   proved require casting.has_one_part_each(cast)
-  claim has_same_books(self, old self) and @is_sure_of(cast, act)
-  claim @purse == old @purse - least_price_of_act(cast, act, old @fleas) and @purse <= old @purse
-  claim every id, before in old @fleas { @fleas[id] == before or cast.has(Part { act, flea: id }) }
-  claim every other: Act { @is_sure_of(cast, other) or not old @is_sure_of(cast, other) }
+  claim has_same_books(self, old self) and @is_sure_of(cast, booking)
+  claim @purse == old @purse - least_price_of_booking(cast, booking, old @fleas)
+    and @purse <= old @purse
+  claim every id, before in old @fleas {
+    @fleas[id] == before or cast.has(Part { booking, flea: id })
+  }
 
-  @purse -= @price_of_act(cast, act)
+  claim every other: Booking { @is_sure_of(cast, other) or not old @is_sure_of(cast, other) }
+
+  @purse -= @price_of_booking(cast, booking)
   for done, part in cast {
     invariant has_same_books(self, old self)
-    invariant @is_sure_of(cast[..done], act)
+    invariant @is_sure_of(cast[..done], booking)
     invariant every id, before in old @fleas {
-      @fleas[id] == before or cast.has(Part { act, flea: id })
+      @fleas[id] == before or cast.has(Part { booking, flea: id })
     }
 
-    if part.act != act { continue }
+    if part.booking != booking { continue }
     cue = @cue_for(part)
     @fleas[part.flea].set_energy(cue)
   }
 }
 
 // A player's jump is none if it was too tired to leave the floor.
-pub data Performance { act: Act, flea: FleaId, jump: Jump? }
+pub data Performance { booking: Booking, flea: FleaId, jump: Jump? }
 
-pub fn Performance.came_off(self) -> Bool { @jump is some(jump) and @act.stunt().is_met_by(jump) }
+pub fn Performance.came_off(self) -> Bool {
+  @jump is some(jump) and @booking.stunt().is_met_by(jump)
+}
 
-pub data Outcome { act: Act, players: List<Performance>, takings: Int, is_premiere: Bool }
+pub data Outcome { booking: Booking, players: List<Performance>, takings: Int, is_premiere: Bool }
 
 pub fn Outcome.came_off(self) -> Bool {
   claim result == every player in @players {
-    player.jump is some(jump) and player.act.stunt().is_met_by(jump)
+    player.jump is some(jump) and player.booking.stunt().is_met_by(jump)
   }
 
   @players.all(player => player.came_off())
@@ -259,9 +281,9 @@ pub data Show { day: Size, outcomes: List<Outcome>, forfeits: List<Forfeit> = []
 
 pub fn Show.takings(self) -> Int { gate_money + @outcomes.sum(outcome => outcome.takings) }
 
-spec fn has_each_act_once(outcomes: [Outcome]) -> Bool {
+spec fn has_each_booking_once(outcomes: [Outcome]) -> Bool {
   every later in 0..outcomes.size {
-    every earlier in 0..later { outcomes[earlier].act != outcomes[later].act }
+    every earlier in 0..later { outcomes[earlier].booking != outcomes[later].booking }
   }
 }
 
@@ -278,12 +300,13 @@ spec fn has_each_flea_once(outcomes: [Outcome]) -> Bool {
 
 // An act's players are just those who were cast for it.
 spec fn has_its_cast(outcome: Outcome, cast: [Part]) -> Bool {
-  outcome.players.size == casting.players_in(cast, outcome.act)
+  outcome.players.size == casting.players_in(cast, outcome.booking)
     and (every player in outcome.players {
-      player.act == outcome.act and cast.has(Part { act: outcome.act, flea: player.flea })
+      player.booking == outcome.booking
+        and cast.has(Part { booking: outcome.booking, flea: player.flea })
     })
     and (every part in cast {
-      part.act != outcome.act or any player in outcome.players { player.flea == part.flea }
+      part.booking != outcome.booking or any player in outcome.players { player.flea == part.flea }
     })
     and (every later in 0..outcome.players.size {
       every earlier in 0..later { outcome.players[earlier].flea != outcome.players[later].flea }
@@ -298,15 +321,15 @@ proof fn filtering_keeps_the_cast(cast: [Part], performances: [Performance], out
   require casting.has_one_part_each(cast)
   require performances.size == cast.size
   require every i, part in cast {
-    performances[i].act == part.act and performances[i].flea == part.flea
+    performances[i].booking == part.booking and performances[i].flea == part.flea
   }
 
-  require outcome.players == performances.filter(player => player.act == outcome.act)
+  require outcome.players == performances.filter(player => player.booking == outcome.booking)
   claim has_its_cast(outcome, cast)
 }
 
 proof fn one_part_means_one_place(cast: [Part], outcomes: [Outcome]) {
-  require casting.has_one_part_each(cast) and has_each_act_once(outcomes)
+  require casting.has_one_part_each(cast) and has_each_booking_once(outcomes)
   require every outcome in outcomes { has_its_cast(outcome, cast) }
   claim has_each_flea_once(outcomes)
 }
@@ -316,24 +339,24 @@ pub fn Circus.hold_show(edit self) -> Show {
   claim @purse == old @purse + result.takings() and @day == old @day + 1
   claim @purse == old @purse + gate_money + result.outcomes.sum(outcome => outcome.takings)
   claim every outcome in result.outcomes {
-    outcome.takings == if outcome.came_off() { old @fee_for(outcome.act) } else { 0 }
+    outcome.takings == if outcome.came_off() { old @pay_for(outcome.booking) } else { 0 }
   }
 
   // An act has its premiere when it first comes off, so it pays double only once.
   claim every act: Act {
     @has_staged(act)
       == (old @has_staged(act)
-        or any outcome in result.outcomes { outcome.act == act and outcome.came_off() })
+        or any outcome in result.outcomes { outcome.booking == :act(act) and outcome.came_off() })
   }
 
   // Each act that was cast is played once, by all of its cast and nobody else.
   claim every part in old @cast() {
-    any outcome in result.outcomes { outcome.act == part.act }
+    any outcome in result.outcomes { outcome.booking == part.booking }
   }
 
-  claim has_each_act_once(result.outcomes) and has_each_flea_once(result.outcomes)
+  claim has_each_booking_once(result.outcomes) and has_each_flea_once(result.outcomes)
   claim every outcome in result.outcomes {
-    has_its_cast(outcome, old @cast()) and outcome.players.size == outcome.act.players
+    has_its_cast(outcome, old @cast()) and outcome.players.size == outcome.booking.players()
   }
 
   // Each player jumps as its own body and energy say.
@@ -345,7 +368,7 @@ pub fn Circus.hold_show(edit self) -> Show {
   claim every outcome in result.outcomes {
     every player in outcome.players {
       if (old @fleas).get(player.flea) is some(before)
-          and before.is_primed_for(player.act.stunt()) {
+          and before.is_primed_for(player.booking.stunt()) {
         player.came_off()
       }
     }
@@ -354,35 +377,36 @@ pub fn Circus.hold_show(edit self) -> Show {
   // The audience never pays for an act if anyone who was cast for it fails.
   claim every outcome in result.outcomes {
     outcome.takings == 0 or every part in old @cast() {
-      part.act != outcome.act
-        or ((old @fleas)[part.flea].next_jump() is some(jump) and part.act.stunt().is_met_by(jump))
+      part.booking != outcome.booking
+        or ((old @fleas)[part.flea].next_jump() is some(jump)
+          and part.booking.stunt().is_met_by(jump))
     }
   }
 
   // The audience never pays for a turn that wasn't completed.
   claim every outcome in result.outcomes {
     outcome.takings == 0 or every player in outcome.players {
-      player.jump is some(jump) and jump.degrees >= 360 * outcome.act.stunt().somersaults
+      player.jump is some(jump) and jump.degrees >= 360 * outcome.booking.stunt().somersaults
     }
   }
 
   cast = @cast()
   prove every part in cast {
-    if @fleas[part.flea].is_primed_for(part.act.stunt()) {
-      @fleas[part.flea].next_jump() is some(jump) and part.act.stunt().is_met_by(jump)
+    if @fleas[part.flea].is_primed_for(part.booking.stunt()) {
+      @fleas[part.flea].next_jump() is some(jump) and part.booking.stunt().is_met_by(jump)
     }
   } by {
-    flea.a_primed_flea_never_fails(@fleas[part.flea], part.act.stunt())
+    flea.a_primed_flea_never_fails(@fleas[part.flea], part.booking.stunt())
   }
 
   performances = @perform(cast)
-  acts = running_order(cast)
-  outcomes = acts.map(act => @judge(act, performances))
+  bookings = running_order(cast)
+  outcomes = bookings.map(booking => @judge(booking, performances))
 
   // These two steps find each part's outcome for the prover, which is slow to do so by itself.
-  prove every i, act in acts { outcomes[i].act == act }
+  prove every i, booking in bookings { outcomes[i].booking == booking }
   prove every part in cast {
-    any outcome in outcomes { outcome.act == part.act }
+    any outcome in outcomes { outcome.booking == part.booking }
   }
 
   prove every outcome in outcomes { has_its_cast(outcome, cast) } by {
@@ -405,8 +429,11 @@ fn Circus.perform(edit self, cast: [Part]) -> List<Performance> {
   proved require casting.has_one_part_each(cast)
   claim result.size == cast.size
   claim every i, part in cast {
-    result[i]
-      == Performance { act: part.act, flea: part.flea, jump: old @fleas[part.flea].next_jump() }
+    result[i] == Performance {
+      booking: part.booking,
+      flea: part.flea,
+      jump: old @fleas[part.flea].next_jump(),
+    }
   }
 
   var performances = List<Performance>()
@@ -415,22 +442,23 @@ fn Circus.perform(edit self, cast: [Part]) -> List<Performance> {
     invariant every i in done..cast.size { @fleas[cast[i].flea] == old @fleas[cast[i].flea] }
 
     jump = @fleas[part.flea].perform()
-    performances.push(Performance { act: part.act, flea: part.flea, jump })
+    performances.push(Performance { booking: part.booking, flea: part.flea, jump })
   }
 
   performances
 }
 
 // An act is paid only if every one of its players brings it off.
-fn Circus.judge(self, act: Act, performances: [Performance]) -> Outcome {
-  claim result.act == act and every player in result.players { performances.has(player) }
+fn Circus.judge(self, booking: Booking, performances: [Performance]) -> Outcome {
+  claim result.booking == booking and every player in result.players { performances.has(player) }
 
-  players = performances.filter(player => player.act == act)
+  players = performances.filter(player => player.booking == booking)
   if not players.all(player => player.came_off()) {
-    return Outcome { act, players, takings: 0, is_premiere: false }
+    return Outcome { booking, players, takings: 0, is_premiere: false }
   }
 
-  Outcome { act, players, takings: @fee_for(act), is_premiere: @premiere_of(act) is none }
+  is_premiere = booking is :act(act) and @premiere_of(act) is none
+  Outcome { booking, players, takings: @pay_for(booking), is_premiere }
 }
 
 fn Circus.note_premieres(edit self, show: Show) {
@@ -438,13 +466,14 @@ fn Circus.note_premieres(edit self, show: Show) {
   claim every act: Act {
     @has_staged(act)
       == (old @has_staged(act)
-        or any outcome in show.outcomes { outcome.act == act and outcome.is_premiere })
+        or any outcome in show.outcomes { outcome.booking == :act(act) and outcome.is_premiere })
   }
 
   for outcome in show.outcomes {
     if not outcome.is_premiere { continue }
+    :act(act) = outcome.booking else continue
     fleas = outcome.players.map(player => player.flea)
-    @premieres.push(Premiere { act: outcome.act, day: show.day, fleas })
+    @premieres.push(Premiere { act, day: show.day, fleas })
   }
 }
 

@@ -13,7 +13,8 @@ fn eve_of_the_dynasty() -> Circus {
 test "three triples at once are played and paid once" {
   var circus = eve_of_the_dynasty()
   show = circus.hold_show()
-  expect show.outcomes.map(outcome => outcome.act) == [:dynasty] and show.takings() == 10 + 500
+  expect show.outcomes.map(outcome => outcome.booking) == [:act(:dynasty)]
+    and show.takings() == 10 + 500
   expect show.outcomes[0].players.map(player => Int(player.flea)).sorted() == [0, 1, 2]
   expect circus.premiere_of(:dynasty).map(it => it.fleas.map(id => Int(id)).sorted()) == [0, 1, 2]
 }
@@ -41,10 +42,10 @@ test "a show uses a drop and a night gives back two, but it isn't a rehearsal" {
 
 test "a cue is the cheapest energy with a good record, and the nearest of those that are free" {
   var circus = circus_of([genes.Genome {}.with_copies(:tuck, 1)])
-  part = Part { act: :parade, flea: 0 }
+  part = Part { booking: :act(:parade), flea: 0 }
   for drops in [5, 3] {
     circus.fleas[0].set_energy(drops)
-    expect part.act.stunt().is_met_by(circus.rehearse([0])[0].jump)
+    expect part.booking.stunt().is_met_by(circus.rehearse([0])[0].jump)
   }
 
   var cues = List<Int>()
@@ -56,15 +57,15 @@ test "a cue is the cheapest energy with a good record, and the nearest of those 
   expect cues == [3, 3, 3, 3, 3, 5]
 }
 
-fn takings_by_act(edit circus: Circus) -> List<(Act, Int)> {
-  circus.hold_show().outcomes.map(outcome => (outcome.act, outcome.takings))
+fn takings_by_act(edit circus: Circus) -> List<(Booking, Int)> {
+  circus.hold_show().outcomes.map(outcome => (outcome.booking, outcome.takings))
 }
 
 test "the last penny readies an act that it can pay for, and not half of a better one" {
   var circus = circus_of(all_stars, purse: 1)
   _ = circus.rehearse([3, 4, 5])
   circus.ready_the_cast()
-  expect takings_by_act(edit circus) == [(:moon, 120), (:wheels, 0)]
+  expect takings_by_act(edit circus) == [(:act(:moon), 120), (:act(:wheels), 0)]
 }
 
 test "the last penny goes to the act that pays most tonight, which may be a premiere" {
@@ -72,7 +73,7 @@ test "the last penny goes to the act that pays most tonight, which may be a prem
   circus.premieres = [Act.double, :triple].map(act => Premiere { act, day: 1, fleas: [0] })
   _ = circus.rehearse([0, 5])
   circus.ready_the_cast()
-  expect takings_by_act(edit circus) == [(:moon, 120), (:triple, 0)]
+  expect takings_by_act(edit circus) == [(:act(:moon), 120), (:act(:triple), 0)]
 }
 
 // It sticks a double on five drops or on one, and on nothing in between.
@@ -84,7 +85,7 @@ test "with no money, a player is exercised down to a good record that's further 
   circus.feast()
   expect circus.purse == 0 and circus.fleas[0].energy == 4
   circus.ready_the_cast()
-  expect takings_by_act(edit circus) == [(:double, 80)]
+  expect takings_by_act(edit circus) == [(:act(:double), 80)]
 }
 
 type Drops = Int where 0 <= it <= 5
@@ -97,7 +98,7 @@ fn drops_fed(before: Circus, after: Circus, players: [Part]) -> Int {
 fn drops_needed(circus: Circus, players: [Part]) -> Int {
   players.sum(part => {
     flea = circus.fleas[part.flea]
-    good = flea.records.filter(jump => part.act.stunt().is_met_by(jump))
+    good = flea.records.filter(jump => part.booking.stunt().is_met_by(jump))
     good.map(jump => max(Int(jump.energy) - flea.energy, 0)).min() else panic("it has no record")
   })
 }
@@ -120,9 +121,9 @@ test "readying pays a penny a drop, and no act goes short for one that pays less
   (before, cast) = (copy circus, circus.cast())
   circus.ready_the_cast()
   expect before.purse - circus.purse == drops_fed(before, circus, cast)
-  for act in running_order(cast) {
-    players = cast.filter(part => part.act == act)
-    lesser = cast.filter(part => before.fee_for(part.act) < before.fee_for(act))
+  for booking in running_order(cast) {
+    players = cast.filter(part => part.booking == booking)
+    lesser = cast.filter(part => before.pay_for(part.booking) < before.pay_for(booking))
     if players.all(part => circus.is_on_cue(part)) {
       expect drops_fed(before, circus, players) == drops_needed(before, players)
     } else {

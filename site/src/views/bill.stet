@@ -2,7 +2,7 @@
 import icons { Icon }
 import ./portrait { Portrait }
 import ../game
-import ../rules/acts { Act }
+import ../rules/bookings { Booking }
 import ../rules/casting { Part }
 import ../rules/circus { gate_money, running_order }
 import ../rules/names { name_of }
@@ -35,24 +35,25 @@ pub view Bill() {
       </p>
     }
     <ol>
-      for act in running_order(game.cast) { <Billing act={act}/> }
+      for booking in running_order(game.cast) key booking.title() { <Billing booking={booking}/> }
     </ol>
   </section>
 }
 
-view Billing(act: Act) {
+view Billing(booking: Booking) {
   <li>
     <div>
-      <strong>{act.title}</strong>
+      <strong>{booking.title()}</strong>
       " "
       <span class="fee">
-        "{game.current.fee_for(act)}p{if game.current.premiere_of(act) is none { " premiere" } else { "" }}"
+        {words.pence(game.current.pay_for(booking))}
+        if booking is :act(act) and game.current.premiere_of(act) is none { " premiere" }
       </span>
-      <small>{words.demands(act.stunt())}</small>
+      <small>{words.demands(booking.stunt())}</small>
     </div>
     <span class="players">
       for part in game.cast key part.flea {
-        if part.act == act { <Player part={part}/> }
+        if part.booking == booking { <Player part={part}/> }
       }
     </span>
   </li>

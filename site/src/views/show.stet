@@ -16,7 +16,13 @@ import ../words
 live frame = Frame { width: if screen.is_narrow { 480.0 } else { 900.0 }, height: 420.0 }
 
 fn number_of(outcome: Outcome) -> Number {
-  var number = Number { act: outcome.act, flyers: [], idlers: [], came_off: outcome.came_off() }
+  var number = Number {
+    booking: outcome.booking,
+    flyers: [],
+    idlers: [],
+    came_off: outcome.came_off(),
+  }
+
   for player in outcome.players {
     look = look_of(game.current.fleas.get(player.flea) else continue)
     if player.jump is some(jump) {
@@ -30,8 +36,14 @@ fn number_of(outcome: Outcome) -> Number {
 }
 
 fn banner_for(show: Show) -> Str {
-  if show.outcomes.any(it => it.is_premiere and it.act == :dynasty) { return "A DYNASTY IS BORN!" }
-  if show.outcomes.any(it => it.is_premiere and it.act == :triple) { return "THE TRIPLE, AT LAST!" }
+  if show.outcomes.any(it => it.is_premiere and it.booking == :act(:dynasty)) {
+    return "A DYNASTY IS BORN!"
+  }
+
+  if show.outcomes.any(it => it.is_premiere and it.booking == :act(:triple)) {
+    return "THE TRIPLE, AT LAST!"
+  }
+
   if show.outcomes.is_empty() { return "An empty ring" }
   if show.outcomes.all(it => it.came_off()) { return "Bravo!" }
   if show.outcomes.any(it => it.came_off()) { "A mixed evening" } else { "Oh dear" }
@@ -39,7 +51,7 @@ fn banner_for(show: Show) -> Str {
 
 fn complaint_about(player: Performance) -> Text? {
   jump = player.jump else return "{name_of(player.flea)} was too tired to jump"
-  "{name_of(player.flea)} {(try player.act.stunt().fault_in(jump)).words}"
+  "{name_of(player.flea)} {(try player.booking.stunt().fault_in(jump)).words}"
 }
 
 fn review_of(outcome: Outcome) -> Text {
@@ -99,9 +111,9 @@ pub view Evening(show: Show) {
   <dialog.AlertDialog class="show" aria-label="The evening show" on.close={game.leave_show()}>
     <header>
       if show.outcomes.get(@playing) is some(outcome) {
-        <h2>{outcome.act.title}</h2>
+        <h2>{outcome.booking.title()}</h2>
         <p>
-          "{words.names(outcome.players.map(it => it.flea))}: {words.demands(outcome.act.stunt())}"
+          "{words.names(outcome.players.map(it => it.flea))}: {words.demands(outcome.booking.stunt())}"
         </p>
       } else {
         <h2>"The end of day {show.day}"</h2>
@@ -145,7 +157,7 @@ pub view Evening(show: Show) {
 
 view Review(outcome: Outcome, has_landed: Bool) {
   <li class.flop={has_landed and not outcome.came_off()}>
-    <strong>{outcome.act.title}</strong>
+    <strong>{outcome.booking.title()}</strong>
     if has_landed {
       <span>{review_of(outcome)}</span>
       <b>"{outcome.takings}p"</b>
