@@ -21,6 +21,7 @@ pub live is_save_damaged = @saved.is_unreadable
 pub live troupe = @current.troupe()
 pub live beginners = @troupe.filter(flea => flea.records.is_empty())
 pub live cast = @current.cast()
+pub live bill = @current.running_order(@cast)
 pub live off_cue = @cast.filter(part => not @current.is_on_cue(part))
 
 // Until the owner chooses a flea, it's the oldest that hasn't retired.

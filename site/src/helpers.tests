@@ -1,8 +1,10 @@
 import json
 import test_tabs { BrowserTab, css, open_blank_tab }
+import ./rules/body { grow }
 import ./rules/circus { Circus }
 import ./rules/genes { Genome }
-import ./rules/letters { Letter }
+import ./rules/jump { leap }
+import ./rules/letters { Letter, Rank }
 
 // Opens the page on a saved game.
 pub fn open_circus(saved: Circus) -> BrowserTab {
@@ -57,8 +59,8 @@ pub fn pick_parent(tab: BrowserTab, name: Str) {
   if tab.count(css(".roster .is-parent[aria-label='{name}']")) == 0 { tab.click("Pick as parent") }
 }
 
-const triple_turner = Genome { counts: [2, 2, 2, 1, 2, 1, 1, 2, 1, 2, 0, 0] }
-const low_spinner = Genome { counts: [1, 1, 1, 1, 2, 2, 2, 1, 0, 2, 0, 0] }
+pub const triple_turner = Genome { counts: [2, 2, 2, 1, 2, 1, 1, 2, 1, 2, 0, 0] }
+pub const low_spinner = Genome { counts: [1, 1, 1, 1, 2, 2, 2, 1, 0, 2, 0, 0] }
 
 // Between them, these can do every act. Pip, Dot and Fritz turn 1,107°, which is a triple.
 pub const all_stars = [
@@ -94,4 +96,11 @@ pub fn with_patrons(
     .replace(`"commissions":[]`, `"commissions":` + json.encode(signed))
     .replace(`"renown":0`, "\"renown\":{renown}")
   json.try_decode<Circus>(saved) else panic("the saved game has another form")
+}
+
+// A letter that a flea with these genes meets when it's fed.
+pub fn letter_for(genome: Genome, day: Int, rank: Rank = :village, patron: Str = "Mr. Birch") -> Letter {
+  jump = leap(grow(genome, 0), 5)
+  somersaults = u8(jump.somersaults())
+  Letter { day, patron, rank, somersaults, height: jump.height / 10, distance: jump.distance / 10 }
 }

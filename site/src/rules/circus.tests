@@ -228,6 +228,7 @@ type Move =
   | pick(u8)
   | breed(u8, u8)
   | hire
+  | sign(u8)
   | ready
   | show
 
@@ -241,6 +242,9 @@ fn play(edit circus: Circus, move: Move) {
     :pick(n) => circus.set_parent(ids[n % ids.size], true)
     :breed(a, b) => circus.breed(ids[a % ids.size], ids[b % ids.size]) catch _ { return }
     :hire => circus.hire_stray() catch _ { return }
+    :sign(n) => if circus.letters.get(n % 3) is some(letter) {
+      circus.sign(copy letter) catch _ { return }
+    }
     :ready => circus.ready_the_cast()
     :show => _ = circus.hold_show()
   }

@@ -74,12 +74,16 @@ pub fn Circus.sign(edit self, letter: Letter) {
 // A commission that ran out of shows. It costs no renown if there's none left to lose.
 pub data Forfeit { commission: Letter, costs_renown: Bool }
 
-// Ends the commissions whose last show this was.
-fn Circus.settle(edit self) -> List<Forfeit> {
-  lapsed = @commissions.filter(it => @shows_left(it) == 1)
-  forfeits =
-    List.filled_by(lapsed.size, i => Forfeit { commission: lapsed[i], costs_renown: i < @renown })
-  @commissions = @commissions.filter(it => @shows_left(it) > 1)
-  @renown = max(@renown - lapsed.size, 0)
-  forfeits
+fn is_brought_off(commission: Letter, outcomes: [Outcome]) -> Bool {
+  outcomes.any(outcome => outcome.booking == :commission(commission) and outcome.came_off())
+}
+
+// Ends the commissions that came off, and those whose last show this was.
+fn Circus.settle(edit self, outcomes: [Outcome]) -> List<Forfeit> {
+  unmet = @commissions.filter(it => not is_brought_off(it, outcomes))
+  lapsed = unmet.filter(it => @shows_left(it) == 1)
+  earned = @renown + @commissions.count(it => is_brought_off(it, outcomes))
+  @commissions = unmet.filter(it => @shows_left(it) > 1)
+  @renown = max(earned - lapsed.size, 0)
+  List.filled_by(lapsed.size, i => Forfeit { commission: lapsed[i], costs_renown: i < earned })
 }

@@ -1,4 +1,7 @@
-import ../helpers { all_stars, circus_of, village_double, with_patrons }
+import ../helpers {
+  all_stars, circus_of, letter_for, low_spinner, springy, triple_turner, village_double,
+  with_patrons,
+}
 
 fn on_day(day: Int, seed: u32 = 1) -> Circus {
   var circus = Circus(seed)
@@ -74,4 +77,119 @@ test "two forfeits cost only the renown that there is" {
   var circus = with_patrons(circus_of([]), 7, commissions: commissions, renown: 1)
   expect circus.hold_show().forfeits.map(it => it.costs_renown) == [true, false]
   expect circus.renown == 0
+}
+
+// A morning on which the whole troupe has rehearsed once, and so is a drop short of its cue.
+fn engaged(
+  stars: [genes.Genome],
+  day: Int,
+  commissions: [Letter],
+  renown: Int = 0,
+  purse: Int = 40,
+) -> Circus {
+  var circus = circus_of(stars, purse: purse)
+  _ = circus.rehearse(circus.troupe().map(flea => flea.id))
+  with_patrons(circus, day, commissions: commissions, renown: renown)
+}
+
+fn readied_show(edit circus: Circus) -> Show {
+  circus.ready_the_cast()
+  circus.hold_show()
+}
+
+fn pay_of(show: Show, commission: Letter) -> Int? {
+  show.outcomes.first_where(it => it.booking == :commission(commission))?.takings
+}
+
+fn cast_for(circus: Circus, booking: Booking) -> List<Int> {
+  circus.cast().filter(part => part.booking == booking).map(part => Int(part.flea)).sorted()
+}
+
+test "a commission takes Pip from The Double, and one of the bill's four places" {
+  village = letter_for(low_spinner, 3)
+  var circus = engaged([low_spinner, all_stars[6], all_stars[7], springy], 3, [village])
+  expect circus.troupe().count(flea => casting.has_rehearsed(flea.records, :act(:double))) == 1
+  var without_pip = Circus { ..circus, commissions: [] }
+  without_pip.fleas[0].is_retired = true
+  expect without_pip.running_order(without_pip.cast()).size == 4
+
+  expect cast_for(circus, :commission(village)) == [0]
+  expect circus.running_order(circus.cast())
+    == [:commission(village), :act(:bell), :act(:pinhead), :act(:channel)]
+  expect readied_show(edit circus).takings() == 10 + 100 + 40 + 100 + 130
+  expect circus.renown == 1 and circus.commissions == [] and cast_for(circus, :act(:double)) == [0]
+}
+
+test "of two commissions for one flea, the first that was signed has it, whatever it pays" {
+  first = letter_for(low_spinner, 3, patron: "Mrs. Apple")
+  second = letter_for(low_spinner, 3, rank: :town)
+  circus = engaged([low_spinner, low_spinner], 3, [first, second])
+  expect cast_for(circus, :commission(first)).size == 1
+    and cast_for(circus, :commission(second)) == []
+  reversed = Circus { ..circus, commissions: [second, first] }
+  expect cast_for(reversed, :commission(first)) == []
+    and cast_for(reversed, :commission(second)) == [0, 1]
+}
+
+test "a Town commission isn't cast with one flea, and with two it pays 450p in its last show" {
+  town = letter_for(low_spinner, 10, rank: :town)
+  var short = engaged([low_spinner], 14, [town], renown: 2)
+  show = readied_show(edit short)
+  expect pay_of(show, town) is none and show.forfeits.size == 1 and short.renown == 1
+
+  var full = engaged([low_spinner, low_spinner], 14, [town], renown: 2)
+  paid = readied_show(edit full)
+  expect pay_of(paid, town) == 450 and paid.forfeits == [] and full.renown == 3
+}
+
+test "after a flop a commission is tried again, and a flop in its fifth show forfeits it" {
+  village = letter_for(low_spinner, 3)
+  var circus = engaged([low_spinner], each(6, 7), [village])
+  circus.fleas[0].set_energy(0)
+  show = circus.hold_show()
+  expect pay_of(show, village) == 0 and show.forfeits.size == (if show.day == 7 { 1 } else { 0 })
+  expect pay_of(readied_show(edit circus), village)
+    == (if show.day == 7 { none } else { some(100) })
+}
+
+test "a night's gain counts before its loss, and 8 renown in between earns no appointment" {
+  (renown, met) = (each(0, 7), letter_for(low_spinner, 5))
+  var circus = engaged([low_spinner], 7, [village_double, met], renown: renown)
+  show = readied_show(edit circus)
+  expect pay_of(show, met) == 100 and circus.renown == renown and circus.appointed_on is none
+  expect show.forfeits == [Forfeit { commission: village_double, costs_renown: true }]
+}
+
+test "the Royal Appointment dates from the first morning with 8 renown, and outlasts a loss" {
+  unmet = Letter { ..village_double, day: 30 }
+  var circus = engaged([low_spinner], 30, [unmet, letter_for(low_spinner, 30)], renown: 7)
+  _ = readied_show(edit circus)
+  expect circus.renown == 8 and circus.appointed_on == 31
+  for _ in 0..4 { _ = circus.hold_show() }
+  expect circus.renown == 7 and circus.appointed_on == 31
+}
+
+test "a Court commission for triples pays 3,000p, and is no premiere of The Triple" {
+  court = letter_for(triple_turner, 3, rank: :court)
+  var circus = engaged(all_stars[..3], 3, [court], renown: 5)
+  show = readied_show(edit circus)
+  expect pay_of(show, court) == 3000 and not show.outcomes[0].is_premiere
+  expect circus.premiere_of(:triple) is none and circus.fee_for(:triple) == 200
+  expect not circus.is_open(:dynasty)
+}
+
+test "the last penny readies a Village commission before an act that pays 100p or less" {
+  (rival, drops) = each((all_stars[6], 5), (all_stars[7], 4))
+  village = letter_for(low_spinner, 3)
+  var circus = engaged([low_spinner, rival], 3, [village], purse: 1)
+
+  // Angel on a Pinhead pays 100p tonight, and The Channel Crossing 130p.
+  circus.ready_the_cast()
+  expect circus.fleas[0].energy == drops
+}
+
+test "a commission's players are among the last to retire" {
+  var circus = engaged([low_spinner], 3, [letter_for(low_spinner, 3)], purse: 200)
+  for _ in 0..3 { circus.breed(1, 2) }
+  expect circus.cast()[0].booking is :commission(_) and circus.stray_terms().leavers == [1]
 }

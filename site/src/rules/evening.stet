@@ -52,6 +52,17 @@ pub fn Circus.pay_for(self, booking: Booking) -> Int {
   }
 }
 
+fn Circus.can_book(self, booking: Booking) -> Bool {
+  match booking {
+    :act(act) => @is_open(act)
+    :commission(letter) => @commissions.has(letter)
+  }
+}
+
+fn Circus.commissions_before(self, acts: [Act]) -> List<Booking> {
+  @commissions.map(letter => Booking.commission(letter)) + acts.map(act => Booking.act(act))
+}
+
 fn Circus.wanted_acts(self) -> List<Act> { @by_preference(Act.all.filter(act => @is_open(act))) }
 
 // The ringmaster wants new acts first, and then the best paid.
@@ -77,25 +88,25 @@ pub fn Circus.cast(self) -> List<Part> {
   }
 
   claim every part in result {
-    part.booking is :act(act)
-      and @is_open(act)
-      and casting.players_in(result, part.booking) == part.booking.players()
+    @can_book(part.booking) and casting.players_in(result, part.booking) == part.booking.players()
   }
 
-  casting.cast(@wanted_acts().map(act => Booking.act(act)), @rehearsal_book())
+  casting.cast(@commissions_before(@wanted_acts()), @rehearsal_book())
 }
 
-// The acts of a cast in their running order, which saves the best for last.
-pub fn running_order(cast: [Part]) -> List<Booking> {
+// A cast's running order, which opens with the commissions and saves the best act for last.
+pub fn Circus.running_order(self, cast: [Part]) -> List<Booking> {
   claim every booking: Booking {
-    result.has(booking) == any part in cast { part.booking == booking }
+    result.has(booking)
+      == ((booking is :act(_) or @can_book(booking))
+        and any part in cast { part.booking == booking })
   }
 
   claim every later in 0..result.size {
     every earlier in 0..later { result[earlier] != result[later] }
   }
 
-  Act.all.map(act => Booking.act(act)).filter(booking => cast.any(part => part.booking == booking))
+  @commissions_before(Act.all).filter(booking => cast.any(part => part.booking == booking))
 }
 
 // Of the levels of energy at which a flea has done its stunt, the cheapest to reach, and then the
@@ -163,6 +174,7 @@ spec fn Circus.is_sure_of(self, cast: [Part], booking: Booking) -> Bool {
 // All that the ringmaster goes by is the same in both.
 spec fn has_same_books(one: Circus, other: Circus) -> Bool {
   one.premieres == other.premieres
+    and one.commissions == other.commissions
     and one.fleas.size == other.fleas.size
     and every id, a in one.fleas {
       b = other.fleas[id]
@@ -205,7 +217,7 @@ pub fn Circus.ready_the_cast(edit self) {
   }
 
   cast = @cast()
-  best_first = running_order(cast).sorted_by(booking => -@pay_for(booking))
+  best_first = @running_order(cast).sorted_by(booking => -@pay_for(booking))
   for done, booking in best_first {
     invariant has_same_books(self, old self) and @purse <= old @purse
     invariant every i in 0..done {
@@ -390,6 +402,28 @@ pub fn Circus.hold_show(edit self) -> Show {
     }
   }
 
+  // A commission is paid if it comes off, forfeited if it doesn't and this was its fifth show, and
+  // otherwise runs on. So it's settled just once, since no letter of a past day can be signed.
+  claim every letter: Letter {
+    is_paid = is_brought_off(letter, result.outcomes)
+    forfeits = result.forfeits.count(forfeit => forfeit.commission == letter)
+    is_running = (old @commissions).has(letter)
+    is_last = letter.day + 4 == old @day
+    (is_running or not is_paid)
+      and forfeits == (if is_running and not is_paid and is_last { 1 } else { 0 })
+      and @commissions.has(letter) == (is_running and not is_paid and not is_last)
+  }
+
+  // Gains count before losses.
+  claim @renown == max(
+    old @renown
+      + (old @commissions).count(it => is_brought_off(it, result.outcomes))
+      - result.forfeits.size,
+    0,
+  )
+  claim @appointed_on
+    == if old @appointed_on is none and @renown >= 8 { some(@day) } else { old @appointed_on }
+
   cast = @cast()
   prove every part in cast {
     if @fleas[part.flea].is_primed_for(part.booking.stunt()) {
@@ -400,7 +434,7 @@ pub fn Circus.hold_show(edit self) -> Show {
   }
 
   performances = @perform(cast)
-  bookings = running_order(cast)
+  bookings = @running_order(cast)
   outcomes = bookings.map(booking => @judge(booking, performances))
 
   // These two steps find each part's outcome for the prover, which is slow to do so by itself.
@@ -416,7 +450,7 @@ pub fn Circus.hold_show(edit self) -> Show {
   // Saying this of the performances spares the claims about each player a long search.
   prove every player in performances { is_next_jump(player, old @fleas) }
   proof one_part_means_one_place(cast, outcomes)
-  show = Show { day: @day, outcomes, forfeits: @settle() }
+  show = Show { day: @day, outcomes, forfeits: @settle(outcomes) }
   @note_premieres(show)
   @purse += show.takings()
   @sleep()

@@ -121,7 +121,7 @@ test "readying pays a penny a drop, and no act goes short for one that pays less
   (before, cast) = (copy circus, circus.cast())
   circus.ready_the_cast()
   expect before.purse - circus.purse == drops_fed(before, circus, cast)
-  for booking in running_order(cast) {
+  for booking in before.running_order(cast) {
     players = cast.filter(part => part.booking == booking)
     lesser = cast.filter(part => before.pay_for(part.booking) < before.pay_for(booking))
     if players.all(part => circus.is_on_cue(part)) {

@@ -4,7 +4,7 @@ import ./portrait { Portrait }
 import ../game
 import ../rules/bookings { Booking }
 import ../rules/casting { Part }
-import ../rules/circus { gate_money, running_order }
+import ../rules/circus { gate_money }
 import ../rules/names { name_of }
 import ../words
 
@@ -35,7 +35,7 @@ pub view Bill() {
       </p>
     }
     <ol>
-      for booking in running_order(game.cast) key booking.title() { <Billing booking={booking}/> }
+      for booking in game.bill key booking.title() { <Billing booking={booking}/> }
     </ol>
   </section>
 }
@@ -48,6 +48,7 @@ view Billing(booking: Booking) {
       <span class="fee">
         {words.pence(game.current.pay_for(booking))}
         if booking is :act(act) and game.current.premiere_of(act) is none { " premiere" }
+        if booking is :commission(_) { " with the deposit" }
       </span>
       <small>{words.demands(booking.stunt())}</small>
     </div>

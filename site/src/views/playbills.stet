@@ -3,15 +3,14 @@ import ../game
 import ../paint/figure
 import ../rules/acts { Act }
 import ../rules/casting { has_rehearsed, most_acts }
-import ../rules/circus { running_order }
 import ../words
 
 fn standing_of(act: Act) -> Text {
-  if running_order(game.cast).has(:act(act)) { return "On tonight's bill" }
+  if game.bill.has(:act(act)) { return "On tonight's bill" }
   able = game.troupe.count(flea => has_rehearsed(flea.records, :act(act)))
   if able == 0 { return "Nobody in the troupe has done it" }
   if able < act.players { return "Only {able} of the {act.players} that it needs" }
-  if running_order(game.cast).size == most_acts { return "Tonight's bill is full" }
+  if game.bill.size == most_acts { return "Tonight's bill is full" }
   "Its fleas are needed in other acts"
 }
 
