@@ -104,3 +104,16 @@ pub fn letter_for(genome: Genome, day: Int, rank: Rank = :village, patron: Str =
   somersaults = u8(jump.somersaults())
   Letter { day, patron, rank, somersaults, height: jump.height / 10, distance: jump.distance / 10 }
 }
+
+// A morning on which the whole troupe has rehearsed once, and so is a drop short of its cue.
+pub fn engaged(
+  stars: [Genome],
+  day: Int,
+  commissions: [Letter],
+  renown: Int = 0,
+  purse: Int = 40,
+) -> Circus {
+  var circus = circus_of(stars, purse: purse)
+  _ = circus.rehearse(circus.troupe().map(flea => flea.id))
+  with_patrons(circus, day, commissions: commissions, renown: renown)
+}

@@ -36,7 +36,7 @@ dialog.show::backdrop { background: #0b060f }
 
 .reviews li {
   display: grid;
-  grid-template-columns: 11.5rem 1fr auto;
+  grid-template-columns: 15rem 1fr auto;
   gap: 0 10px;
   margin: 0;
   padding: 2px 0;

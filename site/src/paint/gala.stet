@@ -37,7 +37,7 @@ test "the audience cheers only an act that came off, and only once it's over" {
 // The camera takes in both what the act asks for and what its players do.
 fn camera_of(number: Number, frame: Frame) -> Camera {
   stunt = number.booking.stunt()
-  var height = max(stunt.height, stunt.ceiling else 0), distance = stunt.distance
+  var height = max(stunt.height, stunt.ceiling else 0), distance = stunt.farthest else stunt.distance
   for flyer in number.flyers {
     (height, distance) = (max(height, flyer.jump.height), max(distance, flyer.jump.distance))
   }
@@ -56,7 +56,12 @@ pub fn paint_number(pen: Pen, frame: Frame, number: Number, seconds: F64) {
   if number.flyers.get(number.flyers.size / 2) is some(lead) {
     middle = lane(camera, number.flyers.size / 2)
     paint_spotlight(pen, frame, middle.along(lead.jump, share_done(lead.jump, since_takeoff)))
-    props.paint_marks(pen, middle, number.booking.stunt(), lead.jump)
+    if number.booking is :act(act) { props.paint_marks(pen, middle, act.stunt(), lead.jump) }
+  }
+
+  if number.booking is :commission(letter) {
+    lanes = List.filled_by(letter.rank.players, i => lane(camera, i))
+    props.paint_bands(pen, frame, lanes, letter.stunt())
   }
 
   for i, flyer in number.flyers {

@@ -4,7 +4,7 @@ import browser
 import math { pi }
 import ./flight { Camera, turn_marks }
 import ./pen {
-  Pen, Point, at, box, circle, cream, dashes, disc, gold, ink, line, outline, oval, scarlet, shape,
+  Frame, Pen, Point, at, box, circle, cream, dashes, disc, gold, ink, line, outline, oval, scarlet, shape,
   speckle, star, write,
 }
 import ./tent { floor_drop }
@@ -42,6 +42,31 @@ pub fn paint_marks(pen: Pen, camera: Camera, stunt: Stunt, jump: Jump) {
   if stunt.distance > 0 {
     paint_flag(pen, shore_for(camera, stunt), words.centimeters(stunt.distance))
   }
+}
+
+const band_color = "#3fb8b0"
+
+// A commission's band of height crosses the ring. Each player starts from its own place, so each
+// has its own mat for the band of length.
+pub fn paint_bands(pen: Pen, frame: Frame, lanes: [Camera], stunt: Stunt) {
+  (ceiling, farthest) = (stunt.ceiling else return, stunt.farthest else return)
+  corners = lanes.map(lane => {
+    (lane.place(F64(stunt.distance), F64(stunt.height)), lane.place(F64(farthest), F64(ceiling)))
+  })
+
+  (low, high) = corners.first() else return
+  box(pen, at(0.0, high.y), frame.width, low.y - high.y, "rgb(63 184 176 / 0.25)")
+  for y in [low.y, high.y] { dashes(pen, [at(0.0, y), at(frame.width, y)], band_color, 1.2) }
+  height = words.band(stunt.height, ceiling)
+  write(pen, "{height} high", at(10.0, high.y - 11.0), cream, size: 14.0, align: :left)
+
+  floor = lanes[0].origin.y + floor_drop
+  for i, (near, far) in corners {
+    box(pen, at(near.x, floor - 4.0 + 7.0 * F64(i)), far.x - near.x, 6.0, band_color)
+  }
+
+  length = words.band(stunt.distance, farthest)
+  write(pen, "{length} long", at(low.x - 8.0, floor + 6.0), ink, size: 14.0, align: :right)
 }
 
 fn bar_for(camera: Camera, stunt: Stunt, jump: Jump) -> Point {

@@ -1,5 +1,5 @@
 import ../helpers {
-  all_stars, circus_of, letter_for, low_spinner, springy, triple_turner, village_double,
+  all_stars, circus_of, engaged, letter_for, low_spinner, springy, triple_turner, village_double,
   with_patrons,
 }
 
@@ -77,19 +77,6 @@ test "two forfeits cost only the renown that there is" {
   var circus = with_patrons(circus_of([]), 7, commissions: commissions, renown: 1)
   expect circus.hold_show().forfeits.map(it => it.costs_renown) == [true, false]
   expect circus.renown == 0
-}
-
-// A morning on which the whole troupe has rehearsed once, and so is a drop short of its cue.
-fn engaged(
-  stars: [genes.Genome],
-  day: Int,
-  commissions: [Letter],
-  renown: Int = 0,
-  purse: Int = 40,
-) -> Circus {
-  var circus = circus_of(stars, purse: purse)
-  _ = circus.rehearse(circus.troupe().map(flea => flea.id))
-  with_patrons(circus, day, commissions: commissions, renown: renown)
 }
 
 fn readied_show(edit circus: Circus) -> Show {

@@ -8,7 +8,8 @@ import ../paint/figure { look_of }
 import ../paint/gala { Number, applause }
 import ../paint/pen { Frame, sharpness }
 import ../paint/traces { Flyer }
-import ../rules/circus { Outcome, Performance, Show, gate_money }
+import ../rules/circus { Forfeit, Outcome, Performance, Show, gate_money }
+import ../rules/bookings { Booking }
 import ../rules/names { name_of }
 import ../screen
 import ../words
@@ -45,7 +46,7 @@ fn banner_for(show: Show) -> Str {
   }
 
   if show.outcomes.is_empty() { return "An empty ring" }
-  if show.outcomes.all(it => it.came_off()) { return "Bravo!" }
+  if show.forfeits.is_empty() and show.outcomes.all(it => it.came_off()) { return "Bravo!" }
   if show.outcomes.any(it => it.came_off()) { "A mixed evening" } else { "Oh dear" }
 }
 
@@ -60,6 +61,11 @@ fn review_of(outcome: Outcome) -> Text {
   }
 
   names = words.names(outcome.players.map(player => player.flea))
+  if outcome.booking is :commission(letter) {
+    return "{names} brought it off, for the {words.pence(letter.rank.fee)} fee, "
+      + "the {words.pence(letter.rank.deposit)} deposit and 1 renown"
+  }
+
   "{names} brought it off{if outcome.is_premiere { ", in a premiere" } else { "" }}"
 }
 
@@ -132,11 +138,16 @@ pub view Evening(show: Show) {
       for i, outcome in show.outcomes key i {
         <Review outcome={outcome} has_landed={i < @landed}/>
       }
+      if @is_over {
+        for i, forfeit in show.forfeits key i { <Loss forfeit={forfeit}/> }
+      }
     </ol>
     <footer>
       if @is_over {
         <p id="takings">
-          "Takings: " <strong>"{show.takings()}p"</strong> ", with {gate_money}p from the gate"
+          "Takings: "
+          <strong>{words.pence(show.takings())}</strong>
+          ", with {gate_money}p from the gate"
         </p>
         // This is a button of its own, so that a double click on Skip doesn't press it too.
         <button class="primary" autofocus on.click={game.leave_show()}>
@@ -160,7 +171,17 @@ view Review(outcome: Outcome, has_landed: Bool) {
     <strong>{outcome.booking.title()}</strong>
     if has_landed {
       <span>{review_of(outcome)}</span>
-      <b>"{outcome.takings}p"</b>
+      <b>{words.pence(outcome.takings)}</b>
     }
+  </li>
+}
+
+view Loss(forfeit: Forfeit) {
+  <li class="flop">
+    <strong>{Booking.commission(forfeit.commission).title()}</strong>
+    <span>
+      "Out of shows. The {words.pence(forfeit.commission.rank.deposit)} deposit is lost"
+      if forfeit.costs_renown { ", and so is 1 renown" }
+    </span>
   </li>
 }

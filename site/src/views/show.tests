@@ -1,5 +1,8 @@
 import test_tabs { BrowserTab, becomes_true, css, wait }
-import ../helpers { all_stars, circus_of, open_circus, pick_parent, saved_in, springy, text_of }
+import ../helpers {
+  all_stars, circus_of, color_in, engaged, letter_for, low_spinner, open_circus, pick_parent,
+  saved_in, springy, text_of, village_double,
+}
 
 with test_tabs
 
@@ -87,4 +90,56 @@ test "a troupe of stars plays all twelve acts in three evenings, with the triple
   }
 
   expect saved_in(tab).premieres.size == 12
+}
+
+test "the reviews report a commission that came off, and one that ran out" {
+  tab = open_circus(engaged([low_spinner], 7, [village_double, letter_for(low_spinner, 5)]))
+  expect text_of(tab, ".bill li:first-child :is(strong, .fee, .player)")
+    == "Mr. Birch's commission | 100p with the deposit | Pip hungry"
+  tab.click("Ready the cast 4p")
+  tab.click("Start the show")
+  expect text_of(tab, ".show h2") == "Mr. Birch's commission" and tab.count(css(".flop")) == 0
+  tab.click("Skip to the bow")
+  expect tab.texts(css(".reviews li:first-child > *")) == [
+    "Mr. Birch's commission",
+    "Pip brought it off, for the 80p fee, the 20p deposit and 1 renown",
+    "100p",
+  ]
+  expect text_of(tab, ".flop > *")
+    == "Mrs. Apple's commission | Out of shows. The 20p deposit is lost, and so is 1 renown"
+  expect text_of(tab, "#takings strong") == "134p" and tab.is_visible("A mixed evening")
+  tab.click("On to day 8")
+  expect text_of(tab, "#purse") == "170p" and text_of(tab, "#renown") == "0"
+}
+
+test "a flop in a fifth show is reviewed as both, and no renown is lost if there's none" {
+  tab = open_circus(engaged([low_spinner], 7, [letter_for(low_spinner, 3)]))
+  tab.click("Start the show")
+  tab.click("Skip to the bow")
+  reviews = tab.texts(css(".flop span"))
+  expect reviews.first() == "Pip didn't complete the turns"
+  expect reviews.last() == "Out of shows. The 20p deposit is lost"
+}
+
+test "a commission is played with its bands drawn, even if its player is spent" {
+  is_spent = each(false, true)
+  var circus = engaged([low_spinner], 3, [letter_for(low_spinner, 3)])
+  if is_spent { _ = circus.rehearse([0, 0, 0, 0]) }
+  tab = open_circus(circus)
+  tab.click("Start the show")
+  wait(500ms)
+  expect text_of(tab, ".show header p")
+    == "Pip: exactly 2 somersaults, 10 to 13 cm high, 13 to 19 cm long, stick the landing"
+
+  // The camera takes in 146 mm in 264 units, up from y = 330, and 200 mm about the middle.
+  scale = 264.0 / 146.0
+  mats = [127.0, 133.0, 187.0, 193.0].map(length => {
+    color_in(tab, "#gala", 900.0, 450.0 + (length - 100.0) * scale, 348.0) == (63, 184, 176)
+  })
+
+  bands = [97.0, 103.0, 127.0, 133.0].map(height => {
+    color_in(tab, "#gala", 900.0, 880.0, 330.0 - height * scale).1 > 50
+  })
+
+  expect mats == [false, true, true, false] and bands == [false, true, true, false]
 }
