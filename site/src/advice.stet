@@ -1,8 +1,9 @@
 // What the ringmaster says to do next, which is how the game teaches itself.
-import ./rules/casting { Part }
+import ./rules/casting { Part, has_rehearsed }
 import ./rules/circus { Circus, clutch_prices }
 import ./rules/flea { FleaId }
 import ./rules/names { name_of }
+import ./words
 
 // The most somersaults that any flea has turned in rehearsal, and stuck.
 pub fn best_somersaults(circus: Circus) -> Int {
@@ -17,6 +18,14 @@ pub fn ambition(circus: Circus) -> Str {
   } else {
     "The greatest little show on earth"
   }
+}
+
+// He gives these all day, whatever else he has to say.
+pub fn warnings(circus: Circus) -> List<Text> {
+  circus.commissions.filter(it => circus.shows_left(it) == 1).map(it => {
+    "Tonight is the last show for {it.patron}'s commission. "
+      + "Bring it off, or we lose the {words.pence(it.rank.deposit)} deposit."
+  })
 }
 
 pub fn advise(circus: Circus, cast: [Part]) -> Text {
@@ -69,6 +78,11 @@ fn breeding_advice(circus: Circus) -> Text {
 
   if circus.premiere_of(:triple) is not none {
     return "One triple makes a star, but it takes three at once to make a dynasty. Breed on!"
+  }
+
+  // Only a commission can keep a flea that has done it from The Triple's premiere.
+  if troupe.first_where(flea => has_rehearsed(flea.records, :act(:triple))) is some(flea) {
+    return "{name_of(flea.id)} can land the triple, but a commission comes first. Breed another!"
   }
 
   if troupe.first_where(flea => flea.records.any(jump => jump.somersaults() >= 3)) is some(flea) {

@@ -1,5 +1,7 @@
 import json
-import ./helpers { all_stars, circus_of, springy }
+import ./helpers {
+  all_stars, circus_of, engaged, letter_for, springy, triple_turner, village_double,
+}
 import ./rules/genes { Genome }
 
 fn said(circus: Circus) -> Text { advise(circus, circus.cast()) }
@@ -26,6 +28,20 @@ test "a triple that isn't landed doesn't count as the best, and gets advice of i
   rehearse_all(edit circus)
   expect circus.fleas[0].records[0].somersaults() == 3 and best_somersaults(circus) == 0
   expect said(circus).starts_with("Pip turns three times but can't land it")
+}
+
+test "a flea that a commission keeps from The Triple isn't said to be unable to land it" {
+  circus = engaged([triple_turner], 3, [letter_for(triple_turner, 3)])
+  expect said(circus).starts_with("Pip can land the triple, but a commission comes first")
+}
+
+test "he warns of each commission on its last day, and not before" {
+  three = [village_double, letter_for(triple_turner, 3), letter_for(triple_turner, 4)]
+  expect warnings(engaged([], 6, three[..2])) == []
+    and warnings(engaged([], 7, three[..2])).size == 2
+  expect warnings(engaged([], 7, three[1..])) == [
+    "Tonight is the last show for Mr. Birch's commission. Bring it off, or we lose the 20p deposit.",
+  ]
 }
 
 test "the goal moves on from the triple to the dynasty" {

@@ -9,8 +9,11 @@
   color: var(--paper);
 }
 
+.marquee hgroup { margin: 0 auto 0 0 }
+.marquee hgroup p { margin: 0; color: var(--gold); font-size: 1rem; font-style: italic }
+
 .marquee h1 {
-  margin: 0 auto 0 0;
+  margin: 0;
   color: var(--gold);
   font-size: clamp(1.3rem, 5.6vw, 2.1rem);
   font-weight: bold;
@@ -49,7 +52,7 @@
 .controls button { color: var(--paper) }
 .controls button:hover { color: var(--gold); background: rgb(0 0 0 / 0.3) }
 
-.advice {
+.advice, .last-call {
   margin: 0 0 10px;
   padding: 5px 12px;
   border-left: 4px solid var(--gold);
@@ -59,7 +62,8 @@
   font-size: 1.02rem;
 }
 
-.advice strong { color: var(--gold) }
+:is(.advice, .last-call) strong { color: var(--gold) }
+.last-call { background: var(--scarlet) }
 .alert { margin-bottom: 10px }
 
 dialog.rules { width: 38rem; background: var(--paper) }

@@ -23,11 +23,12 @@
   .ring { display: contents }
   .ring > canvas, .toolbar { border-radius: 8px }
   .marquee { justify-content: space-between; gap: 4px 8px }
-  .marquee h1 { width: 100%; text-align: center }
-  .marquee dl { gap: 14px }
+  .marquee hgroup { flex: 1 }
+  .marquee dl { order: 1; justify-content: space-between; gap: 8px; width: 100% }
   .marquee dt { font-size: 0.62rem; letter-spacing: 0.06em }
   .marquee dd { font-size: 1.05rem }
   .advice { min-height: 5.3em; font-size: 0.95rem }
+  .last-call { font-size: 0.95rem }
   .caption { width: 100%; text-align: center }
   .toolbar button { flex: 1; padding-inline: 6px }
   .reviews li { grid-template-columns: 1fr auto }

@@ -13,7 +13,12 @@ pub view Marquee() {
   live sound_label = if band.is_on { "Turn the sound off" } else { "Turn the sound on" }
 
   <header class="marquee">
-    <h1><small>"The"</small> " Flea Circus " <small>"Dynasty"</small></h1>
+    <hgroup>
+      <h1><small>"The"</small> " Flea Circus " <small>"Dynasty"</small></h1>
+      if game.current.appointed_on is some(day) {
+        <p id="appointment">"♛ By Royal Appointment, day {day}"</p>
+      }
+    </hgroup>
     <dl>
       <div><dt>"Day"</dt><dd id="day">"{game.current.day}"</dd></div>
       <div><dt>"Purse"</dt><dd id="purse">"{game.current.purse.with_commas()}p"</dd></div>
@@ -56,6 +61,9 @@ pub view Marquee() {
     <strong>"Ringmaster: "</strong>
     {advice.advise(game.current, game.cast)}
   </p>
+  for warning in advice.warnings(game.current) {
+    <p class="last-call" role="alert"><strong>"Ringmaster: "</strong>{warning}</p>
+  }
   if @shows_rules { <Rules on.close={@shows_rules = false}/> }
 }
 

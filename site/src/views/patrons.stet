@@ -1,5 +1,6 @@
 // The commissions that are running, and this morning's letters.
 import icons { Icon }
+import ./playbills { standing_of }
 import ../game
 import ../rules/circus { first_letters_day, most_commissions }
 import ../rules/letters { Letter }
@@ -36,6 +37,7 @@ view Commission(letter: Letter) {
 
   <li class="commission">
     <Order letter={letter}/>
+    <p class="hint">{standing_of(:commission(letter))}</p>
     <footer>
       <strong class="shows-left" class.is-last={@left == 1}>
         "{@left.with_noun("show")} left"

@@ -1,7 +1,8 @@
 import json
 import test_tabs { BrowserTab, css, open_tab, wait }
 import ../helpers {
-  circus_of, open_circus, pick_parent, saved_in, text_of, village_double, with_patrons,
+  circus_of, engaged, letter_for, low_spinner, open_circus, pick_parent, saved_in, text_of,
+  village_double, with_patrons,
 }
 import ../rules/circus { Circus }
 import ../rules/letters { Letter }
@@ -91,4 +92,40 @@ test "a letter that another tab has just signed is refused, and isn't paid for t
   tab.click("Sign with Mrs. Apple")
   expect tab.has_text(css(".toast"), "The letter from Mrs. Apple is no longer on offer.")
   expect saved_in(tab) == elsewhere
+}
+
+test "a Town commission that one flea can do has a warning on its last day, and is gone the next" {
+  town = letter_for(low_spinner, 10, rank: :town)
+  tab = open_circus(engaged([low_spinner], 13, [town], renown: 2))
+  expect text_of(tab, ".commission :is(.hint, .shows-left)")
+    == "Only 1 of the 2 that it needs | 2 shows left"
+  expect tab.count(css(".last-call")) == 0
+  next_day(tab)
+  expect text_of(tab, ".shows-left") == "1 show left"
+  expect tab.has_text(css(".last-call"), "last show for Mr. Birch's commission")
+  tab.click("Start the show")
+  tab.click("Skip to the bow")
+  expect tab.is_visible("Out of shows. The 150p deposit is lost, and so is 1 renown")
+  tab.press("escape")
+  expect tab.count(css(".commission, .last-call")) == 0 and text_of(tab, "#renown") == "1"
+  expect text_of(tab, ".letter small") == "Village | Village | Village"
+}
+
+test "a commission says when the other one has its flea" {
+  both = [letter_for(low_spinner, 3), letter_for(low_spinner, 3, patron: "Miss Cherry")]
+  tab = open_circus(engaged([low_spinner], 3, both))
+  expect text_of(tab, ".commission .hint")
+    == "On tonight's bill | Its fleas are needed for the other commission"
+}
+
+test "the Royal Appointment goes on the sign, which still fits a phone" {
+  tab = open_circus(
+    engaged([low_spinner], 30, [letter_for(low_spinner, 30)], renown: 7, purse: 20_000)
+  )
+  tab.resize(360, 740)
+  expect tab.count(css("#appointment")) == 0
+  tab.click(css("#ready"))
+  next_day(tab)
+  expect text_of(tab, "#appointment") == "♛ By Royal Appointment, day 31"
+  expect tab.count(css(".letter")) == 3 and not tab.overflows_horizontally(css("html"))
 }

@@ -2,22 +2,24 @@
 import ../game
 import ../paint/figure
 import ../rules/acts { Act }
+import ../rules/bookings { Booking }
 import ../rules/casting { has_rehearsed, most_acts }
 import ../words
 
-fn standing_of(act: Act) -> Text {
-  if game.bill.has(:act(act)) { return "On tonight's bill" }
-  able = game.troupe.count(flea => has_rehearsed(flea.records, :act(act)))
+pub fn standing_of(booking: Booking) -> Text {
+  if game.bill.has(booking) { return "On tonight's bill" }
+  able = game.troupe.count(flea => has_rehearsed(flea.records, booking))
   if able == 0 { return "Nobody in the troupe has done it" }
-  if able < act.players { return "Only {able} of the {act.players} that it needs" }
+  if able < booking.players() { return "Only {able} of the {booking.players()} that it needs" }
+  if booking is :commission(_) { return "Its fleas are needed for the other commission" }
   if game.bill.size == most_acts { return "Tonight's bill is full" }
   "Its fleas are needed in other acts"
 }
 
 pub view Playbills() {
   <p class="hint">
-    "The ringmaster takes up to {most_acts} acts a night: new ones first, and then the best paid. "
-    "A premiere pays double, and no flea gets two parts."
+    "The ringmaster takes up to {most_acts} acts a night: commissions first, then new ones, and "
+    "then the best paid. A premiere pays double, and no flea gets two parts."
   </p>
   <ul class="playbills">
     for act in Act.all {
@@ -31,7 +33,7 @@ view Playbill(act: Act) {
     <h3>{act.title}</h3>
     <p>"{act.players.with_noun("flea")}: {words.demands(act.stunt())}"</p>
     <p class="fee">"{act.fee}p a night"</p>
-    <p class="hint">{standing_of(act)}</p>
+    <p class="hint">{standing_of(:act(act))}</p>
     if game.current.premiere_of(act) is some(premiere) {
       <p class="rosette">"★ Day {premiere.day}, by {words.names(premiere.fleas)}"</p>
     }
