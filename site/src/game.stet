@@ -3,6 +3,8 @@ import storage
 import widgets/dialog
 import widgets/toasts
 import ./rules/acts { Act }
+import ./rules/aim
+import ./rules/bookings { Booking }
 import ./rules/circus { Attempt, Circus, Show, clutch_size }
 import ./rules/flea { Flea, FleaId }
 import ./rules/forecast
@@ -36,6 +38,11 @@ pub live prospects: List<Jump> = match @parents {
   [first, second] => forecast.imagine(first.genome, second.genome)
   else => []
 }
+
+// What the owner is aiming at. An unsigned letter counts as the commission that it would be.
+var aimed_at: Booking? = none
+pub live target = if @aimed_at is some(booking) and is_on_offer(booking) { @aimed_at } else { none }
+pub live nearest = if @target is some(booking) { aim.nearest(booking.stunt(), @troupe) } else { none }
 
 // The show that's being watched, if it's evening.
 pub var show: Show? = none
@@ -75,6 +82,7 @@ pub action start_over() {
 pub fn replace_the_circus() {
   @saved.set(Circus(new_seed()))
   @chosen_id = none
+  @aimed_at = none
   clear_the_ring()
 }
 
@@ -87,6 +95,12 @@ pub fn choose(id: FleaId, energy: Int = full_energy) {
 pub fn pick(id: FleaId) {
   if id == @chosen.id and @scene is :study(_) { toggle_parent(id) } else { choose(id) }
 }
+
+fn is_on_offer(booking: Booking) -> Bool {
+  @current.can_book(booking) or (booking is :commission(letter) and @current.letters.has(letter))
+}
+
+pub fn aim_at(take booking: Booking?) { @aimed_at = booking }
 
 pub fn is_parent(id: FleaId) -> Bool { @current.parents.has(id) }
 

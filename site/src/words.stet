@@ -1,4 +1,5 @@
 // How the page puts numbers and rules into words.
+import ./rules/aim { Miss }
 import ./rules/circus { Obstacle }
 import ./rules/flea { Flea }
 import ./rules/genes { Gene }
@@ -65,6 +66,20 @@ pub fn obstacle(why: Obstacle, letter: Letter) -> Text {
     :letter_gone => "The letter from {letter.patron} is no longer on offer."
     :two_running => "Two commissions are running already."
     :short_purse => "The purse won't stretch to the {pence(letter.rank.deposit)} deposit."
+  }
+}
+
+// This follows "its jump".
+pub fn miss(it: Miss) -> Text {
+  match it.fault {
+    :too_few_turns => "turns {angle(it.by)} too little"
+    :too_many_turns => "turns {angle(it.by)} too much"
+    :too_low => "is {centimeters(it.by)} too low"
+    :too_high => "is {centimeters(it.by)} too high"
+    :too_short => "is {centimeters(it.by)} short"
+    :too_far => "is {centimeters(it.by)} too long"
+    :too_unsteady => "needs {angle(it.by)} more poise"
+    :wrong_landing => "fails the landing by {angle(it.by)}"
   }
 }
 

@@ -1,5 +1,6 @@
 import ./helpers { village_double }
 import ./rules/acts { Act }
+import ./rules/stunt { Fault }
 
 expect [0, 359, 360, 1079, 1080].map(it => turns(it)) == ["0.00", "0.99", "1.00", "2.99", "3.00"]
 expect [7, 164].map(it => centimeters(it)) == ["0.7 cm", "16.4 cm"]
@@ -16,4 +17,11 @@ test "an act's demands name everything that it's judged by" {
 
 test "turns are never rounded up to one that wasn't completed" {
   for degrees in 0..=3600 { expect turns(degrees).starts_with("{degrees / 360}.") }
+}
+
+test "each miss is given in its own unit" {
+  expect Fault.all.map(fault => miss(Miss { fault, by: 12 })) == [
+    "turns 12° too little", "turns 12° too much", "is 1.2 cm too low", "is 1.2 cm too high",
+    "is 1.2 cm short", "is 1.2 cm too long", "needs 12° more poise", "fails the landing by 12°",
+  ]
 }

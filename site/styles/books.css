@@ -44,6 +44,7 @@
 }
 
 .playbills .hint { margin-top: auto; font-size: 0.85rem }
+.playbills button { align-self: center }
 .playbills .is-staged { border-color: #a97a26; background: #fff0c2 }
 .playbills .rosette { color: #7a4a00; font-size: 0.85rem; font-weight: bold }
 

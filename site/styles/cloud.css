@@ -45,3 +45,16 @@
 .legend .pattern { width: 16px; border-top: 2px dashed }
 .legend .speck.prospect { width: 6px; height: 6px; background: var(--pink) }
 .legend .speck { width: 4px; height: 4px; border-radius: 50%; background: currentColor }
+
+.sights {
+  display: grid;
+  gap: 2px;
+  padding-top: 6px;
+  border-top: 1px solid var(--rule);
+  font-size: 0.9rem;
+  line-height: 1.25;
+}
+
+.sights header { display: flex; align-items: center; justify-content: space-between; gap: 8px }
+.sights h2 { font-size: 1rem }
+.sights button { flex: none }

@@ -52,7 +52,7 @@ pub fn Circus.pay_for(self, booking: Booking) -> Int {
   }
 }
 
-fn Circus.can_book(self, booking: Booking) -> Bool {
+pub fn Circus.can_book(self, booking: Booking) -> Bool {
   match booking {
     :act(act) => @is_open(act)
     :commission(letter) => @commissions.has(letter)

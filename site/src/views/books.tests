@@ -5,7 +5,7 @@ import ../rules/genes { Genome }
 with test_tabs
 
 fn poster(tab: BrowserTab, position: Int) -> Text {
-  text_of(tab, ".playbills li:nth-child({position}) > *")
+  text_of(tab, ".playbills li:nth-child({position}) > :not(button)")
 }
 
 test "a poster says why its act isn't on" {

@@ -1,5 +1,6 @@
 // The cloud of measurements, where each flea is a dot that can be picked.
 import browser
+import ./aim { Sights }
 import ../game
 import ../paint/chart { Measure, chart_for }
 import ../paint/figure { look_of }
@@ -68,7 +69,7 @@ fn step(by: Int) {
 }
 
 pub view Cloud() {
-  <section class="panel cloud" aria-label="Measurements">
+  <section class="panel cloud" id="measurements" aria-label="Measurements">
     <header>
       <MeasureChoice label="Up the side" measure={edit @up}/>
       <span>"against"</span>
@@ -110,6 +111,7 @@ pub view Cloud() {
         <li><i class="speck prospect"></i>"likely children"</li>
       }
     </ul>
+    if game.target is some(target) { <Sights target={target}/> }
   </section>
 }
 

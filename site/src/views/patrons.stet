@@ -1,5 +1,6 @@
 // The commissions that are running, and this morning's letters.
 import icons { Icon }
+import ./aim { AimButton }
 import ./playbills { standing_of }
 import ../game
 import ../rules/circus { first_letters_day, most_commissions }
@@ -39,6 +40,7 @@ view Commission(letter: Letter) {
     <Order letter={letter}/>
     <p class="hint">{standing_of(:commission(letter))}</p>
     <footer>
+      <AimButton target={:commission(letter)} name="{letter.patron}'s commission"/>
       <strong class="shows-left" class.is-last={@left == 1}>
         "{@left.with_noun("show")} left"
       </strong>
@@ -53,6 +55,7 @@ view Unsigned(letter: Letter) {
     <Order letter={letter}/>
     if @obstacle is some(why) { <p class="hint">{words.obstacle(why, letter)}</p> }
     <footer>
+      <AimButton target={:commission(letter)} name="{letter.patron}'s letter"/>
       <button
         class="sign"
         aria-label="Sign with {letter.patron}"

@@ -1,4 +1,5 @@
 // A poster for each act, which says what it takes and what's holding it up.
+import ./aim { AimButton }
 import ../game
 import ../paint/figure
 import ../rules/acts { Act }
@@ -37,6 +38,7 @@ view Playbill(act: Act) {
     if game.current.premiere_of(act) is some(premiere) {
       <p class="rosette">"★ Day {premiere.day}, by {words.names(premiere.fleas)}"</p>
     }
+    <AimButton target={:act(act)} name={act.title}/>
   </li>
 }
 

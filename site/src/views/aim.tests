@@ -1,0 +1,71 @@
+import test_tabs { BrowserTab, css, wait }
+import ../helpers {
+  circus_of, open_circus, saved_in, springy, text_of, village_double, with_patrons,
+}
+
+with test_tabs
+
+fn aim_at(tab: BrowserTab, name: Str) {
+  tab.click("Aim at {name}")
+  wait(1s)
+}
+
+test "aiming names the nearest flea and its misses, and changes nothing else" {
+  tab = open_circus(circus_of([springy]))
+  aim_at(tab, "The Teacup Leap")
+  expect text_of(tab, ".nearest") == "Nobody in the troupe has a record yet."
+  tab.click("Rehearse")
+  expect text_of(tab, ".nearest")
+    == "Pip is nearest, on 5 drops. That jump is 6.3 cm short and fails the landing by 41°."
+
+  (saved, bill) = (saved_in(tab), text_of(tab, ".bill"))
+  aim_at(tab, "Ring the Bell")
+  expect text_of(tab, ".sights :is(h2, p)")
+    == "Aiming at Ring the Bell | 1 flea: 16 cm high, any landing | Pip has done it, on 5 drops."
+  aim_at(tab, "Ring the Bell")
+  expect tab.count(css(".sights")) == 0 and saved_in(tab) == saved and text_of(tab, ".bill") == bill
+}
+
+test "only open acts can be aimed at" {
+  expect open_circus(circus_of([])).count(css(".playbills button")) == 7
+}
+
+test "an aim follows a letter that's signed, and ends when its letter or commission has gone" {
+  is_signed = each(false, true)
+  tab = open_circus(with_patrons(circus_of([]), 3, letters: [village_double]))
+  aim_at(tab, "Mrs. Apple's letter")
+  expect text_of(tab, ".sights h2") == "Aiming at Mrs. Apple's letter"
+  if is_signed { tab.click("Sign with Mrs. Apple") }
+  for _ in 0..if is_signed { 5 } else { 1 } {
+    expect tab.has_text(css(".sights h2"), if is_signed { "Apple's commission" } else { "letter" })
+    tab.click("Start the show")
+    tab.press("escape")
+  }
+
+  expect tab.count(css(".sights")) == 0
+}
+
+test "on a phone, and by keyboard, aiming brings the cloud into view and can be stopped there" {
+  tab = open_circus(with_patrons(circus_of([]), 3, letters: [village_double]))
+  tab.resize(360, 740)
+  tab.press_in("Aim at Mrs. Apple's letter", "enter")
+  wait(1s)
+  (ring, cloud) = (tab.bounding_box(css("#ring")), tab.bounding_box(css("#cloud")))
+  nearest = tab.bounding_box(css(".nearest"))
+  expect cloud.y >= ring.y + ring.height and nearest.y + nearest.height <= 740.0
+  expect not tab.overflows_horizontally(css("html"))
+  tab.press("tab")
+  expect tab.is_focused("Stop aiming")
+  tab.press("enter")
+  expect tab.count(css(".sights")) == 0 and tab.is_focused(css("#cloud"))
+}
+
+test "a double click aims once, and starting over ends the aim" {
+  tab = open_circus(circus_of([]))
+  tab.double_click("Aim at The Double")
+  wait(1s)
+  expect text_of(tab, ".sights h2") == "Aiming at The Double"
+  tab.click("Start a new circus")
+  tab.click("Start afresh")
+  expect tab.count(css(".sights")) == 0
+}
