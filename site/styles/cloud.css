@@ -42,6 +42,8 @@
   clip-path: polygon(0 0, 100% 0, 50% 100%);
 }
 
+.legend .target { width: 13px; height: 11px; background: rgb(53 103 181 / 0.4) }
+.legend .cross { color: #1f4f8f }
 .legend .pattern { width: 16px; border-top: 2px dashed }
 .legend .speck.prospect { width: 6px; height: 6px; background: var(--pink) }
 .legend .speck { width: 4px; height: 4px; border-radius: 50%; background: currentColor }
@@ -58,3 +60,6 @@
 .sights header { display: flex; align-items: center; justify-content: space-between; gap: 8px }
 .sights h2 { font-size: 1rem }
 .sights button { flex: none }
+
+/* There's room for every miss, so that nothing moves between two rehearsals. */
+.sights .nearest { min-height: 3.75em }

@@ -1,6 +1,7 @@
 // The geometry of the cloud of measurements. Nothing here draws.
 import ./pen { Frame, Point, at }
 import ../rules/jump { Jump }
+import ../rules/stunt { Stunt }
 
 // `step` is the least distance between an axis's marks.
 pub table Measure | title: Str | unit: Str | step: F64 {
@@ -19,6 +20,22 @@ pub fn Measure.read(self, jump: Jump) -> F64 {
   }
 }
 
+// The least and the most that a stunt allows, where it says.
+pub fn Measure.limits(self, stunt: Stunt) -> (F64?, F64?) {
+  match self {
+    :turns =>
+      (above_zero(F64(stunt.somersaults)), stunt.most_somersaults.map(most => F64(most) + 1.0))
+    :poise => (stunt.poise.map(least => F64(least)), none)
+    :height => (above_zero(F64(stunt.height) / 10.0), stunt.ceiling.map(most => F64(most) / 10.0))
+    :distance =>
+      (above_zero(F64(stunt.distance) / 10.0), stunt.farthest.map(most => F64(most) / 10.0))
+  }
+}
+
+fn above_zero(value: F64) -> F64? {
+  if value > 0.0 { value } else { none }
+}
+
 // An axis always takes in these values, so that the turns reach as far as the triple.
 table landmarks(measure: Measure) -> List<F64> {
   :turns    => [0.75, 3.25]
@@ -29,9 +46,12 @@ table landmarks(measure: Measure) -> List<F64> {
 
 pub data Axis { measure: Measure, low: F64, high: F64, step: F64 }
 
-fn axis_for(measure: Measure, jumps: [Jump]) -> Axis {
+fn axis_for(measure: Measure, jumps: [Jump], target: Stunt?) -> Axis {
+  (least, most) = target.map(stunt => measure.limits(stunt)) else (none, none)
   var low = F64.max_value(), high = F64.min_value(), step = measure.step
-  for value in landmarks(measure) + jumps.map(jump => measure.read(jump)) {
+  for value in landmarks(measure)
+      + [least, most].filter_map(it => it)
+      + jumps.map(jump => measure.read(jump)) {
     (low, high) = (min(low, value), max(high, value))
   }
 
@@ -58,8 +78,8 @@ pub const bottom_right = at(408.0, 308.0)
 
 pub data Chart { across: Axis, up: Axis }
 
-pub fn chart_for(across: Measure, up: Measure, jumps: [Jump]) -> Chart {
-  Chart { across: axis_for(across, jumps), up: axis_for(up, jumps) }
+pub fn chart_for(across: Measure, up: Measure, jumps: [Jump], target: Stunt? = none) -> Chart {
+  Chart { across: axis_for(across, jumps, target), up: axis_for(up, jumps, target) }
 }
 
 pub fn Chart.place(self, across: F64, up: F64) -> Point {

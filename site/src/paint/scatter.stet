@@ -3,7 +3,9 @@ import browser
 import ./chart { Chart, bottom_right, top_left, trend }
 import ./figure { Look }
 import ./pen { Pen, Point, at, box, circle, dashes, disc, ink, line, outline, shape, star, write }
+import ./target
 import ../rules/jump { most_poise }
+import ../rules/stunt { Stunt }
 
 const faded_ink = "#705541"
 
@@ -65,6 +67,33 @@ fn paint_landings(pen: Pen, plot: Chart) {
 fn half_wedge(plot: Chart, turn: F64, side: F64) -> List<Point> {
   poise = F64(most_poise)
   [plot.place(turn, 0.0), plot.place(turn + side * poise / 360.0, poise), plot.place(turn, poise)]
+}
+
+pub fn paint_target(pen: Pen, plot: Chart, stunt: Stunt) {
+  (from, to) = target.corners(plot, stunt)
+  pen.save()
+  pen.begin_path()
+  pen.rect(from.x, from.y, to.x - from.x, to.y - from.y)
+  pen.clip()
+
+  // The shapes are filled as one, so that the shade is no darker where they overlap.
+  pen.begin_path()
+  for points in target.landings(plot, stunt.finish) {
+    pen.move_to(points[0].x, points[0].y)
+    for point in points { pen.line_to(point.x, point.y) }
+  }
+
+  pen.fill_style = "rgb(53 103 181 / 0.3)"
+  pen.fill()
+  pen.restore()
+}
+
+// The nearest jump may be a tired one, and so not where its flea's dot is.
+pub fn paint_nearest(pen: Pen, dot: Point, jump: Point) {
+  dashes(pen, [dot, jump], "#1f4f8f", 1.2)
+  for slope in [-7.0, 7.0] {
+    line(pen, [at(jump.x - 7.0, jump.y - slope), at(jump.x + 7.0, jump.y + slope)], "#1f4f8f", 2.0)
+  }
 }
 
 // The pattern is that of the ordinary fleas, so the rare ones can be seen to break it.

@@ -6,7 +6,9 @@ import ../paint/chart { Measure, chart_for }
 import ../paint/figure { look_of }
 import ../paint/pen { Pen, at, sharpness }
 import ../paint/scatter { Dot }
+import ../paint/target { measures_for }
 import ../rules/flea { Flea }
+import ../rules/jump { Jump }
 import ../rules/names { name_of }
 
 // A pointer this near to a dot is on it.
@@ -14,11 +16,16 @@ const reach = 18.0
 
 var across = Measure.turns
 var up = Measure.poise
+
+// The measures to go back to when the aiming stops.
+var measures_before: (Measure, Measure)? = none
 var hovered: Size? = none
 var context: Pen? = none
 
 live measurements = game.current.fleas.filter_map(flea => flea.measurement())
-live plot = chart_for(@across, @up, @measurements + game.prospects)
+live stunt = game.target.map(target => target.stunt())
+live nearest_jump = if game.nearest is some(it) { [it.jump] } else { List<Jump>() }
+live plot = chart_for(@across, @up, @measurements + game.prospects + @nearest_jump, target: @stunt)
 live prospects = game.prospects.map(jump => @plot.place_of(jump))
 live dots = game.current.fleas.filter_map(flea => dot_for(flea))
 
@@ -38,8 +45,19 @@ fn dot_for(flea: Flea) -> Dot? {
   }
 }
 
+task turn_to_the_target {
+  restart on @stunt
+
+  if @stunt is some(stunt) {
+    @measures_before = @measures_before else (@across, @up)
+    (@across, @up) = measures_for(stunt)
+  } else if @measures_before.take() is some(before) {
+    (@across, @up) = before
+  }
+}
+
 task repaint {
-  restart on @context, @plot, @dots, @prospects, @hovered, game.chosen.id
+  restart on @context, @plot, @dots, @prospects, @hovered, game.chosen.id, @stunt, game.nearest
 
   if @context is some(it) { paint(it) }
 }
@@ -47,8 +65,14 @@ task repaint {
 fn paint(it: Pen) {
   pen.start(it, chart.frame)
   scatter.paint_paper(it, @plot)
+  if @stunt is some(stunt) { scatter.paint_target(it, @plot, stunt) }
   scatter.paint_pattern(it, @dots)
   scatter.paint_prospects(it, @prospects)
+  if game.nearest is some(nearest)
+      and @dots.first_where(dot => dot.flea == nearest.flea) is some(dot) {
+    scatter.paint_nearest(it, dot.point, @plot.place_of(nearest.jump))
+  }
+
   scatter.paint_dots(it, @dots)
   for dot in @dots {
     if dot.flea == game.chosen.id or @hovered == dot.flea { scatter.paint_name(it, dot) }
@@ -102,6 +126,10 @@ pub view Cloud() {
     <ul class="legend">
       if @across == :turns and @up == :poise {
         <li><i class="wedge"></i>"sticks the landing"</li>
+      }
+      if @stunt is not none {
+        <li><i class="target"></i>"target"</li>
+        <li><b class="cross">"✕"</b>"nearest jump"</li>
       }
       <li><i class="pattern"></i>"family pattern"</li>
       <li>"★ rare"</li>

@@ -1,5 +1,7 @@
-import test_tabs { BrowserTab, css }
-import ../helpers { circus_of, click_in_cloud, color_in, open_circus, springy, text_of }
+import test_tabs { BrowserTab, css, wait }
+import ../helpers {
+  circus_of, click_in_cloud, color_in, open_circus, springy, text_of, village_double, with_patrons,
+}
 import ../rules/genes { Genome }
 
 with test_tabs
@@ -88,4 +90,27 @@ test "the arrow keys step through the dots, and do nothing while there are none"
   expect text_of(tab, ".flea-card h2") == "Dot"
   tab.press("right")
   expect text_of(tab, ".flea-card h2") == "Pip"
+}
+
+fn axes(tab: BrowserTab) -> List<Text> { [tab.value("Up the side"), tab.value("Along the bottom")] }
+
+test "aiming turns the cloud and shades the target, and stopping turns it back" {
+  tab = open_circus(with_patrons(circus_of([]), 3, letters: [village_double]))
+  tab.type("Up the side", "Length (cm)")
+  tab.click("Aim at The Double")
+  wait(1s)
+  expect axes(tab) == ["poise", "turns"]
+  tab.click("Aim at Mrs. Apple's letter")
+  wait(1s)
+  expect axes(tab) == ["height", "distance"]
+
+  // The length runs from 15 to 40, and the height from 8 to 16.
+  places = [(20.3, 12.2), (25.7, 14.8), (19.7, 13.0), (26.3, 13.0), (23.0, 11.8), (23.0, 15.2)]
+  shaded = places.map(((length, height)) => {
+    color(tab, 36.0 + (length - 15.0) / 25.0 * 372.0, 308.0 - (height - 8.0) * 37.5) != paper
+  })
+
+  expect shaded == [true, true, false, false, false, false]
+  tab.click("Stop aiming")
+  expect axes(tab) == ["distance", "turns"]
 }
