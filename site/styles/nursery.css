@@ -25,6 +25,8 @@
   font-style: italic;
 }
 
+.odds { color: #1f4f8f }
+
 .stray {
   display: flex;
   align-items: center;

@@ -2,6 +2,7 @@
 import ./body { grow }
 import ./genes { Gene, Genome, cross }
 import ./jump { Jump, full_energy, leap }
+import ./stunt { Stunt }
 
 const imagined_children = 100
 
@@ -9,6 +10,18 @@ const imagined_children = 100
 // nothing away about the real clutch.
 pub fn imagine(first: Genome, second: Genome) -> List<Jump> {
   List.filled_by(imagined_children, i => leap(grow(cross(first, second, -1 - i), 0), full_energy))
+}
+
+// About how many of their children in 100 could do a stunt, untrained and mutations aside. A narrow
+// band suits few, so this imagines ten times as many as it speaks of.
+pub fn able_in_100(first: Genome, second: Genome, stunt: Stunt) -> Int {
+  var able = 0
+  for i in 0..1000 {
+    body = grow(cross(first, second, -1 - i), 0)
+    if [1, 2, 3, 4, 5].any(energy => stunt.is_met_by(leap(body, energy))) { able += 1 }
+  }
+
+  (able + 5) / 10
 }
 
 // The least and the greatest value, once a tenth have been left out at each end.

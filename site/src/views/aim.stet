@@ -31,7 +31,7 @@ pub view AimButton(target: Booking, name: Str) {
   </button>
 }
 
-fn title_of(target: Booking) -> Text {
+pub fn title_of(target: Booking) -> Text {
   if target is :commission(letter) and game.current.letters.has(letter) {
     return "{letter.patron}'s letter"
   }

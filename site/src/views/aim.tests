@@ -1,6 +1,6 @@
 import test_tabs { BrowserTab, css, wait }
 import ../helpers {
-  circus_of, open_circus, saved_in, springy, text_of, village_double, with_patrons,
+  circus_of, open_circus, pick_parent, saved_in, springy, text_of, village_double, with_patrons,
 }
 
 with test_tabs
@@ -68,4 +68,19 @@ test "a double click aims once, and starting over ends the aim" {
   tab.click("Start a new circus")
   tab.click("Start afresh")
   expect tab.count(css(".sights")) == 0
+}
+
+test "the nursery gives the picked pair's odds for the target, only while there is one" {
+  tab = open_circus(circus_of([]))
+  pick_parent(tab, "Pip")
+  aim_at(tab, "The Teacup Leap")
+  expect tab.count(css(".odds")) == 0
+  pick_parent(tab, "Dot")
+  expect text_of(tab, ".odds")
+    == "About 0 in 100 of their children could do The Teacup Leap, untrained, at some energy."
+  aim_at(tab, "The Pratfall")
+  expect text_of(tab, ".odds")
+    .starts_with("About 100 in 100 of their children could do The Pratfall")
+  tab.click("Stop aiming")
+  expect tab.count(css(".odds")) == 0
 }

@@ -1,10 +1,11 @@
 // Where parents are paired and eggs are hatched.
 import icons { Icon }
+import ./aim { title_of }
 import ./portrait { Portrait }
 import ../game
 import ../rules/circus { Refusal, Terms, clutch_prices, clutch_size, stray_price, troupe_limit }
 import ../rules/flea { Flea }
-import ../rules/forecast { has_bred_true, usual_range }
+import ../rules/forecast { able_in_100, has_bred_true, usual_range }
 import ../rules/jump { Jump }
 import ../rules/names { name_of }
 import ../words
@@ -44,7 +45,14 @@ fn describe_children(first: Flea, second: Flea, jumps: [Jump]) -> Text {
     + "with {words.span(words.angle(least), words.angle(best))} of poise."
 }
 
+fn describe_odds() -> Text? {
+  ([first, second], some(target)) = (game.parents, game.target) else return none
+  able = able_in_100(first.genome, second.genome, target.stunt())
+  "About {able} in 100 of their children could do {title_of(target)}, untrained, at some energy."
+}
+
 pub view Nursery() {
+  live odds = describe_odds()
   live offer = clutch_offer()
   live price = clutch_prices.get(game.current.clutches_today)
   live note = if game.parents.size < 2 and @price is none {
@@ -66,6 +74,7 @@ pub view Nursery() {
     if game.parents is [first, second] {
       <p class="forecast">{describe_children(first, second, game.prospects)}</p>
     }
+    if @odds is some(odds) { <p class="odds">{odds}</p> }
     if not @note.is_empty() { <p class="hint terms">{@note}</p> }
     <div class="buttons">
       <button
