@@ -27,8 +27,11 @@ test "the sound stays off after a reload" {
 
 test "the rules open and close" {
   tab = open_circus(circus_of([]))
+  tab.resize(360, 740)
   tab.click("How to play")
+  expect tab.bounding_box(css(".rules h2")).y > 0.0
   expect tab.has_text(css(".rules"), "Only completed turns count")
+  expect tab.texts(css(".rules strong"))[4..] == ["Take commissions.", "Aim."]
   tab.click("Back to the ring")
   expect tab.count(css(".rules")) == 0
 }

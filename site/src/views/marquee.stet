@@ -5,7 +5,7 @@ import ../advice
 import ../band
 import ../game
 import ../rules/acts { Act }
-import ../rules/circus { nights_rest }
+import ../rules/circus { first_letters_day, nights_rest, royal_renown }
 
 pub view Marquee() {
   var shows_rules = false
@@ -69,7 +69,8 @@ pub view Marquee() {
 
 view Rules(on.close) {
   <dialog.Dialog class="rules" aria-label="How to play" on.close={on.close()}>
-    <h2>"How to play"</h2>
+    // The focus starts here, or a small screen would open on the end of the rules.
+    <h2 tabindex="-1" autofocus>"How to play"</h2>
     <p>"Land a triple somersault in the evening show, in as few days as you can."</p>
     <ol>
       <li>
@@ -94,6 +95,22 @@ view Rules(on.close) {
         <strong>"Put on the show. "</strong>
         "The ringmaster casts from the rehearsal records, and gives no flea two parts. Ready the "
         "cast first, since an act pays only if everyone in it brings it off."
+      </li>
+      <li>
+        <strong>"Take commissions. "</strong>
+        "From day {first_letters_day}, patrons write each morning to order an exact number of "
+        "somersaults, a band of height, a band of length and a stuck landing. Signing pays a "
+        "deposit, and two commissions can run at once. They're cast before any act. Bring one off "
+        "within five shows for its fee, your deposit and 1 renown, or lose the deposit and 1 renown. "
+        "The Town writes at 2 renown and the Court at 5, for more fleas and more money, and "
+        "{royal_renown} earns a Royal Appointment."
+      </li>
+      <li>
+        <strong>"Aim. "</strong>
+        "Press Aim on a letter, a commission or an act's poster. The cloud shades the target and "
+        "names the flea whose record misses it by least, and the nursery gives the odds for the "
+        "picked pair's children. The cloud shows only two measures, so a dot in the shade may still "
+        "miss on another."
       </li>
     </ol>
     <footer><button class="primary" on.click={on.close()}>"Back to the ring"</button></footer>
