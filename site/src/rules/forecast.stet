@@ -12,16 +12,34 @@ pub fn imagine(first: Genome, second: Genome) -> List<Jump> {
   List.filled_by(imagined_children, i => leap(grow(cross(first, second, -1 - i), 0), full_energy))
 }
 
-// About how many of their children in 100 could do a stunt, untrained and mutations aside. A narrow
-// band suits few, so this imagines ten times as many as it speaks of.
+// How many of their children in 100 could do a stunt, untrained and mutations aside. A narrow band
+// suits so few that a sample would mislead, so this goes through every child that they could have.
 pub fn able_in_100(first: Genome, second: Genome, stunt: Stunt) -> Int {
-  var able = 0
-  for i in 0..1000 {
-    body = grow(cross(first, second, -1 - i), 0)
-    if [1, 2, 3, 4, 5].any(energy => stunt.is_met_by(leap(body, energy))) { able += 1 }
+  var child = Genome {}
+  (100.0 * share_able(first, second, stunt, edit child, 0)).round().to_int_clamped(0, 100)
+}
+
+// The share that could do it, of the children whose genes before `next` are those of `child`.
+fn share_able(first: Genome, second: Genome, stunt: Stunt, edit child: Genome, next: Size) -> F64 {
+  if next == Gene.all.size {
+    body = grow(child, 0)
+    for energy in 1..=full_energy {
+      if stunt.is_met_by(leap(body, energy)) { return 1.0 }
+    }
+
+    return 0.0
   }
 
-  (able + 5) / 10
+  // These are the chances that each parent hands the gene down.
+  (a, b) = (F64(first.counts[next]) / 2.0, F64(second.counts[next]) / 2.0)
+  var share = 0.0
+  for copies, chance in [(1.0 - a) * (1.0 - b), a * (1.0 - b) + (1.0 - a) * b, a * b] {
+    if chance == 0.0 { continue }
+    child.counts[next] = copies
+    share += chance * share_able(first, second, stunt, edit child, next + 1)
+  }
+
+  share
 }
 
 // The least and the greatest value, once a tenth have been left out at each end.

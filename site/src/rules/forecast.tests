@@ -15,17 +15,15 @@ fn all_children(first: Genome, second: Genome) -> List<Genome> {
   children
 }
 
-test "the odds are within five of a count of every possible child" {
-  (luck, act) = (each(0..20), each(Act.pratfall, :twins, :bell, :teacup, :double))
-  (first, second) = (genes.ordinary(luck), genes.ordinary(luck + 20).with_copies(:pillbug, 1))
+test "the odds are those of a count of every possible child" (a: u32, b: u32, act: Act) {
+  (first, second) = (genes.ordinary(a), genes.ordinary(b).with_copies(:pillbug, 1))
   children = all_children(first, second)
   able = children.count(child => {
     List.filled_by(5, i => leap(grow(child, 0), i + 1)).any(jump => act.stunt().is_met_by(jump))
   })
 
-  expect (
-    F64(able_in_100(first, second, act.stunt())) - 100.0 * F64(able) / F64(children.size)
-  ).abs() <= 5.0
+  expect able_in_100(first, second, act.stunt())
+    == (200 * able + children.size) / (2 * children.size)
 }
 
 test "the odds count a child that can do it only when it's tired, and not one that needs practice" {

@@ -45,14 +45,15 @@ fn describe_children(first: Flea, second: Flea, jumps: [Jump]) -> Text {
     + "with {words.span(words.angle(least), words.angle(best))} of poise."
 }
 
-fn describe_odds() -> Text? {
-  ([first, second], some(target)) = (game.parents, game.target) else return none
-  able = able_in_100(first.genome, second.genome, target.stunt())
-  "About {able} in 100 of their children could do {title_of(target)}, untrained, at some energy."
+// The count can take a while, so it follows the parents' genes and nothing else about them.
+live genomes = game.parents.map(flea => flea.genome)
+live able: Int? = if (@genomes, game.target) is ([first, second], some(target)) {
+  able_in_100(first, second, target.stunt())
+} else {
+  none
 }
 
 pub view Nursery() {
-  live odds = describe_odds()
   live offer = clutch_offer()
   live price = clutch_prices.get(game.current.clutches_today)
   live note = if game.parents.size < 2 and @price is none {
@@ -74,7 +75,11 @@ pub view Nursery() {
     if game.parents is [first, second] {
       <p class="forecast">{describe_children(first, second, game.prospects)}</p>
     }
-    if @odds is some(odds) { <p class="odds">{odds}</p> }
+    if @able is some(able) and game.target is some(target) {
+      <p class="odds">
+        "About {able} in 100 of their children could do {title_of(target)}, untrained, at some energy."
+      </p>
+    }
     if not @note.is_empty() { <p class="hint terms">{@note}</p> }
     <div class="buttons">
       <button
