@@ -1,3 +1,5 @@
+import ./aim
+import ./forecast { able_in_100 }
 import ../helpers {
   all_stars, circus_of, engaged, letter_for, low_spinner, springy, triple_turner, village_double,
   with_patrons,
@@ -179,4 +181,73 @@ test "a commission's players are among the last to retire" {
   var circus = engaged([low_spinner], 3, [letter_for(low_spinner, 3)], purse: 200)
   for _ in 0..3 { circus.breed(1, 2) }
   expect circus.cast()[0].booking is :commission(_) and circus.stray_terms().leavers == [1]
+}
+
+// The pair whose children are likeliest to meet a letter, of the six fleas that come nearest to it.
+fn best_pair(circus: Circus, letter: Letter) -> (Int, FleaId, FleaId) {
+  stunt = letter.stunt()
+  six = circus.troupe()
+    .sorted_by(flea => {
+      flea.records.map(jump => aim.misses(stunt, jump).sum(miss => miss.by)).min() else 9999
+    })[..6]
+
+  pairs = List.filled_by(5, i => {
+    (able_in_100(six[0].genome, six[i + 1].genome, stunt), six[0].id, six[i + 1].id)
+  })
+
+  pairs.max_by(pair => pair.0) else panic("there are no pairs")
+}
+
+// An owner who signs the likeliest letter, breeds for it, and tries every flea at every energy.
+fn work_for_patrons(edit circus: Circus) {
+  if circus.letters.max_by(letter => best_pair(circus, letter).0) is some(letter) {
+    _ = circus.sign(copy letter) catch _ {}
+  }
+
+  for letter in copy circus.commissions {
+    (_, first, second) = best_pair(circus, letter)
+    _ = circus.breed(first, second) catch _ {}
+  }
+
+  for _ in 0..5 {
+    _ = circus.rehearse(circus.troupe().filter(flea => flea.records.size < 5).map(flea => flea.id))
+  }
+
+  circus.ready_the_cast()
+}
+
+test "over whole games, the commissions and renown agree with a plain ledger" {
+  set_time_limit(120s)
+  var circus = Circus(u32(each(1..4)))
+
+  // Each running commission, with the shows that it has had.
+  var ledger = List<(Letter, Int)>(), renown = 0, paid = 0, lost = 0
+  for _ in 0..30 {
+    morning = copy circus.letters
+    work_for_patrons(edit circus)
+    ledger += morning.filter(letter => not circus.letters.has(letter)).map(letter => (letter, 0))
+    show = circus.hold_show()
+    players = show.outcomes.flat_map(outcome => outcome.players.map(player => player.flea))
+    expect show.outcomes.size <= 4 and Set.of(players).size == players.size
+
+    won = ledger.count(
+      ((letter, _)) => pay_of(show, letter) == letter.rank.fee + letter.rank.deposit
+    )
+    ledger = ledger
+      .filter(((letter, _)) => (pay_of(show, letter) else 0) == 0)
+      .map(((letter, shows)) => (letter, shows + 1))
+    lapsed = ledger.filter(entry => entry.1 == 5).map(entry => entry.0)
+    ledger.retain(entry => entry.1 < 5)
+    (renown, paid, lost) = (max(renown + won - lapsed.size, 0), paid + won, lost + lapsed.size)
+    expect show.forfeits.map(forfeit => forfeit.commission) == lapsed and circus.renown == renown
+    expect circus.commissions == ledger.map(entry => entry.0)
+
+    expect circus.letters.size == if circus.day < 3 { 0 } else { 3 }
+    for letter in circus.letters {
+      expect not circus.troupe()
+        .any(flea => casting.has_rehearsed(flea.records, :commission(letter)))
+    }
+  }
+
+  expect paid > 0 and lost > 0
 }
