@@ -42,7 +42,12 @@ pub live prospects: List<Jump> = match @parents {
 // What the owner is aiming at. An unsigned letter counts as the commission that it would be.
 var aimed_at: Booking? = none
 pub live target = if @aimed_at is some(booking) and is_on_offer(booking) { @aimed_at } else { none }
-pub live nearest = if @target is some(booking) { aim.nearest(booking.stunt(), @troupe) } else { none }
+
+pub live nearest = if @target is some(booking) {
+  aim.nearest(booking.stunt(), @troupe)
+} else {
+  none
+}
 
 // The show that's being watched, if it's evening.
 pub var show: Show? = none

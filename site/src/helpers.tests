@@ -78,8 +78,14 @@ pub const all_stars = [
 ]
 
 // Two somersaults, 12 to 15 cm high and 20 to 26 cm long.
-pub const village_double =
-  Letter { day: 3, patron: "Mrs. Apple", rank: :village, somersaults: 2, height: 12, distance: 20 }
+pub const village_double = Letter {
+  day: 3,
+  patron: "Mrs. Apple",
+  rank: :village,
+  somersaults: 2,
+  height: 12,
+  distance: 20,
+}
 
 // The same circus on another day, with these letters, commissions and renown.
 pub fn with_patrons(
@@ -99,7 +105,12 @@ pub fn with_patrons(
 }
 
 // A letter that a flea with these genes meets when it's fed.
-pub fn letter_for(genome: Genome, day: Int, rank: Rank = :village, patron: Str = "Mr. Birch") -> Letter {
+pub fn letter_for(
+  genome: Genome,
+  day: Int,
+  rank: Rank = :village,
+  patron: Str = "Mr. Birch",
+) -> Letter {
   jump = leap(grow(genome, 0), 5)
   somersaults = u8(jump.somersaults())
   Letter { day, patron, rank, somersaults, height: jump.height / 10, distance: jump.distance / 10 }

@@ -37,7 +37,8 @@ test "the audience cheers only an act that came off, and only once it's over" {
 // The camera takes in both what the act asks for and what its players do.
 fn camera_of(number: Number, frame: Frame) -> Camera {
   stunt = number.booking.stunt()
-  var height = max(stunt.height, stunt.ceiling else 0), distance = stunt.farthest else stunt.distance
+  var height = max(stunt.height, stunt.ceiling else 0)
+  var distance = stunt.farthest else stunt.distance
   for flyer in number.flyers {
     (height, distance) = (max(height, flyer.jump.height), max(distance, flyer.jump.distance))
   }

@@ -4,8 +4,8 @@ import browser
 import math { pi }
 import ./flight { Camera, turn_marks }
 import ./pen {
-  Frame, Pen, Point, at, box, circle, cream, dashes, disc, gold, ink, line, outline, oval, scarlet, shape,
-  speckle, star, write,
+  Frame, Pen, Point, at, box, circle, cream, dashes, disc, gold, ink, line, outline, oval, scarlet,
+  shape, speckle, star, write,
 }
 import ./tent { floor_drop }
 import ../rules/bookings { Booking }
@@ -56,7 +56,10 @@ pub fn paint_bands(pen: Pen, frame: Frame, lanes: [Camera], stunt: Stunt) {
 
   (low, high) = corners.first() else return
   box(pen, at(0.0, high.y), frame.width, low.y - high.y, "rgb(63 184 176 / 0.25)")
-  for y in [low.y, high.y] { dashes(pen, [at(0.0, y), at(frame.width, y)], band_color, 1.2) }
+  for y in [low.y, high.y] {
+    dashes(pen, [at(0.0, y), at(frame.width, y)], band_color, 1.2)
+  }
+
   height = words.band(stunt.height, ceiling)
   write(pen, "{height} high", at(10.0, high.y - 11.0), cream, size: 14.0, align: :left)
 

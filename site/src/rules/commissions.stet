@@ -14,11 +14,34 @@ spec fn are_distinct(list: [Letter]) -> Bool {
 
 // The common genes, and the rare ones that have been discovered.
 fn Circus.known_genes(self) -> List<genes.Gene> {
+  claim every gene: genes.Gene {
+    result.has(gene)
+      == (not gene.is_rare
+        or any flea in @fleas { flea.genome.copies(gene) > 0 and flea.records.size > 0 })
+  }
+
   genes.Gene.all.filter(gene => not gene.is_rare or @has_discovered(gene))
+}
+
+// Each can be met with the genes that are known, no record in the troupe passes one, and no jump
+// could pass two.
+spec fn Circus.are_fair(self, post: [Letter]) -> Bool {
+  (every letter in post { letters.can_be_met(letter, @known_genes()) })
+    and (every letter in post {
+      every flea in @fleas {
+        flea.is_retired or every record in flea.records { not letter.stunt().is_met_by(record) }
+      }
+    })
+    and (every later in 0..post.size {
+      every earlier in 0..later { letters.share_no_jump(post[earlier], post[later]) }
+    })
 }
 
 // They're saved with the night's show, so nothing that's done on their own day can change them.
 fn Circus.tomorrows_letters(self) -> List<Letter> {
+  claim @are_fair(result) and (@day + 1 >= 3 or result.is_empty())
+  claim every letter in result { letter.rank == letters.rank_at(@renown) }
+
   if @day + 1 < first_letters_day { return [] }
   morning = letters.Morning {
     day: @day + 1,
@@ -27,6 +50,10 @@ fn Circus.tomorrows_letters(self) -> List<Letter> {
     genes: @known_genes(),
     records: @troupe().flat_map(flea => flea.records),
     busy: @commissions.map(commission => commission.patron),
+  }
+
+  prove every flea in @fleas {
+    flea.is_retired or every record in flea.records { morning.records.has(record) }
   }
 
   morning.letters()
@@ -78,12 +105,43 @@ fn is_brought_off(commission: Letter, outcomes: [Outcome]) -> Bool {
   outcomes.any(outcome => outcome.booking == :commission(commission) and outcome.came_off())
 }
 
+// Each commission came off, or was forfeited because this was its fifth show, or else runs on.
+// Nothing else is forfeited or running.
+spec fn are_settled(before: [Letter], after: [Letter], show: Show) -> Bool {
+  (every it in before {
+    is_unmet = not is_brought_off(it, show.outcomes)
+    is_fifth = show.day == it.day + 4
+    after.has(it) == (is_unmet and not is_fifth)
+      and (any forfeit in show.forfeits { forfeit.commission == it }) == (is_unmet and is_fifth)
+  })
+    and (every it in after { before.has(it) })
+    and (every forfeit in show.forfeits { before.has(forfeit.commission) })
+    and (every later in 0..show.forfeits.size {
+      every earlier in 0..later {
+        show.forfeits[earlier].commission != show.forfeits[later].commission
+      }
+    })
+}
+
+// Gains count before losses.
+spec fn renown_after(renown: Int, commissions: [Letter], show: Show) -> Int {
+  max(renown + commissions.count(it => is_brought_off(it, show.outcomes)) - show.forfeits.size, 0)
+}
+
 // Ends the commissions that came off, and those whose last show this was.
-fn Circus.settle(edit self, outcomes: [Outcome]) -> List<Forfeit> {
+fn Circus.settle(edit self, take outcomes: List<Outcome>) -> Show {
+  claim result.day == @day and result.outcomes == outcomes
+  claim are_settled(old @commissions, @commissions, result)
+  claim @renown == renown_after(old @renown, old @commissions, result)
+  claim identical(self, Circus { ..old self, commissions: @commissions, renown: @renown })
+  claim every commission in @commissions { @shows_left(commission) > 1 }
+
   unmet = @commissions.filter(it => not is_brought_off(it, outcomes))
   lapsed = unmet.filter(it => @shows_left(it) == 1)
   earned = @renown + @commissions.count(it => is_brought_off(it, outcomes))
   @commissions = unmet.filter(it => @shows_left(it) > 1)
   @renown = max(earned - lapsed.size, 0)
-  List.filled_by(lapsed.size, i => Forfeit { commission: lapsed[i], costs_renown: i < earned })
+  forfeits =
+    List.filled_by(lapsed.size, i => Forfeit { commission: lapsed[i], costs_renown: i < earned })
+  Show { day: @day, outcomes, forfeits }
 }

@@ -60,6 +60,13 @@ pub fn Circus.can_book(self, booking: Booking) -> Bool {
 }
 
 fn Circus.commissions_before(self, acts: [Act]) -> List<Booking> {
+  claim every booking: Booking {
+    result.has(booking) == match booking {
+      :act(act) => acts.has(act)
+      :commission(letter) => @commissions.has(letter)
+    }
+  }
+
   @commissions.map(letter => Booking.commission(letter)) + acts.map(act => Booking.act(act))
 }
 
@@ -348,6 +355,7 @@ proof fn one_part_means_one_place(cast: [Part], outcomes: [Outcome]) {
 
 // Plays the show, takes the money, and moves on to the next morning.
 pub fn Circus.hold_show(edit self) -> Show {
+  claim result.day == old @day
   claim @purse == old @purse + result.takings() and @day == old @day + 1
   claim @purse == old @purse + gate_money + result.outcomes.sum(outcome => outcome.takings)
   claim every outcome in result.outcomes {
@@ -402,27 +410,17 @@ pub fn Circus.hold_show(edit self) -> Show {
     }
   }
 
-  // A commission is paid if it comes off, forfeited if it doesn't and this was its fifth show, and
-  // otherwise runs on. So it's settled just once, since no letter of a past day can be signed.
-  claim every letter: Letter {
-    is_paid = is_brought_off(letter, result.outcomes)
-    forfeits = result.forfeits.count(forfeit => forfeit.commission == letter)
-    is_running = (old @commissions).has(letter)
-    is_last = letter.day + 4 == old @day
-    (is_running or not is_paid)
-      and forfeits == (if is_running and not is_paid and is_last { 1 } else { 0 })
-      and @commissions.has(letter) == (is_running and not is_paid and not is_last)
-  }
-
-  // Gains count before losses.
-  claim @renown == max(
-    old @renown
-      + (old @commissions).count(it => is_brought_off(it, result.outcomes))
-      - result.forfeits.size,
-    0,
-  )
+  // Just the commissions that were running are played, and each is settled at most once. No letter
+  // of a past day can be signed, so one that has ended never runs again.
+  claim every outcome in result.outcomes { old @can_book(outcome.booking) }
+  claim are_settled(old @commissions, @commissions, result)
+  claim @renown == renown_after(old @renown, old @commissions, result)
   claim @appointed_on
     == if old @appointed_on is none and @renown >= 8 { some(@day) } else { old @appointed_on }
+
+  // The next morning's letters are fair, and on the terms of its renown.
+  claim @are_fair(@letters) and (@day >= 3 or @letters.is_empty())
+  claim every letter in @letters { letter.rank == letters.rank_at(@renown) }
 
   cast = @cast()
   prove every part in cast {
@@ -450,7 +448,7 @@ pub fn Circus.hold_show(edit self) -> Show {
   // Saying this of the performances spares the claims about each player a long search.
   prove every player in performances { is_next_jump(player, old @fleas) }
   proof one_part_means_one_place(cast, outcomes)
-  show = Show { day: @day, outcomes, forfeits: @settle(outcomes) }
+  show = @settle(outcomes)
   @note_premieres(show)
   @purse += show.takings()
   @sleep()
@@ -514,6 +512,10 @@ fn Circus.note_premieres(edit self, show: Show) {
 fn Circus.sleep(edit self) {
   proved require every commission in @commissions { @shows_left(commission) > 1 }
   claim @day == old @day + 1 and @purse == old @purse
+  claim @are_fair(@letters) and (@day >= 3 or @letters.is_empty())
+  claim every letter in @letters { letter.rank == letters.rank_at(@renown) }
+  claim @appointed_on
+    == if old @appointed_on is none and @renown >= 8 { some(@day) } else { old @appointed_on }
   claim every id, before in old @fleas { @fleas[id].energy == min(before.energy + 2, 5) }
 
   for edit flea in @fleas { flea.set_energy(min(flea.energy + nights_rest, full_energy)) }

@@ -75,8 +75,16 @@ pub proof fn a_letter_takes_just_what_it_orders(letter: Letter, jump: Jump) {
       and min(jump.degrees % 360, 360 - jump.degrees % 360) <= jump.poise)
 }
 
+pub spec fn share_no_jump(a: Letter, b: Letter) -> Bool {
+  every jump: Jump {
+    not (a.stunt().is_met_by(jump) and b.stunt().is_met_by(jump))
+  }
+}
+
 // Bands include both ends, so two that only touch still share a jump.
 pub fn are_apart(a: Letter, b: Letter) -> Bool {
+  claim if result { share_no_jump(a, b) }
+
   a.somersaults != b.somersaults
     or a.height + a.rank.height_band < b.height
     or b.height + b.rank.height_band < a.height
@@ -118,7 +126,7 @@ pub fn Morning.letters(self) -> List<Letter> {
   }
 
   claim every later in 0..result.size {
-    every earlier in 0..later { are_apart(result[earlier], result[later]) }
+    every earlier in 0..later { share_no_jump(result[earlier], result[later]) }
   }
 
   // A flea's genes use the first two streams of its luck.

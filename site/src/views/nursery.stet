@@ -47,6 +47,7 @@ fn describe_children(first: Flea, second: Flea, jumps: [Jump]) -> Text {
 
 // The count can take a while, so it follows the parents' genes and nothing else about them.
 live genomes = game.parents.map(flea => flea.genome)
+
 live able: Int? = if (@genomes, game.target) is ([first, second], some(target)) {
   able_in_100(first, second, target.stunt())
 } else {

@@ -11,7 +11,10 @@ pub fn standing_of(booking: Booking) -> Text {
   if game.bill.has(booking) { return "On tonight's bill" }
   able = game.troupe.count(flea => has_rehearsed(flea.records, booking))
   if able == 0 { return "Nobody in the troupe has done it" }
-  if able < booking.players() { return "Only {able} of the {booking.players()} that it needs" }
+  if able < booking.players() {
+    return "Only {able} of the {booking.players()} that it needs"
+  }
+
   if booking is :commission(_) { return "Its fleas are needed for the other commission" }
   if game.bill.size == most_acts { return "Tonight's bill is full" }
   "Its fleas are needed in other acts"
