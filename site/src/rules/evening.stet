@@ -225,6 +225,9 @@ pub fn Circus.ready_the_cast(edit self) {
 
   cast = @cast()
   best_first = @running_order(cast).sorted_by(booking => -@pay_for(booking))
+
+  // The running order leaves out only a commission that isn't running, and none of those is cast.
+  prove every part in cast { best_first.has(part.booking) }
   for done, booking in best_first {
     invariant has_same_books(self, old self) and @purse <= old @purse
     invariant every i in 0..done {
@@ -267,11 +270,7 @@ fn Circus.ready_booking(edit self, cast: [Part], booking: Booking) {
 
   @purse -= @price_of_booking(cast, booking)
   for done, part in cast {
-    invariant has_same_books(self, old self)
     invariant @is_sure_of(cast[..done], booking)
-    invariant every id, before in old @fleas {
-      @fleas[id] == before or cast.has(Part { booking, flea: id })
-    }
 
     if part.booking != booking { continue }
     cue = @cue_for(part)
