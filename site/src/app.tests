@@ -1,6 +1,9 @@
 import json
 import test_tabs { BrowserTab, css, open_tab, wait }
-import ./helpers { all_stars, circus_of, open_circus, pick_parent, saved_in, springy, text_of }
+import ./helpers {
+  all_stars, circus_of, engaged, letter_for, low_spinner, open_circus, pick_parent, saved_in,
+  springy, text_of,
+}
 
 with test_tabs
 
@@ -113,6 +116,14 @@ test "a damaged save gives a new circus, and says so" {
 test "no run of clicks breaks the page" {
   set_time_limit(120s)
   open_circus(circus_of(all_stars, purse: 500)).run_random_steps(120)
+}
+
+test "nor does one among letters and commissions" {
+  set_time_limit(120s)
+  var circus =
+    engaged(all_stars, 6, [letter_for(low_spinner, 4, rank: :town)], renown: 2, purse: 500)
+  _ = circus.hold_show()
+  open_circus(circus).run_random_steps(60)
 }
 
 test "the page fits a phone, with every book open" {
