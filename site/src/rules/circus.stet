@@ -98,7 +98,10 @@ pub type Circus {
   claim every method except [sign, hold_show, settle] { @commissions == old @commissions }
   claim every method except [hold_show, settle] { @renown == old @renown }
 
-  // The Royal Appointment is for good.
+  // Only a night moves the calendar or brings the Royal Appointment, which is for good.
+  claim every method except [hold_show, sleep] {
+    @day == old @day and @appointed_on == old @appointed_on
+  }
   claim every method {
     old @appointed_on is none or @appointed_on == old @appointed_on
   }

@@ -46,6 +46,12 @@ pub fn Circus.fee_for(self, act: Act) -> Int {
 
 // What a booking brings in if it comes off tonight.
 pub fn Circus.pay_for(self, booking: Booking) -> Int {
+  claim if booking is :act(act) {
+    result == act.fee * if @has_staged(act) { 1 } else { 2 }
+  }
+
+  claim if booking is :commission(letter) { result == letter.rank.fee + letter.rank.deposit }
+
   match booking {
     :act(act) => @fee_for(act)
     :commission(letter) => letter.rank.fee + letter.rank.deposit
@@ -53,6 +59,9 @@ pub fn Circus.pay_for(self, booking: Booking) -> Int {
 }
 
 pub fn Circus.can_book(self, booking: Booking) -> Bool {
+  claim if booking is :act(act) { result == @is_open(act) }
+  claim if booking is :commission(letter) { result == @commissions.has(letter) }
+
   match booking {
     :act(act) => @is_open(act)
     :commission(letter) => @commissions.has(letter)
