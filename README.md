@@ -26,7 +26,8 @@ The ringmaster says what to do next, at the top of the page. A day goes like thi
    has one. There are 24 beds, and the oldest fleas retire to make room, with tonight's cast going
    last. The parents that you've picked and the fleas that you *keep* never do, for a clutch or for
    a stray, and a newcomer is kept for you if no kept flea has its rare gene.
-4. **Put on the show.** The ringmaster casts up to four acts, new ones first and then the best paid.
+4. **Put on the show.** The ringmaster casts up to four acts: commissions first, then new acts, and
+   then the best paid.
    *Ready the cast* brings each player to an energy at which it has done its stunt. An act pays only
    if all its players bring it off, and pays double the first time. So a short purse readies whole
    acts, starting with those that pay most tonight.
@@ -38,7 +39,8 @@ There are twelve acts, and the last needs three triples at once. The game is sav
 From day 3, each morning brings three letters in place of yesterday's. Each orders exactly 1, 2 or 3
 somersaults, a band of height, a band of length and a stuck landing. Bands include both ends. When a
 letter arrives no record in the troupe passes it, and no jump could pass two of that morning's. If
-three such letters can't be found, fewer come. That morning's renown sets the terms.
+three such letters can't be found, fewer come. A patron with a commission running doesn't write. That
+morning's renown sets the terms.
 
 | Renown | Patrons | Fleas at once | Height band | Length band | Deposit | Fee |
 |-|-|-|-|-|-|-|
@@ -69,7 +71,8 @@ each degree counts as one. A landing misses by the degrees that it's outside wha
 to the oldest flea, and then to its freshest jump.
 
 An aim follows a letter that's signed, and ends when its letter or commission has gone. It isn't saved,
-so each tab has its own, and a reload ends it.
+so each tab has its own, and a reload ends it. Stopping turns the cloud back to the measures that it
+had.
 
 ## The rules that it keeps
 
@@ -102,13 +105,47 @@ doesn't rule out a panic.
   never rounds 2.99 up to 3.
 
 **The ringmaster casts from rehearsal records, and never uses one flea in two places at once.** Here
-a flea gets only one part in a whole evening.
+a flea gets only one part in a whole evening. In this section, and in what's said above of readying
+the cast, a commission counts as an act.
 - Proved: every player is in the troupe and has a record that passes its stunt, and no flea has two
-  parts. An act is cast in full or not at all, and only if it's open.
+  parts. An act is cast in full or not at all, and only if it's open, or is a commission that's
+  running.
 - Proved: each act that was cast is played once, by all of its cast and nobody else. No flea is in two
   acts, or twice in one.
 - Only tested: that he casts anything at all. He takes every act that he could, up to four, in his order
-  of preference, and for the first six acts that's compared with a search of every casting.
+  of preference, and for the first six acts that's compared with a search of every casting. That
+  commissions come first, in the order signed, is tested on examples.
+
+**Every letter can be met.**
+- Proved: for each letter that a morning brings, some flea with only common genes and discovered rare
+  ones could do it, untrained, at some energy. No record in the troupe passes it then, and no jump
+  passes two of that morning's.
+- Proved: a letter passes just the jumps that have exactly its somersaults, are within both its bands,
+  ends included, and are stuck.
+- Proved: at most three come, none before day 3, and all are of the rank that the morning's renown
+  gives. Until the next show, only signing changes them.
+- Only tested: that any come at all, that fewer than three come only if no other would fit beside
+  those that did, that they vary, and the numbers in the table of terms.
+
+**A commission is settled exactly once, by the end of its fifth show.**
+- Proved: signing goes through just when the letter is on offer, fewer than two commissions are
+  running and the purse has the deposit. It takes the deposit and turns that letter into a commission
+  with five shows left, and a refusal changes nothing.
+- Proved: at each show, a commission is paid its fee and deposit if it's cast and all its players bring
+  it off, and is forfeited if not and that was its fifth. Otherwise it runs on unchanged. Nothing else
+  ends one, and one that has ended can't be played or signed again.
+- Proved: only a show changes renown, by its gains and then its losses, down to 0. The Royal
+  Appointment comes on the first morning with 8 or more, and never changes. Only an act that comes off
+  gives that act its premiere, so no commission does.
+- Only tested: the reviews, the ringmaster's warning, and that a double click signs only one letter.
+  Three games of thirty days are also compared with a plain ledger.
+
+**Aiming.**
+- Proved: a jump is said to miss nothing just when it passes, and of the fleas that are searched, no
+  record misses by less than the nearest.
+- Only tested: the size of each miss, ties, that it's the troupe that's searched, the shading, and that
+  aiming changes nothing in the game. The nursery's odds are compared with a plain count of every
+  possible child.
 
 **Rehearsal never changes what a flea passes on.** It adds a little balance to the flea itself.
 - Proved: nothing that can be done in a game changes any flea's genes.
@@ -143,16 +180,17 @@ a flea gets only one part in a whole evening.
 
 **Checked at run time.** A saved game is checked whenever it's read. If a flea is out of its place,
 comes before its parents, is picked though it has retired, or has a record that its body couldn't have
-made, the page says that the save couldn't be read and starts a new circus. So a change to how genes
-make a body, or how a body jumps, needs an upgrade for old saves, and `stet check` stops until that's
-settled.
+made, or a letter or a commission is repeated or out of date, the page says that the save couldn't be
+read and starts a new circus. So a change to how genes make a body, or how a body jumps, needs an
+upgrade for old saves, and `stet check` stops until that's settled.
 
 **The page.** It's proved, on Stet's experimental model of a page, that the step which starts a new
 circus comes only after a yes in a dialog. That no other step overwrites the save isn't proved. Nor is
 anything about what the page shows. Page tests read back its figures and lists, and some pixels of the
 ring and the cloud. Another test checks, on drawn mornings, that the ringmaster asks for eggs or for
-the cast to be readied only when that can be done. The show's scenery is run by a test but was checked
-only by eye, and nobody has listened to the sound.
+the cast to be readied only when that can be done. A test reads back a commission's bands in the show.
+The rest of the scenery is run by a test but was checked only by eye, and nobody has listened to the
+sound.
 
 ## Limits
 
@@ -161,12 +199,16 @@ only by eye, and nobody has listened to the sound.
   say so, and has no way to restore it.
 - **The twelve founders aren't saved until your first move,** so a reload before that deals twelve
   others.
+- **The cloud shows two measures at a time,** and each flea's jump on a full stomach. So a dot in the
+  shade may still miss on another measure, and a flea outside it may pass when it's tired.
+- **The nursery's odds go through every possible child.** That takes about a second if both parents
+  have one copy of all twelve genes, and a third as long for each gene fewer.
 
 ## The code
 
 | In site/ | |
 |-|-|
-| src/rules | Genes, bodies, jumps, acts, casting, and the circus that holds them |
+| src/rules | Genes, bodies, jumps, acts, letters, casting, aiming, and the circus that holds them |
 | src/paint | The canvas drawings, and the geometry under them |
 | src/views | The parts of the page |
 | src/game.stet | The saved game, and what's being looked at |
