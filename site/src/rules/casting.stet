@@ -56,6 +56,12 @@ pub fn cast(wanted: [Booking], book: [Records]) -> List<Part> {
 
 fn with_booking(parts: [Part], booking: Booking, book: [Records]) -> List<Part>? {
   proved require is_sound(parts, book)
+  claim if result is some(more) {
+    is_sound(more, book) and every other: Booking {
+      players_in(more, other)
+        == players_in(parts, other) + if other == booking { booking.players() } else { 0 }
+    }
+  }
 
   var trial: List<Part> = parts
   for _ in 0..booking.players() {
