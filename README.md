@@ -11,6 +11,12 @@ breaks the family pattern.
 
 It's written in Stet, whose pages are experimental. It has been tried only in Chromium.
 
+## Open question
+
+**Should *Retire look-alikes* take a spare flea that's kept, or picked as a parent?** Its ticket makes
+no exception for them, but the game's standing rule is that such a flea never retires. That rule holds,
+so the button leaves them, and doesn't count or name them. Unkeep or unpick one to let it go.
+
 ## How to play
 
 The ringmaster says what to do next, at the top of the page. A day goes like this.
@@ -30,9 +36,25 @@ The ringmaster says what to do next, at the top of the page. A day goes like thi
    then the best paid.
    *Ready the cast* brings each player to an energy at which it has done its stunt. An act pays only
    if all its players bring it off, and pays double the first time. So a short purse readies whole
-   acts, starting with those that pay most tonight.
+   acts, starting with those that pay most tonight. A review names together, once, the players who
+   failed in the same way.
 
 There are twelve acts, and the last needs three triples at once. The game is saved in the browser.
+
+### Look-alikes
+
+Look-alikes are fleas in the troupe with exactly the same genes, copy for copy. They rank by practice,
+most first, and then oldest first. A flea is **spare** if at least three of its look-alikes rank above
+it, and it has no part on tonight's bill.
+
+*Retire look-alikes*, in the nursery, shows how many would go, and is off when none would. It names
+them and asks first. A yes retires those that it named and that are still spare, and a no changes
+nothing. It's free, and can be used any number of times a day. The fleas stay in the books, and free
+their beds.
+
+- A flea that's kept or picked as a parent stays, even if it's spare. It ranks like any other, so it
+  doesn't push a better look-alike out.
+- If another tab has started a new circus since the question was asked, a yes retires nobody.
 
 ### Patrons
 
@@ -56,6 +78,7 @@ morning's renown sets the terms.
 - **Settling.** A commission that comes off pays its fee, returns its deposit and adds 1 renown. It's
   never doubled, and never a premiere. After a flop it can be tried again, but after its fifth show the
   deposit is lost, and so is 1 renown, down to 0. A night's gains count before its losses.
+- While any letters are waiting, the top of the page says how many, and pressing that goes to them.
 - The first morning with 8 renown puts *By Royal Appointment* and that day on the sign for good.
 - A game that was saved before there were patrons opens with no renown, and has letters the next
   morning, from day 3.
