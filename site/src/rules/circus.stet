@@ -9,7 +9,7 @@ import ./genes
 import ./jump { Effort, Jump, full_energy, leap }
 import ./letters { Letter }
 
-part nursery, evening, commissions
+part nursery, look_alikes, evening, commissions
 
 pub const founders = 12
 pub const starting_purse = 40
@@ -71,8 +71,8 @@ pub type Circus {
   claim every id in @parents { id < @fleas.size and not @fleas[id].is_retired }
   claim every method except [set_parent, hold_show, sleep] { @parents == old @parents }
 
-  // A flea leaves only to make room for a newcomer.
-  claim every method except [breed, hire_stray, accept] {
+  // A flea leaves only to make room for a newcomer, or as a spare look-alike.
+  claim every method except [breed, hire_stray, retire_look_alikes, accept] {
     every id, before in old @fleas { @fleas[id].is_retired == before.is_retired }
   }
 
