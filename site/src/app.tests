@@ -34,6 +34,7 @@ test "the rules open and close" {
   tab.click("How to play")
   expect tab.bounding_box(css(".rules h2")).y > 0.0
   expect tab.has_text(css(".rules"), "Only completed turns count")
+  expect tab.has_text(css(".rules"), "Retire look-alikes clears them out for free")
   expect tab.texts(css(".rules strong"))[4..] == ["Take commissions.", "Aim."]
   tab.click("Back to the ring")
   expect tab.count(css(".rules")) == 0

@@ -22,6 +22,7 @@ pub live current = @saved.value
 pub live is_save_damaged = @saved.is_unreadable
 pub live troupe = @current.troupe()
 pub live beginners = @troupe.filter(flea => flea.records.is_empty())
+pub live spare_leavers = @current.spare_leavers()
 pub live cast = @current.cast()
 pub live bill = @current.running_order(@cast)
 pub live off_cue = @cast.filter(part => not @current.is_on_cue(part))
@@ -172,6 +173,27 @@ pub action hire_stray() {
   @saved.change(it => it.hire_stray()) catch _ { return report_refusal() }
   choose(@current.fleas.size - 1)
   await sleep(purchase_pause)
+}
+
+pub action retire_look_alikes() {
+  skip if running
+
+  (named, seed) = (@spare_leavers, @current.seed)
+  is_sure = await dialog.confirm(
+    "Retire {named.size.with_noun("look-alike")}?",
+    detail: "{words.names(named)} will retire for good, and stay in the books.",
+    accept: "Retire",
+    decline: "Not now",
+    is_destructive: true,
+  )
+  if not is_sure { return }
+
+  // Another tab may have started a new circus, where other fleas have the same numbers.
+  @saved.change(it => if it.seed == seed { it.retire_look_alikes(named) })
+  start_scene(:lineup)
+
+  // The button that had the focus is usually off now, so it can't take it back.
+  Window.focus("nursery")
 }
 
 pub action sign(letter: Letter) {

@@ -37,7 +37,7 @@ main {
   gap: 10px;
 }
 
-.price { color: var(--faded-ink); font-weight: normal }
+.price, .count { color: var(--faded-ink); font-weight: normal }
 .primary .price { color: inherit; opacity: 0.85 }
 
 button:not(.plain, .primary, .danger, .link, .ghost, [role="tab"], th *) {

@@ -18,7 +18,7 @@ pub const starting_purse = 40
 pub const drop_price = 1
 
 pub type Circus {
-  seed: u32,
+  pub readonly seed: u32,
   pub readonly day: Size = 1,
   pub readonly purse: Size = starting_purse,
 

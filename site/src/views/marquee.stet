@@ -89,7 +89,9 @@ view Rules(on.close) {
         <strong>"Breed. "</strong>
         "Every gene changes several things, and what adds height or spin costs poise. Now and then "
         "a flea hatches with a rare gene that breaks the pattern. It opens a new act, and there's "
-        "no triple without one."
+        "no triple without one. When copies fill the beds, " <em>"Retire look-alikes"</em>
+        " clears them out for free. It leaves the three most practiced of each kind, tonight's cast, "
+        "and any that you've kept or picked."
       </li>
       <li>
         <strong>"Put on the show. "</strong>

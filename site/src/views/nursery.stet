@@ -63,7 +63,7 @@ pub view Nursery() {
     explain(@offer)
   }
 
-  <section class="panel nursery" aria-label="The nursery">
+  <section class="panel nursery" id="nursery" tabindex="-1" aria-label="The nursery">
     <header>
       <h2>"The nursery"</h2>
       <span class="hint">"{game.troupe.size} of {troupe_limit} beds"</span>
@@ -95,6 +95,11 @@ pub view Nursery() {
       if not game.beginners.is_empty() {
         <button on.click={game.rehearse_beginners()}>"Try out {game.beginners.size} new"</button>
       }
+    </div>
+    <div class="buttons">
+      <button disabled={game.spare_leavers.is_empty()} on.click={game.retire_look_alikes()}>
+        "Retire look-alikes " <span class="count">"{game.spare_leavers.size}"</span>
+      </button>
     </div>
     <Stray/>
   </section>

@@ -1,5 +1,8 @@
+import json
 import test_tabs { BrowserTab, becomes_true, css, open_tab, wait }
-import ../helpers { circus_of, open_circus, pick_parent, saved_in, springy, text_of }
+import ../helpers {
+  all_stars, circus_of, low_spinner, open_circus, pick_parent, saved_in, springy, text_of,
+}
 import ../rules/genes { Genome }
 
 with test_tabs
@@ -158,4 +161,131 @@ test "a stray's first rehearsal announces its act, and its second doesn't" {
   tab.click("Rehearse")
   expect tab.count(css(".toast")) == 1
   expect tab.has_text(css(".toast"), "A rare Amber flea opens a new act: Over the Moon!")
+}
+
+fn roster(tab: BrowserTab) -> Text { tab.texts(css(".roster .name")).join(" ") }
+
+fn retired_in(tab: BrowserTab) -> List<Size> {
+  saved_in(tab).fleas.filter(flea => flea.is_retired).map(flea => flea.id)
+}
+
+fn retire_look_alikes(tab: BrowserTab, count: Int) {
+  tab.click("Retire look-alikes {count}")
+  tab.click("Retire")
+}
+
+test "retiring look-alikes names them and asks first, and frees their beds for nothing" {
+  tab = open_circus(circus_of([]))
+  tab.click("Retire look-alikes 9")
+  expect tab.is_visible("Retire 9 look-alikes?")
+  expect tab.is_visible(
+    "Zelda, Otto, Mabel, Bruno, Olive, Gus, Tilly, Nero and Ivy will retire for good, and stay in the books."
+  )
+  tab.click("Not now")
+  expect saved_in(tab) == circus_of([]) and tab.is_visible("12 of 24 beds")
+
+  retire_look_alikes(tab, 9)
+  for _ in 0..2 {
+    expect roster(tab) == "Pip Dot Fritz" and tab.is_visible("3 of 24 beds")
+    expect text_of(tab, "#purse") == "40p" and tab.is_disabled("Retire look-alikes 0")
+    tab.reload()
+  }
+}
+
+test "tonight's cast aren't retired as look-alikes, and the ring shows who is left" {
+  tab = open_circus(circus_of([]))
+  tab.click("Rehearse everyone")
+  bill = text_of(tab, ".bill")
+  expect text_of(tab, ".bill .player") == "Ivy hungry | Nero hungry | Tilly hungry"
+  retire_look_alikes(tab, 6)
+  expect roster(tab) == "Pip Dot Fritz Tilly Nero Ivy" and text_of(tab, ".bill") == bill
+  expect text_of(tab, ".caption") == "6 fleas, waiting for your word"
+}
+
+test "the most practiced look-alikes stay" {
+  var circus = circus_of([])
+  _ = circus.rehearse([11, 11, 10])
+  tab = open_circus(circus)
+  retire_look_alikes(tab, 9)
+  expect roster(tab) == "Pip Nero Ivy"
+}
+
+test "three of a kind aren't too many, whatever a fourth nearly is" {
+  coil = Genome {}.with_copies(:coil, 1)
+  tab = open_circus(circus_of([coil, coil, coil, coil.with_copies(:coil, 2)] + all_stars[4..]))
+  expect tab.is_disabled("Retire look-alikes 0")
+}
+
+test "a kept flea and a picked parent aren't counted, named or retired as look-alikes" {
+  tab = open_circus(
+    circus_of([springy, springy, springy, springy, springy, springy] + all_stars[5..])
+  )
+  expect tab.is_enabled("Retire look-alikes 3")
+  pick_parent(tab, "Zelda")
+  tab.click("Mabel")
+  tab.click("Keep")
+  tab.click("Retire look-alikes 1")
+  expect tab.is_visible("Retire 1 look-alike?")
+  expect tab.is_visible("Otto will retire for good, and stay in the books.")
+  tab.click("Retire")
+  expect retired_in(tab) == [4] and text_of(tab, ".parent strong") == "Zelda"
+
+  // It can be used again the same day.
+  tab.click("Keep")
+  retire_look_alikes(tab, 1)
+  expect retired_in(tab) == [4, 5] and tab.is_visible("Retired")
+}
+
+test "beds that look-alikes have left take a clutch, with nobody else retiring" {
+  mixed = Genome { counts: [1, 1, 1, 1, 1, 1, 1, 1, 0, 0, 0, 0] }
+  var circus = circus_of([mixed, mixed, springy, springy, low_spinner], purse: 80)
+  for _ in 0..3 { circus.breed(0, 1) }
+  _ = circus.hold_show()
+  tab = open_circus(circus)
+  expect tab.is_visible("24 of 24 beds") and text_of(tab, "#purse") == "10p"
+  retire_look_alikes(tab, 4)
+  expect tab.is_visible("20 of 24 beds") and text_of(tab, "#purse") == "10p"
+  pick_parent(tab, "Pip")
+  pick_parent(tab, "Dot")
+  hatch(tab)
+  expect tab.is_visible("24 of 24 beds") and retired_in(tab) == [8, 9, 10, 11]
+}
+
+test "a yes spares a flea that has since rehearsed in another tab, and one that wasn't named" {
+  tab = open_circus(circus_of([]))
+  tab.click("Retire look-alikes 9")
+  other = open_tab("/")
+  other.set_frame_rate(4)
+  other.click("Ivy")
+  other.click("Rehearse")
+  tab.click("Retire")
+  wait(1s)
+  expect roster(tab) == "Pip Dot Fritz Ivy" and roster(other) == "Pip Dot Fritz Ivy"
+  expect tab.is_enabled("Retire look-alikes 1")
+}
+
+test "a yes goes by the newest save, and retires nobody from a new circus" {
+  is_new = each(false, true)
+  tab = open_circus(circus_of([]))
+  tab.click("Retire look-alikes 9")
+  var elsewhere = circus_of([])
+  elsewhere.set_kept(5, true)
+  saved =
+    json.encode(elsewhere).replace(`"seed":1,`, if is_new { `"seed":2,` } else { `"seed":1,` })
+  tab.store(:local, "circus", saved, is_heard: false)
+  tab.click("Retire")
+  expect saved_in(tab).troupe().size == if is_new { 12 } else { 4 }
+}
+
+test "look-alikes can be retired on a phone and by keyboard, and the focus stays in the nursery" {
+  tab = open_circus(circus_of([]))
+  tab.resize(360, 740)
+  tab.press_in("Retire look-alikes 9", "enter")
+  tab.press("escape")
+  expect tab.is_focused("Retire look-alikes 9") and retired_in(tab) == []
+  tab.press("enter")
+  expect tab.is_focused("Not now") and not tab.overflows_horizontally(css("html"))
+  tab.press("tab")
+  tab.press("enter")
+  expect roster(tab) == "Pip Dot Fritz" and tab.is_focused(css("#nursery"))
 }
