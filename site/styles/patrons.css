@@ -26,6 +26,9 @@
   line-height: 1.25;
 }
 
+/* Going to the first letter puts it near the top of the screen, with room for the others below. */
+#first-letter { scroll-margin-block: 3rem 100vh }
+
 .patrons li.commission { border-color: #a97a26; background: #fff0c2 }
 .patrons h3 { margin: 0; font-size: 1.02rem; font-weight: bold }
 .patrons h3 small { color: var(--faded-ink); font-style: italic; font-weight: normal }

@@ -25,6 +25,7 @@
   .marquee { justify-content: space-between; gap: 4px 8px }
   .marquee hgroup { flex: 1 }
   .marquee dl { order: 1; justify-content: space-between; gap: 8px; width: 100% }
+  #waiting { order: 2; width: 100% }
   .marquee dt { font-size: 0.62rem; letter-spacing: 0.06em }
   .marquee dd { font-size: 1.05rem }
   .advice { min-height: 5.3em; font-size: 0.95rem }
@@ -39,6 +40,7 @@
 /* On a phone the ring stays in view, since buttons far down the page start things there. */
 @media (max-width: 520px) and (min-height: 620px) {
   html { scroll-padding-top: 62vw }
+  #first-letter { scroll-margin-top: 0 }
   .ring > canvas { position: sticky; top: 0; z-index: 5; box-shadow: 0 2px 8px #1d0507 }
   .toasts { --toasts-inset: 4px 8px auto auto; max-width: none; max-height: 57vw; overflow-y: auto }
 }

@@ -8,7 +8,7 @@ import ../words
 
 // The page waits this long before it moves, or the second half of a double click could land on
 // anything.
-const double_click = 400ms
+pub const double_click = 400ms
 
 action toggle_aim(target: Booking) {
   skip if running

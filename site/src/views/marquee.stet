@@ -1,6 +1,7 @@
 // The sign over the door, with the score, the ringmaster's advice and the rules.
 import icons { Icon }
 import widgets/dialog
+import ./patrons { WaitingLetters }
 import ../advice
 import ../band
 import ../game
@@ -19,6 +20,7 @@ pub view Marquee() {
         <p id="appointment">"♛ By Royal Appointment, day {day}"</p>
       }
     </hgroup>
+    <WaitingLetters/>
     <dl>
       <div><dt>"Day"</dt><dd id="day">"{game.current.day}"</dd></div>
       <div><dt>"Purse"</dt><dd id="purse">"{game.current.purse.with_commas()}p"</dd></div>

@@ -1,11 +1,30 @@
 // The commissions that are running, and this morning's letters.
 import icons { Icon }
-import ./aim { AimButton }
+import ./aim { AimButton, double_click }
 import ./playbills { standing_of }
 import ../game
 import ../rules/circus { first_letters_day, most_commissions }
 import ../rules/letters { Letter }
 import ../words
+
+action go_to_letters() {
+  skip if running
+
+  await sleep(double_click)
+  Window.scroll_into_view("first-letter")
+  Window.focus("first-letter")
+}
+
+// This is for the top of the page, since the letters are below the first screen.
+pub view WaitingLetters() {
+  live count = game.current.letters.size
+
+  if @count > 0 {
+    <button id="waiting" on.click={go_to_letters()}>
+      <Icon name={icons.mail}/>"{@count.with_noun("letter is", "letters are")} waiting"
+    </button>
+  }
+}
 
 pub view Patrons() {
   <section class="panel patrons" id="patrons" tabindex="-1" aria-label="Patrons">
@@ -15,7 +34,9 @@ pub view Patrons() {
     </header>
     <ul>
       for it in game.current.commissions key (it.day, it.patron) { <Commission letter={it}/> }
-      for it in game.current.letters key (it.day, it.patron) { <Unsigned letter={it}/> }
+      for i, it in game.current.letters key (it.day, it.patron) {
+        <Unsigned letter={it} is_first={i == 0}/>
+      }
     </ul>
     if game.current.day < first_letters_day {
       <p class="hint">"Word is getting round. Letters will come from day {first_letters_day}."</p>
@@ -48,10 +69,10 @@ view Commission(letter: Letter) {
   </li>
 }
 
-view Unsigned(letter: Letter) {
+view Unsigned(letter: Letter, is_first: Bool) {
   live obstacle = game.current.obstacle_to(letter)
 
-  <li class="letter">
+  <li class="letter" id={if is_first { some("first-letter") } else { none }} tabindex="-1">
     <Order letter={letter}/>
     if @obstacle is some(why) { <p class="hint">{words.obstacle(why, letter)}</p> }
     <footer>

@@ -129,3 +129,51 @@ test "the Royal Appointment goes on the sign, which still fits a phone" {
   expect text_of(tab, "#appointment") == "♛ By Royal Appointment, day 31"
   expect tab.count(css(".letter")) == 3 and not tab.overflows_horizontally(css("html"))
 }
+
+// All of these are on the screen, and none is behind the ring, which stays at the top on a phone.
+fn are_in_view(tab: BrowserTab, selector: Str, height: Int) -> Bool {
+  (ring, boxes) = (tab.bounding_box(css("#ring")), tab.bounding_boxes(css(selector)))
+  not boxes.is_empty()
+    and boxes.all(
+      box => box.y >= 0.0 and box.y + box.height <= F64(height) and not box.overlaps(ring)
+    )
+}
+
+test "from day 3 the first screen counts the waiting letters, and pressing that goes to them" {
+  set_time_limit(120s)
+  (width, height) = each((360, 740), (1280, 720))
+  tab = open_circus(circus_of([]))
+  tab.resize(width, height)
+  next_day(tab)
+  expect tab.count(css("#waiting")) == 0 and not text_of(tab, ".marquee").contains("letter")
+  next_day(tab)
+  tab.scroll_by(css("html"), 0.0, -5000.0)
+  expect are_in_view(tab, "#waiting", height) and not are_in_view(tab, ".letter", height)
+  expect not tab.overflows_horizontally(css("html"))
+  tab.click("3 letters are waiting")
+  wait(1s)
+  expect are_in_view(tab, ".letter", height)
+  tab.click(css("#first-letter .sign"))
+  expect text_of(tab, "#waiting") == "2 letters are waiting"
+}
+
+test "by keyboard on a phone, it goes past the commissions to the letters" {
+  running = ["Dr. Damson", "Lady Elm"].map(patron => Letter { ..village_double, patron })
+  tab = open_circus(with_patrons(circus_of([]), 3, letters: three_letters, commissions: running))
+  tab.resize(360, 740)
+  tab.press_in("3 letters are waiting", "enter")
+  wait(1s)
+  expect are_in_view(tab, ".letter", 740)
+  tab.press("tab")
+  expect tab.is_focused("Aim at Mrs. Apple's letter")
+}
+
+test "a double click on the count signs nothing, and the count goes with the last letter" {
+  morning = with_patrons(circus_of([]), 3, letters: [village_double])
+  tab = open_circus(morning)
+  tab.double_click("1 letter is waiting")
+  wait(1s)
+  expect saved_in(tab) == morning and tab.is_focused(css(".letter"))
+  tab.click("Sign with Mrs. Apple")
+  expect tab.count(css("#waiting")) == 0
+}
