@@ -10,7 +10,8 @@ import ../paint/pen { Frame, sharpness }
 import ../paint/traces { Flyer }
 import ../rules/circus { Forfeit, Outcome, Performance, Show, gate_money }
 import ../rules/bookings { Booking }
-import ../rules/names { name_of }
+import ../rules/flea { FleaId }
+import ../rules/stunt { Fault }
 import ../screen
 import ../words
 
@@ -50,15 +51,36 @@ fn banner_for(show: Show) -> Str {
   if show.outcomes.any(it => it.came_off()) { "A mixed evening" } else { "Oh dear" }
 }
 
-fn complaint_about(player: Performance) -> Text? {
-  jump = player.jump else return "{name_of(player.flea)} was too tired to jump"
-  "{name_of(player.flea)} {(try player.booking.stunt().fault_in(jump)).words}"
+type Failing = too_tired | fault(Fault)
+
+fn failing_of(player: Performance) -> Failing? {
+  jump = player.jump else return :too_tired
+  :fault(try player.booking.stunt().fault_in(jump))
+}
+
+fn complaint(failing: Failing, is_plural: Bool) -> Str {
+  match failing {
+    :too_tired if is_plural => "were too tired to jump"
+    :too_tired => "was too tired to jump"
+    :fault(:too_unsteady) if is_plural => "weren't steady enough"
+    :fault(fault) => fault.words
+  }
+}
+
+// Players who failed in the same way are named together.
+fn complaints_about(players: [Performance]) -> Text {
+  var culprits = Map<Failing, List<FleaId>>()
+  for player in players {
+    if failing_of(player) is some(failing) { culprits.get_or_insert(failing, []).push(player.flea) }
+  }
+
+  words.listed(
+    culprits.map((failing, ids) => "{words.names(ids)} {complaint(failing, ids.size > 1)}")
+  )
 }
 
 fn review_of(outcome: Outcome) -> Text {
-  if not outcome.came_off() {
-    return words.listed(outcome.players.filter_map(player => complaint_about(player)))
-  }
+  if not outcome.came_off() { return complaints_about(outcome.players) }
 
   names = words.names(outcome.players.map(player => player.flea))
   if outcome.booking is :commission(letter) {

@@ -3,6 +3,8 @@ import ../helpers {
   all_stars, circus_of, color_in, engaged, letter_for, low_spinner, open_circus, pick_parent,
   saved_in, springy, text_of, village_double,
 }
+import ../rules/acts { Act }
+import ../rules/jump { Jump }
 
 with test_tabs
 
@@ -56,6 +58,41 @@ test "a spent player sleeps through its act" {
   tab.click("Start the show")
   expect becomes_true(5s, () => tab.is_visible("Oh dear"))
   expect text_of(tab, ".flop span") == "Pip was too tired to jump"
+}
+
+test "a review names spent players together, and leaves out those who brought it off" {
+  (spent, review) =
+    each((3, "Nero, Tilly and Gus were too tired to jump"), (1, "Nero was too tired to jump"))
+  var circus = circus_of([])
+  players: List<FleaId> = [10, 9, 8]
+  _ = circus.rehearse(players)
+  circus.ready_the_cast()
+  for _ in 0..5 { _ = circus.rehearse(players[..spent]) }
+  tab = open_circus(circus)
+  tab.click("Start the show")
+  tab.click("Skip to the bow")
+  expect text_of(tab, ".flop > *") == "The Matchbox Parade | {review} | 0p"
+}
+
+// The review of Pip, Dot and Fritz, or as many of them as there are jumps.
+fn complaints_in(act: Act, jumps: [Jump?]) -> Text {
+  complaints_about(List.filled_by(jumps.size, flea => Performance {
+    booking: :act(act),
+    flea,
+    jump: jumps[flea],
+  }))
+}
+
+test "each way of failing is given once, in the order of the players" {
+  hop = Jump { energy: 5, height: 160, distance: 200, degrees: 20, poise: 60 }
+  (low, flop) = (Jump { ..hop, height: 50 }, Jump { ..hop, degrees: 180 })
+  expect complaints_in(:parade, [low, none, Jump { ..hop, height: 70 }])
+    == "Pip and Fritz didn't get high enough and Dot was too tired to jump"
+  expect complaints_in(:parade, [none, flop, low])
+    == "Pip was too tired to jump, Dot spoiled the landing and Fritz didn't get high enough"
+  expect complaints_in(:parade, [flop, hop, flop]) == "Pip and Fritz spoiled the landing"
+  expect complaints_in(:pinhead, [hop]) == "Pip wasn't steady enough"
+  expect complaints_in(:pinhead, [hop, hop]) == "Pip and Dot weren't steady enough"
 }
 
 test "a show with no acts still takes the gate" {
