@@ -3,6 +3,7 @@ import widgets/dialog
 import widgets/toasts
 import widgets/tooltips
 import ./game
+import ./rules/circus { Circus }
 import ./views/bill { Bill }
 import ./views/books { Books }
 import ./views/card { Card }
@@ -16,6 +17,9 @@ import ./views/show { Evening }
 
 // A dynasty is thrown away only once the owner has said yes.
 claim before game.replace_the_circus() { dialog.confirm returned true }
+
+// Nor do look-alikes retire without one.
+claim before Circus.retire_look_alikes(_) { dialog.confirm returned true }
 
 view Page() {
   <div class="circus light">
