@@ -80,3 +80,23 @@ test "the ringmaster takes the same acts as a search of every casting" (
   expect cast_acts(wanted, book).map(part => part.booking.title()).sorted()
     == roles.map(act => Text(act.title)).sorted()
 }
+
+// This is why look-alikes can retire without changing the bill. He may have tried such a flea for
+// an act that he then couldn't fill.
+test "the cast is the same without any of the fleas that have no part in it" (
+  talents: [(Talent?, Talent?, Talent?); 7],
+  turn: u8,
+) {
+  book = talents.map(((a, b, c)) => [a, b, c].filter_map(talent => talent.map(it => jump_of(it))))
+  wanted = List.filled_by(6, i => Act.all[(i + turn) % 6])
+  parts = cast_acts(wanted, book)
+  idle = List.filled_by(7, flea => flea).filter(flea => parts.all(part => part.flea != flea))
+  for choice in 0..1 << idle.size {
+    var fewer: List<Records> = copy book
+    for bit, flea in idle {
+      if (choice >> bit) % 2 == 1 { fewer[flea] = [] }
+    }
+
+    expect cast_acts(wanted, fewer) == parts
+  }
+}

@@ -130,3 +130,18 @@ test "the same fleas go as by a plain ranking, and the bill and all else stay as
   circus.retire_look_alikes(ids_in_troupe(circus).filter(id => unnamed != id))
   expect circus == expected and circus.cast() == cast
 }
+
+test "a line that breeds true can be cleared out every day, and the game goes on and still saves" {
+  var circus = circus_of([], purse: 1000)
+  for _ in 0..10 {
+    parents = ids_in_troupe(circus)
+    for _ in 0..3 { circus.breed(parents[0], parents[1]) }
+    _ = circus.rehearse(ids_in_troupe(circus))
+    (cast, size) = (circus.cast(), circus.troupe().size)
+    clear_out(edit circus)
+    expect circus.cast() == cast and 3 <= circus.troupe().size < size
+    expect json.try_decode<Circus>(json.encode(circus)) == circus
+    circus.ready_the_cast()
+    expect circus.hold_show().outcomes.all(outcome => outcome.came_off())
+  }
+}
