@@ -190,10 +190,10 @@ the cast, a commission counts as an act.
   Another test plays twenty games with a simple strategy, and lands the triple in each within 4 to 30
   days.
 
-**Parents and kept fleas never retire to make room.**
+**Parents and kept fleas never retire.**
 - Proved: a flea never retires while it's kept or picked as a parent, and a clutch retires neither of
-  its parents. Only a purchase retires anyone, and only a pick or a show changes who is picked. A
-  refused purchase changes nothing.
+  its parents. Only a purchase or *Retire look-alikes* retires anyone, and only a pick or a show
+  changes who is picked. A refused purchase changes nothing.
 - Proved: a clutch's parents are two fleas in the troupe, and neither hatched that day. After a
   purchase, each rare gene that a newcomer has is in some kept flea in the troupe.
 - Only tested: that the page saves the parents that you've picked, that a fair purchase goes
@@ -201,19 +201,29 @@ the cast, a commission counts as an act.
   and the troupe stays within 24. Who retires is compared with a plain search.
 - Picks are saved with the game, so every tab has the same ones. A show clears them.
 
+**Only spare look-alikes are cleared out, and it costs nothing.**
+- Proved: the fleas that would go are just the spare ones that are neither kept nor picked. A yes
+  retires just those of them that were named.
+- Proved: a kind that had three or more in the troupe still has three, and a smaller one loses none.
+- Proved: nothing else in the saved game changes, so the purse and every flea's records are as they
+  were. Everyone who had a part tonight is still in the troupe.
+- Only tested: that the ringmaster then casts the very same bill. That's tried on generated troupes,
+  and on generated records with every choice of idle fleas taken away. The button's count, the names
+  in its question, and that a yes passes on those names to the same circus are tested on examples.
+
 **Checked at run time.** A saved game is checked whenever it's read. If a flea is out of its place,
 comes before its parents, is picked though it has retired, or has a record that its body couldn't have
 made, or a letter or a commission is repeated or out of date, the page says that the save couldn't be
 read and starts a new circus. So a change to how genes make a body, or how a body jumps, needs an
 upgrade for old saves, and `stet check` stops until that's settled.
 
-**The page.** It's proved, on Stet's experimental model of a page, that the step which starts a new
-circus comes only after a yes in a dialog. That no other step overwrites the save isn't proved. Nor is
-anything about what the page shows. Page tests read back its figures and lists, and some pixels of the
-ring and the cloud. Another test checks, on drawn mornings, that the ringmaster asks for eggs or for
-the cast to be readied only when that can be done. A test reads back a commission's bands in the show.
-The rest of the scenery is run by a test but was checked only by eye, and nobody has listened to the
-sound.
+**The page.** It's proved, on Stet's experimental model of a page, that the steps which start a new
+circus and retire look-alikes come only after a yes in a dialog. That no other step overwrites the save
+isn't proved. Nor is anything about what the page shows. Page tests read back its figures and lists,
+and some pixels of the ring and the cloud. Another test checks, on drawn mornings, that the ringmaster
+asks for eggs or for the cast to be readied only when that can be done. A test reads back a
+commission's bands in the show. The rest of the scenery is run by a test but was checked only by eye,
+and nobody has listened to the sound.
 
 ## Limits
 
@@ -231,7 +241,7 @@ sound.
 
 | In site/ | |
 |-|-|
-| src/rules | Genes, bodies, jumps, acts, letters, casting, aiming, and the circus that holds them |
+| src/rules | Genes, bodies, jumps, acts, letters, casting, aiming, look-alikes, and the circus that holds them |
 | src/paint | The canvas drawings, and the geometry under them |
 | src/views | The parts of the page |
 | src/game.stet | The saved game, and what's being looked at |
