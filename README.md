@@ -99,23 +99,26 @@ had.
 
 ## The rules that it keeps
 
-The rules are in site/src/rules, which has no vars or views. A proof is about calls that return, so it
-doesn't rule out a panic.
+The proofs are about the game's rules, in site/src/rules. That each button uses the right rule on the
+right fleas, and that the page shows and saves the result, is only tested. Nor does a proof rule out a
+move stopping with an error.
+
+Below, a *record* is a jump that was written down in rehearsal, and a *stunt* is what an act or a letter
+asks of each player. In casting and readying, a commission counts as an act.
 
 **Every jump follows from the flea's body and present energy.**
 - Proved: the jump that a flea makes, in rehearsal or in the show, is one fixed function of its body
   and its energy then. A flea with no energy doesn't jump.
 - Proved: a rehearsal gives the page just the jumps that were made, and writes each in its flea's
-  records. Every flea in the troupe that's asked jumps unless it's spent, and no other flea changes.
+  records. Every flea in the troupe that's asked jumps if it has energy, and no other flea changes.
 - Proved: each of a flea's records is a jump that its own body made, with no more practice than it has
   now. Only rehearsal changes records or practice.
-- Proved: a player that goes on with the energy of a good record brings off its stunt, however much it
-  has practiced since.
-- Proved: *Ready the cast* leaves the cast as it was. It brings all of an act's players to such an
-  energy, unless what's left in the purse couldn't buy the fewest drops that would do that, and then
-  it leaves them as they were.
-- Only tested: the numbers in that function, how genes and practice make a body, and, in readying the
-  cast, that just those drops are paid for and which act comes first.
+- Proved: a player brings off its stunt if it has the same energy as in a record that passes it, however
+  much it has practiced since.
+- Proved: *Ready the cast* never changes who is cast. It brings all of an act's players to such an
+  energy. If the purse can't pay for that, it leaves that act's players as they were.
+- Only tested: the numbers in a jump, how genes and practice make a body, that readying charges for
+  just the drops that it feeds, and which act it readies first.
 
 **Only completed turns count as somersaults.**
 - Proved: the count is the number of whole 360s that were turned. A jump passes a stunt if it meets
@@ -128,21 +131,22 @@ doesn't rule out a panic.
   never rounds 2.99 up to 3.
 
 **The ringmaster casts from rehearsal records, and never uses one flea in two places at once.** Here
-a flea gets only one part in a whole evening. In this section, and in what's said above of readying
-the cast, a commission counts as an act.
+a flea gets only one part in a whole evening.
 - Proved: every player is in the troupe and has a record that passes its stunt, and no flea has two
   parts. An act is cast in full or not at all, and only if it's open, or is a commission that's
   running.
 - Proved: each act that was cast is played once, by all of its cast and nobody else. No flea is in two
   acts, or twice in one.
-- Only tested: that he casts anything at all. He takes every act that he could, up to four, in his order
-  of preference, and for the first six acts that's compared with a search of every casting. That
-  commissions come first, in the order signed, is tested on examples.
+- Only tested: that he takes every act that he could, up to four, in his order of preference. The
+  proofs would allow an empty bill. For the first six acts, his choice is compared with a search of
+  every casting. That commissions come first, in the order signed, is tested on examples.
 
-**Every letter can be met.**
-- Proved: for each letter that a morning brings, some flea with only common genes and discovered rare
-  ones could do it, untrained, at some energy. No record in the troupe passes it then, and no jump
-  passes two of that morning's.
+**Every letter can be met by some possible flea.** It may not be one that your troupe can breed, or
+breed within five shows.
+- Proved: for each letter, there's a mix of common genes and discovered rare ones with which a flea
+  could do it, untrained, at some energy. A rare gene is discovered once a flea with it has rehearsed.
+- Proved: when a letter arrives, no record in the troupe passes it, and no jump could pass two of that
+  morning's.
 - Proved: a letter passes just the jumps that have exactly its somersaults, are within both its bands,
   ends included, and are stuck.
 - Proved: at most three come, none before day 3, and all are of the rank that the morning's renown
@@ -164,11 +168,11 @@ the cast, a commission counts as an act.
   Three games of thirty days are also compared with a plain ledger.
 
 **Aiming.**
-- Proved: a jump is said to miss nothing just when it passes, and of the fleas that are searched, no
-  record misses by less than the nearest.
-- Only tested: the size of each miss, ties, that it's the troupe that's searched, the shading, and that
-  aiming changes nothing in the game. The nursery's odds are compared with a plain count of every
-  possible child.
+- Proved: no fault is found with a jump that passes, and some fault is found with any other. Of the
+  records that are searched, none misses by less than the nearest.
+- Only tested: that the troupe's records are the ones searched, the size of each miss, ties, the
+  shading, and that aiming changes nothing in the game. The nursery's odds are compared with a plain
+  count of every possible child.
 
 **Rehearsal never changes what a flea passes on.** It adds a little balance to the flea itself.
 - Proved: nothing that can be done in a game changes any flea's genes.
@@ -176,8 +180,8 @@ the cast, a commission counts as an act.
   and it hatches with no practice.
 - Proved: a mutation can only add a copy of a rare gene. Apart from that, a child has nothing that its
   parents couldn't give it, and it never misses a gene that a parent has twice.
-- Proved: the nursery's test for a line that needs crossing passes a pair only if, mutations apart,
-  every child would be a copy of them both.
+- Proved: the nursery calls a pair's children "much alike" only if, mutations apart, every child would
+  be a copy of them both.
 - Only tested: the odds of inheritance and of mutation, that each gene changes several things, and the
   rest of the nursery's forecast.
 
@@ -199,11 +203,12 @@ the cast, a commission counts as an act.
 - Only tested: that the page saves the parents that you've picked, that a fair purchase goes
   through, that no more newcomers are kept than that takes, and that the oldest go first, the cast last
   and the troupe stays within 24. Who retires is compared with a plain search.
+- Neither proved nor tested in general: that a flea stays kept until you unkeep it.
 - Picks are saved with the game, so every tab has the same ones. A show clears them.
 
 **Only spare look-alikes are cleared out, and it costs nothing.**
 - Proved: the fleas that would go are just the spare ones that are neither kept nor picked. A yes
-  retires just those of them that were named.
+  retires just the named fleas of which that's still true.
 - Proved: a kind that had three or more in the troupe still has three, and a smaller one loses none.
 - Proved: nothing else in the saved game changes, so the purse and every flea's records are as they
   were. Everyone who had a part tonight is still in the troupe.
@@ -219,11 +224,10 @@ upgrade for old saves, and `stet check` stops until that's settled.
 
 **The page.** It's proved, on Stet's experimental model of a page, that the steps which start a new
 circus and retire look-alikes come only after a yes in a dialog. That no other step overwrites the save
-isn't proved. Nor is anything about what the page shows. Page tests read back its figures and lists,
-and some pixels of the ring and the cloud. Another test checks, on drawn mornings, that the ringmaster
-asks for eggs or for the cast to be readied only when that can be done. A test reads back a
-commission's bands in the show. The rest of the scenery is run by a test but was checked only by eye,
-and nobody has listened to the sound.
+isn't proved. Page tests read back its figures and lists, and some pixels of the ring and the cloud.
+Another test checks, on generated mornings, that the ringmaster asks for eggs or for the cast to be
+readied only when that can be done. A test reads back a commission's bands in the show. The rest of the
+scenery is run by a test but was checked only by eye, and nobody has listened to the sound.
 
 ## Limits
 
