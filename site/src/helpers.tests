@@ -19,9 +19,9 @@ pub fn saved_in(tab: BrowserTab) -> Circus {
   json.try_decode<Circus>(tab.stored(:local, "circus") else "") else panic("nothing is saved")
 }
 
-// A first day on which the first fleas have the given genes, and the others have none.
+// A first day on which the first fleas have the given genes, and any others of the twelve have none.
 pub fn circus_of(stars: [Genome], purse: Int = 40) -> Circus {
-  fleas = List.filled_by(12, id => {
+  fleas = List.filled_by(max(stars.size, 12), id => {
     genome = json.encode(stars.get(id) else Genome {})
     "\{\"id\":{id},\"genome\":{genome},\"origin\":\"founder\",\"generation\":1,\"joined_on\":1}"
   })

@@ -1,9 +1,12 @@
 import json
 import test_tabs { BrowserTab, becomes_true, css, open_tab, wait }
 import ../helpers {
-  all_stars, circus_of, low_spinner, open_circus, pick_parent, saved_in, springy, text_of,
+  all_stars, circus_of, engaged, low_spinner, open_circus, pick_parent, saved_in, springy, text_of,
+  with_patrons,
 }
+import ../rules/circus { Circus }
 import ../rules/genes { Genome }
+import ../rules/letters { Letter }
 
 with test_tabs
 
@@ -167,6 +170,56 @@ fn roster(tab: BrowserTab) -> Text { tab.texts(css(".roster .name")).join(" ") }
 
 fn retired_in(tab: BrowserTab) -> List<Size> {
   saved_in(tab).fleas.filter(flea => flea.is_retired).map(flea => flea.id)
+}
+
+const town_single = Letter {
+  day: 3,
+  patron: "Mayor Tubbs",
+  rank: :town,
+  somersaults: 1,
+  height: 9,
+  distance: 16,
+}
+
+// Every bed is full, and Nero and Ivy are picked. Only Pip has done the town's single.
+fn waiting_on_pip(is_signed: Bool) -> Circus {
+  troupe = [Genome {}.with_copies(:tuck, 2)] + List.filled(23, Genome {})
+  var circus = engaged(troupe, 3, [], purse: 200)
+  for id in [10, 11] { circus.set_parent(id, true) }
+  if is_signed { return with_patrons(circus, 3, commissions: [town_single]) }
+  with_patrons(circus, 3, letters: [town_single])
+}
+
+test "a clutch and a stray spare the flea that a commission is waiting on" {
+  tab = open_circus(waiting_on_pip(true))
+  expect text_of(tab, ".bill li strong") == "The Matchbox Parade"
+  expect text_of(tab, ".commission .hint") == "Only 1 of the 2 that it needs"
+  expect text_of(tab, ".terms") == "To make room, Dot, Fritz, Zelda and Otto will retire."
+  expect tab.has_text(css(".stray"), "To make room, Dot will retire.")
+  hatch(tab)
+  expect retired_in(tab) == [1, 2, 3, 4]
+  tab.click("Hire one 90p")
+  expect retired_in(tab) == [1, 2, 3, 4, 5]
+  expect text_of(tab, ".commission .hint") == "Only 1 of the 2 that it needs"
+}
+
+test "a letter spares nobody until it's signed" {
+  tab = open_circus(waiting_on_pip(false))
+  expect text_of(tab, ".terms") == "To make room, Pip, Dot, Fritz and Zelda will retire."
+  expect tab.has_text(css(".stray"), "To make room, Pip will retire.")
+  tab.click("Sign with Mayor Tubbs")
+  expect text_of(tab, ".terms") == "To make room, Dot, Fritz, Zelda and Otto will retire."
+}
+
+test "when the idle fleas run out, a commission's flea goes with the cast, oldest first" {
+  var circus = waiting_on_pip(true)
+  for id in 2..21 { circus.set_kept(id, true) }
+  tab = open_circus(circus)
+  expect text_of(tab, ".bill .player") == "Ludo hungry | Kiki hungry | Jinx hungry"
+  expect tab.has_text(css(".stray"), "To make room, Dot will retire.")
+  expect text_of(tab, ".terms") == "To make room, Dot, Pip, Jinx and Kiki will retire."
+  hatch(tab)
+  expect retired_in(tab) == [0, 1, 21, 22]
 }
 
 fn retire_look_alikes(tab: BrowserTab, count: Int) {
