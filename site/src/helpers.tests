@@ -19,7 +19,8 @@ pub fn saved_in(tab: BrowserTab) -> Circus {
   json.try_decode<Circus>(tab.stored(:local, "circus") else "") else panic("nothing is saved")
 }
 
-// A first day on which the first fleas have the given genes, and any others of the twelve have none.
+// A first day on which the first fleas have the given genes, and any others of the twelve have
+// none.
 pub fn circus_of(stars: [Genome], purse: Int = 40) -> Circus {
   fleas = List.filled_by(max(stars.size, 12), id => {
     genome = json.encode(stars.get(id) else Genome {})

@@ -47,19 +47,44 @@ pub fn Circus.clutch_terms(self, first: FleaId, second: FleaId) -> Terms {
 
 pub fn Circus.stray_terms(self) -> Terms { @terms(stray_price, 1, []) }
 
+// It has no part tonight, and no record that passes a running commission.
+spec fn Circus.is_idle(self, id: FleaId) -> Bool {
+  (every part in @cast() { part.flea != id }) and every commission in @commissions {
+    every record in @fleas[id].records { not commission.stunt().is_met_by(record) }
+  }
+}
+
+spec fn Circus.could_go(self, id: FleaId, spared: [FleaId]) -> Bool {
+  @is_in_troupe(id) and not @fleas[id].is_kept and not @parents.has(id) and not spared.has(id)
+}
+
+// No flea that's needed has retired while an idle one that could have gone is left.
+spec fn has_spared_the_needed(before: Circus, after: Circus, spared: [FleaId]) -> Bool {
+  every gone in 0..before.fleas.size {
+    every left in 0..before.fleas.size {
+      if before.is_in_troupe(gone) and not after.is_in_troupe(gone) and not before.is_idle(gone) {
+        not (after.is_in_troupe(left) and before.could_go(left, spared) and before.is_idle(left))
+      }
+    }
+  }
+}
+
 // The oldest fleas retire to make room, but never one that's kept, picked or spared, and tonight's
 // cast go last.
 fn Circus.terms(self, price: Size, newcomers: Size, spared: [FleaId]) -> Terms {
   claim if succeeds {
-    every id in result.leavers {
-      @is_in_troupe(id) and not @fleas[id].is_kept and not @parents.has(id) and not spared.has(id)
-    }
+    every id in result.leavers { @could_go(id, spared) }
   }
 
-  // Just enough go for the newcomers to have beds.
+  // Idle fleas go before the others, and within each of those the oldest go first.
   claim if succeeds {
-    result.price == price
-      and result.leavers.size == max(@troupe().size + newcomers - troupe_limit, 0)
+    every gone in result.leavers {
+      every left in 0..@fleas.size {
+        if @could_go(left, spared) and not result.leavers.has(left) {
+          if @is_idle(gone) == @is_idle(left) { gone < left } else { @is_idle(gone) }
+        }
+      }
+    }
   }
 
   if @purse < price { fail Refusal.too_poor }
@@ -113,6 +138,7 @@ fn Circus.newcomer(self, genome: genes.Genome, origin: Origin, generation: Int) 
 pub fn Circus.breed(edit self, first: FleaId, second: FleaId) {
   claim if fails { identical(self, old self) } else { @fleas.size == old @fleas.size + clutch_size }
   claim if succeeds { @is_in_troupe(first) and @is_in_troupe(second) }
+  claim has_spared_the_needed(old self, self, [first, second])
 
   // Neither parent hatched today, and a flea can't be both of them.
   claim if succeeds {
@@ -153,6 +179,7 @@ pub fn Circus.hire_stray(edit self) {
   }
 
   claim if succeeds { @keeps_the_rarities_of(@fleas[old @fleas.size]) }
+  claim has_spared_the_needed(old self, self, [])
 
   terms = @stray_terms()
   troupe = @troupe()

@@ -1,5 +1,6 @@
 import ./genes { Gene, Genome }
-import ../helpers { all_stars, circus_of }
+import ./letters { Rank }
+import ../helpers { all_stars, circus_of, with_patrons }
 
 fn carrying(rarities: [Gene]) -> Genome {
   var genome = Genome {}
@@ -33,14 +34,23 @@ test "a stray brings back a rare gene that has retired" {
   expect genes.rare_genes.map(gene => Int(circus.fleas[12].genome.copies(gene))) == [1, 0, 0, 0]
 }
 
-// Who has to go, found one at a time: the oldest that has no part tonight, or else the oldest.
+// Who has to go, found one at a time: the oldest that has no part tonight and no record that passes
+// a running commission, or else the oldest.
 fn leavers_by_hand(circus: Circus, newcomers: Int, parents: [FleaId]) -> List<FleaId>? {
   players = circus.cast().map(part => part.flea)
+  var awaited = List<FleaId>()
+  for commission in circus.commissions {
+    for flea in circus.fleas {
+      if flea.records.any(jump => commission.stunt().is_met_by(jump)) { awaited.push(flea.id) }
+    }
+  }
+
   var staying = circus.fleas.filter(flea => not flea.is_retired).map(flea => flea.id)
   var leavers = List<FleaId>()
   while staying.size + newcomers > 24 {
     free = staying.filter(id => not circus.fleas[id].is_kept and not parents.has(id))
-    leaver = free.first_where(id => not players.has(id)) else try free.first()
+    leaver =
+      free.first_where(id => not players.has(id) and not awaited.has(id)) else try free.first()
     staying.retain(id => id != leaver)
     leavers.push(leaver)
   }
@@ -69,6 +79,57 @@ test "a clutch or a stray retires the same fleas as a plain search, whoever is k
   _ = circus.rehearse(rehearsed.map(id => FleaId(id)))
   for id in 0..20 { circus.set_kept(id, not free.has(id)) }
 
+  expect_a_plain_search(circus, first, second, is_clutch)
+}
+
+// A letter for one somersault, with its bands about a flea's most tired jump.
+data Order { flea: Bed, rank: Rank, is_signed: Bool }
+
+// A plain flea can't turn a somersault, and the others turn theirs at different heights.
+table Build | genome: Genome {
+  plain     | Genome {}
+  tumbler   | Genome {}.with_copies(:tuck, 2)
+  vaulter   | Genome {}.with_copies(:tuck, 2).with_copies(:brawn, 1)
+}
+
+test "and so it does whichever fleas the commissions and the unsigned letters ask for" (
+  builds: [Build; 20],
+  rehearsed: List<Bed>,
+  kept: List<Bed>,
+  orders: [Order; 2],
+  first: Bed,
+  second: Bed,
+  is_clutch: Bool,
+) {
+  var circus = circus_of(builds.map(build => build.genome) + List.filled(4, Genome {}), purse: 90)
+  _ = circus.rehearse(rehearsed.map(id => FleaId(id)) + orders.map(order => FleaId(order.flea)))
+  for id in kept { circus.set_kept(id, true) }
+
+  var letters = List<Letter>(), commissions = List<Letter>()
+  for i, order in orders {
+    jump = circus.fleas[order.flea].records.last() else continue
+    letter = Letter {
+      day: 3,
+      patron: "Patron {i}",
+      rank: order.rank,
+      somersaults: 1,
+      height: jump.height / 10,
+      distance: jump.distance / 10,
+    }
+
+    if order.is_signed { commissions.push(letter) } else { letters.push(letter) }
+  }
+
+  expect_a_plain_search(
+    with_patrons(circus, 3, letters: letters, commissions: commissions),
+    first,
+    second,
+    is_clutch,
+  )
+}
+
+fn expect_a_plain_search(before: Circus, first: Bed, second: Bed, is_clutch: Bool) {
+  var circus = copy before
   parents: List<FleaId> = [first, if second == first { (first + 1) % 20 } else { second }]
   if not is_clutch {
     for id in parents { circus.set_parent(id, true) }
