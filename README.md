@@ -29,9 +29,10 @@ The ringmaster says what to do next, at the top of the page. A day goes like thi
    Enter do the same.
 3. **Breed.** A clutch is four eggs, and a flea can breed from the day after it hatches. About one in
    sixteen has a new rare gene, which opens an act once that flea has rehearsed. A hired stray always
-   has one. There are 24 beds, and the oldest fleas retire to make room, with tonight's cast going
-   last. The parents that you've picked and the fleas that you *keep* never do, for a clutch or for
-   a stray, and a newcomer is kept for you if no kept flea has its rare gene.
+   has one. There are 24 beds, and the oldest fleas retire to make room. Tonight's cast and any flea
+   with a record that passes a running commission go last, and among all of those the oldest go first.
+   An unsigned letter spares nobody. The parents that you've picked and the fleas that you *keep* never
+   retire, for a clutch or for a stray, and a newcomer is kept for you if no kept flea has its rare gene.
 4. **Put on the show.** The ringmaster casts up to four acts: commissions first, then new acts, and
    then the best paid.
    *Ready the cast* brings each player to an energy at which it has done its stunt. An act pays only
@@ -200,9 +201,12 @@ breed within five shows.
   changes who is picked. A refused purchase changes nothing.
 - Proved: a clutch's parents are two fleas in the troupe, and neither hatched that day. After a
   purchase, each rare gene that a newcomer has is in some kept flea in the troupe.
+- Proved: a clutch or a stray never retires a flea that's in tonight's cast, or has a record that passes
+  a running commission, while it leaves an idle flea that could have gone. The nursery names the oldest
+  of the idle, and then the oldest of the rest. It finds no room only if too many are kept or picked.
 - Only tested: that the page saves the parents that you've picked, that a fair purchase goes
-  through, that no more newcomers are kept than that takes, and that the oldest go first, the cast last
-  and the troupe stays within 24. Who retires is compared with a plain search.
+  through and retires just those that were named, that no more newcomers are kept than that takes, and
+  that the troupe stays within 24. Who retires is compared with a plain search.
 - Neither proved nor tested in general: that a flea stays kept until you unkeep it.
 - Picks are saved with the game, so every tab has the same ones. A show clears them.
 

@@ -69,8 +69,41 @@ spec fn has_spared_the_needed(before: Circus, after: Circus, spared: [FleaId]) -
   }
 }
 
-// The oldest fleas retire to make room, but never one that's kept, picked or spared, and tonight's
-// cast go last.
+// A commission that's short of fleas isn't cast, so those that it's waiting on have no part.
+fn Circus.is_needed(self, id: FleaId, cast: [Part]) -> Bool {
+  claim if id < @fleas.size and cast == @cast() { result == not @is_idle(id) }
+
+  cast.any(part => part.flea == id)
+    or @commissions.any(it => casting.has_rehearsed(@fleas[id].records, :commission(it)))
+}
+
+fn Circus.in_order_of_retirement(self, spared: [FleaId]) -> List<FleaId> {
+  claim every id: FleaId { result.has(id) == @could_go(id, spared) }
+  claim result.size == @troupe().count(flea => @could_go(flea.id, spared))
+  claim every j in 0..result.size {
+    every i in 0..j {
+      if @is_idle(result[i]) == @is_idle(result[j]) {
+        result[i] <= result[j]
+      } else {
+        @is_idle(result[i])
+      }
+    }
+  }
+
+  cast = @cast()
+  proof count_same(
+    @troupe(),
+    flea => @could_go(flea.id, spared),
+    flea => not flea.is_kept and not @parents.has(flea.id) and not spared.has(flea.id),
+  )
+  @troupe()
+    .filter(flea => not flea.is_kept and not @parents.has(flea.id) and not spared.has(flea.id))
+    .map(flea => flea.id)
+    .sorted_by(id => (@is_needed(id, cast), id))
+}
+
+// The oldest fleas retire to make room, but never one that's kept, picked or spared, and those that
+// are needed go last.
 fn Circus.terms(self, price: Size, newcomers: Size, spared: [FleaId]) -> Terms {
   claim if succeeds {
     every id in result.leavers { @could_go(id, spared) }
@@ -87,15 +120,23 @@ fn Circus.terms(self, price: Size, newcomers: Size, spared: [FleaId]) -> Terms {
     }
   }
 
+  // Being needed never stands in the way of a purchase.
+  claim succeeds
+    == (@purse >= price
+      and @troupe().count(flea => @could_go(flea.id, spared))
+        >= @troupe().size + newcomers - troupe_limit)
+
+  // Just enough go for the newcomers to have beds.
+  claim if succeeds {
+    result.price == price
+      and result.leavers.size == max(@troupe().size + newcomers - troupe_limit, 0)
+  }
+
   if @purse < price { fail Refusal.too_poor }
-  troupe = @troupe()
-  excess = max(troupe.size + newcomers - troupe_limit, 0)
-  cast = @cast()
-  free_to_go = troupe
-    .filter(flea => not flea.is_kept and not @parents.has(flea.id) and not spared.has(flea.id))
-    .sorted_by(flea => cast.any(part => part.flea == flea.id))
+  excess = max(@troupe().size + newcomers - troupe_limit, 0)
+  free_to_go = @in_order_of_retirement(spared)
   if free_to_go.size < excess { fail Refusal.no_room }
-  Terms { price, leavers: free_to_go[..excess].map(flea => flea.id) }
+  Terms { price, leavers: free_to_go[..excess] }
 }
 
 fn Circus.accept(edit self, terms: Terms) {
