@@ -114,6 +114,27 @@ test "leaving in the middle of a show pays once, and starts the next day afresh"
   expect saved_in(tab).day == 2 and text_of(tab, "#purse") == "110p"
 }
 
+test "one key too many doesn't hold the next night's show, and going to the button does" {
+  set_time_limit(120s)
+  keys = each(List.filled(5, "enter"), List.filled(5, "space"), ["escape", "enter"])
+  tab = rehearsed()
+  tab.click("Start the show")
+  settled = saved_in(tab)
+  for key in keys {
+    wait(1s)
+    tab.press(key)
+  }
+
+  expect text_of(tab, "#day") == "2" and tab.count(css(".show")) == 0 and saved_in(tab) == settled
+  for _ in 0..2 {
+    if not tab.is_focused("Start the show") { tab.press("tab") }
+  }
+
+  tab.press("enter")
+  tab.press("enter")
+  expect text_of(tab, ".show h2") == "The end of day 2"
+}
+
 test "a troupe of stars plays all twelve acts in three evenings, with the triple on the first" {
   set_time_limit(120s)
   tab = open_circus(circus_of(all_stars))
