@@ -1,3 +1,4 @@
+import json
 import test_tabs { BrowserTab, becomes_true, css, wait }
 import ../helpers {
   all_stars, circus_of, color_in, engaged, letter_for, low_spinner, open_circus, pick_parent,
@@ -133,6 +134,54 @@ test "one key too many doesn't hold the next night's show, and going to the butt
   tab.press("enter")
   tab.press("enter")
   expect text_of(tab, ".show h2") == "The end of day 2"
+}
+
+type Exit = by_keys | by_holding_the_key | by_escape | by_clicks | after_watching | by_another_tab
+
+fn leave(tab: BrowserTab, exit: Exit, key: Str) {
+  match exit {
+    :by_keys => for _ in 0..2 { tab.press(key) }
+    :by_holding_the_key => {
+      tab.press(key)
+      tab.key_down(key)
+      for _ in 0..3 { tab.key_repeat(key) }
+      tab.key_up(key)
+    }
+    :by_escape => tab.press("escape")
+    :by_clicks => for _ in 0..2 {
+      wait(1s)
+      tab.click(css(".show button"))
+    }
+    :after_watching => {
+      expect becomes_true(30s, () => tab.is_visible(css("#takings")))
+      tab.press(key)
+    }
+    :by_another_tab => {
+      var elsewhere = saved_in(tab)
+      elsewhere.set_kept(0, not elsewhere.fleas[0].is_kept)
+      tab.store(:local, "circus", json.encode(elsewhere))
+    }
+  }
+}
+
+test "however a show is started and left, Enter and Space then change nothing" {
+  set_time_limit(120s)
+  (key, is_clicked) = (each("enter", "space"), each(false, true))
+  tab = rehearsed()
+  for nights, exit in Exit.all {
+    if is_clicked { tab.click("Start the show") } else { tab.press_in("Start the show", key) }
+    leave(tab, exit, key)
+    expect tab.count(css(".show")) == 0 and saved_in(tab).day == nights + 2
+
+    before = (saved_in(tab), tab.screen(), tab.bounding_box("Start the show"))
+    for pause in [0s, 1s] {
+      wait(pause)
+      tab.press(key)
+    }
+
+    wait(1s)
+    expect (saved_in(tab), tab.screen(), tab.bounding_box("Start the show")) == before
+  }
 }
 
 test "a troupe of stars plays all twelve acts in three evenings, with the triple on the first" {
