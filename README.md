@@ -38,7 +38,8 @@ The ringmaster says what to do next, at the top of the page. A day goes like thi
    *Ready the cast* brings each player to an energy at which it has done its stunt. An act pays only
    if all its players bring it off, and pays double the first time. So a short purse readies whole
    acts, starting with those that pay most tonight. A review names together, once, the players who
-   failed in the same way.
+   failed in the same way. Once a show has closed, the focus rests on the bill's heading, so Enter and
+   Space do nothing until you go to a button. Tab goes on to the bill's own.
 
 There are twelve acts, and the last needs three triples at once. The game is saved in the browser.
 

@@ -67,7 +67,7 @@ fn start_scene(next: Scene) {
 
 // What's being watched may be about fleas that are no longer there.
 fn clear_the_ring() {
-  @show = none
+  leave_show()
   start_scene(:lineup)
 }
 
@@ -153,7 +153,13 @@ pub fn start_show() {
   start_scene(:lineup)
 }
 
-pub fn leave_show() { @show = none }
+// The dialog would give the focus back to the button that starts a show, where one key too many
+// would spend another day.
+pub fn leave_show() {
+  if @show is none { return }
+  @show = none
+  Window.focus("bill-heading")
+}
 
 // A purchase can't be made again for this long, so that a double click buys only one.
 const purchase_pause = 1s
