@@ -1,5 +1,5 @@
 import json
-import test_tabs { BrowserTab, becomes_true, css, wait }
+import test_tabs { BoundingBox, BrowserTab, becomes_true, css, wait }
 import ../helpers {
   all_stars, circus_of, color_in, engaged, letter_for, low_spinner, open_circus, pick_parent,
   saved_in, springy, text_of, village_double,
@@ -249,4 +249,50 @@ test "a commission is played with its bands drawn, even if its player is spent" 
   })
 
   expect mats == [false, true, true, false] and bands == [false, true, true, false]
+}
+
+// A box may stand out by less than a pixel, from rounding.
+fn is_within(inner: BoundingBox, outer: BoundingBox) -> Bool {
+  outer.x - inner.x < 1.0
+    and outer.y - inner.y < 1.0
+    and inner.x + inner.width - (outer.x + outer.width) < 1.0
+    and inner.y + inner.height - (outer.y + outer.height) < 1.0
+}
+
+// Each of these is whole on the screen and in the dialog, and none lies over another.
+fn expect_in_sight(tab: BrowserTab, width: Int, height: Int, parts: [Str]) {
+  window = BoundingBox { x: 0.0, y: 0.0, width: F64(width), height: F64(height) }
+  (stage, boxes) = (tab.bounding_box(css(".show")), parts.map(part => tab.bounding_box(css(part))))
+  for i, box in boxes {
+    expect is_within(box, window) and is_within(box, stage)
+    expect not boxes[..i].any(other => other.overlaps(box))
+  }
+}
+
+fn expect_each_review_can_be_read(tab: BrowserTab) {
+  for i in 0..tab.count(css(".reviews li")) {
+    (review, list) = (css(".reviews li:nth-child({i + 1})"), css(".reviews"))
+    tab.scroll_by(list, 0.0, tab.bounding_box(review).y - tab.bounding_box(list).y)
+    expect is_within(tab.bounding_box(review), tab.bounding_box(list))
+    expect is_within(tab.bounding_box(review), tab.bounding_box(css(".show")))
+  }
+}
+
+test "a phone that's held sideways shows the whole of each act, and then the bow" {
+  set_time_limit(120s)
+  (width, height) = each((667, 375), (740, 360), (844, 390), (844, 340))
+  tab = open_circus(engaged(all_stars, 3, [letter_for(low_spinner, 3)]))
+  tab.resize(width, height)
+  tab.click(css("#ready"))
+  tab.click("Start the show")
+  titles = tab.texts(css(".reviews strong"))
+  expect titles.size == 4 and titles[0] == "Mr. Birch's commission"
+  for title in titles {
+    expect becomes_true(10s, () => text_of(tab, ".show h2") == title)
+    expect_in_sight(tab, width, height, [".show h2", "#gala", ".show button"])
+  }
+
+  expect becomes_true(10s, () => tab.is_visible("On to day 4"))
+  expect_in_sight(tab, width, height, ["#takings", ".show button"])
+  expect_each_review_can_be_read(tab)
 }
