@@ -2,7 +2,7 @@ import json
 import test_tabs { BoundingBox, BrowserTab, becomes_true, css, wait }
 import ../helpers {
   all_stars, circus_of, color_in, engaged, letter_for, low_spinner, open_circus, pick_parent,
-  saved_in, springy, text_of, village_double,
+  saved_in, springy, text_of, triple_turner, village_double,
 }
 import ../rules/acts { Act }
 import ../rules/jump { Jump }
@@ -295,4 +295,48 @@ test "a phone that's held sideways shows the whole of each act, and then the bow
   expect becomes_true(10s, () => tab.is_visible("On to day 4"))
   expect_in_sight(tab, width, height, ["#takings", ".show button"])
   expect_each_review_can_be_read(tab)
+}
+
+// Two Court commissions are on their last night, and two acts follow them.
+fn wordiest_show(is_readied: Bool) -> BrowserTab {
+  commissions = [
+    letter_for(triple_turner, 3, rank: :court, patron: "Duchess Ottilie"),
+    letter_for(low_spinner, 3, rank: :court, patron: "Queen Adelaide"),
+  ]
+  var circus = engaged(all_stars[..4] + all_stars[3..], 7, commissions, renown: 5)
+  if is_readied { circus.ready_the_cast() }
+  tab = open_circus(circus)
+  tab.click("Start the show")
+  tab
+}
+
+// These lie on both sides of each size at which the styles change.
+fn sideways_screens() -> List<(Int, Int)> {
+  [667, 760, 761, 932, 1280]
+    .flat_map(width => [340, 430, 539, 540, 625, 720].map(height => (width, height)))
+    .filter(((width, height)) => width > height)
+}
+
+test "on any sideways screen, the wordiest show keeps its title, picture and button in sight" {
+  set_time_limit(120s)
+  tab = wordiest_show(each(true, false))
+
+  // The first act has the longest heading, and the last has the most reviews beside it.
+  for reviews in [0, 4] {
+    expect becomes_true(30s, () => tab.count(css(".reviews b")) == reviews)
+    for (width, height) in sideways_screens() {
+      tab.resize(width, height)
+      expect tab.is_visible("Skip to the bow")
+      expect_in_sight(tab, width, height, [".show header", "#gala", ".reviews", ".show button"])
+      picture = tab.bounding_box(css("#gala"))
+      expect picture.height >= 200.0
+    }
+  }
+
+  tab.click("Skip to the bow")
+  for (width, height) in sideways_screens() {
+    tab.resize(width, height)
+    expect_in_sight(tab, width, height, ["#takings", ".reviews", ".show button"])
+    expect_each_review_can_be_read(tab)
+  }
 }
