@@ -43,6 +43,10 @@ The ringmaster says what to do next, at the top of the page. A day goes like thi
 
 There are twelve acts, and the last needs three triples at once. The game is saved in the browser.
 
+On a sideways screen, from 667 wide and 340 high, the show keeps the act's title, the whole picture and
+its button in sight, and only the reviews scroll. If the screen is low or narrow, the words go beside
+the picture.
+
 ### Look-alikes
 
 Look-alikes are fleas in the troupe with exactly the same genes, copy for copy. They rank by practice,

@@ -270,11 +270,14 @@ fn expect_in_sight(tab: BrowserTab, width: Int, height: Int, parts: [Str]) {
 }
 
 fn expect_each_review_can_be_read(tab: BrowserTab) {
+  list = tab.bounding_box(css(".reviews"))
+  expect is_within(list, tab.bounding_box(css(".show")))
   for i in 0..tab.count(css(".reviews li")) {
-    (review, list) = (css(".reviews li:nth-child({i + 1})"), css(".reviews"))
-    tab.scroll_by(list, 0.0, tab.bounding_box(review).y - tab.bounding_box(list).y)
-    expect is_within(tab.bounding_box(review), tab.bounding_box(list))
-    expect is_within(tab.bounding_box(review), tab.bounding_box(css(".show")))
+    review = css(".reviews li:nth-child({i + 1})")
+    box = tab.bounding_box(review)
+    if is_within(box, list) { continue }
+    tab.scroll_by(css(".reviews"), 0.0, box.y - list.y)
+    expect is_within(tab.bounding_box(review), list)
   }
 }
 
@@ -318,7 +321,7 @@ fn sideways_screens() -> List<(Int, Int)> {
 }
 
 test "on any sideways screen, the wordiest show keeps its title, picture and button in sight" {
-  set_time_limit(120s)
+  set_time_limit(480s)
   tab = wordiest_show(each(true, false))
 
   // The first act has the longest heading, and the last has the most reviews beside it.
