@@ -1,0 +1,65 @@
+#!/usr/bin/env node
+// Reads the page back from the screen's pixels, with forced colors in a dark and a light scheme.
+import assert from "node:assert/strict"
+import { withPage } from "./chromium.mjs"
+
+// These are WCAG's least contrasts, for a shape and for text.
+const [plain, legible] = [3, 4.5]
+
+// This runs in the page. A box's contrast is that between its lightest and darkest pixels.
+function read(pixelsIn) {
+  const all = (selector, within = document) => [...within.querySelectorAll(selector)]
+  const ratio = lights => (Math.max(...lights) + 0.05) / (Math.min(...lights) + 0.05)
+  const contrast = box => ratio(pixelsIn(box))
+  const pixel = (x, y) => pixelsIn({ x: x - 0.25, y: y - 0.25, width: 0.5, height: 0.5 })[0]
+
+  // A drop is seen against what's just below it.
+  function drop(element) {
+    const { x, y, width, height } = element.getBoundingClientRect()
+    const [middle, ground] = [pixel(x + width / 2, y + height / 2), pixel(x + width / 2, y + height)]
+    const across = pixelsIn({ x: x + 1, y: y + height / 2, width: width - 2, height: 0.5 })
+    return { middle: ratio([middle, ground]), whole: ratio([...across, ground]) }
+  }
+
+  function textBox(element) {
+    const range = new Range()
+    range.selectNodeContents(element)
+    const { x, y, width, height } = range.getBoundingClientRect()
+    return { x: x + 1, y: y + height / 4, width: width - 2, height: height / 2 }
+  }
+
+  // The cloud is drawn 420 by 330, with its numbers left of 36 and below 308.
+  const cloud = document.querySelector("#cloud").getBoundingClientRect()
+  const inCloud = (...sides) => {
+    const [x, y, width, height] = sides.map(it => it * cloud.width / 420)
+    return { x: cloud.x + x, y: cloud.y + y, width, height }
+  }
+
+  const drops = selector => all(`${selector} .drops`).map(row => all("i", row).map(drop))
+  return {
+    roster: drops(".roster"),
+    card: drops(".flea-card > header"),
+    records: drops(".records"),
+    chosen: contrast(textBox(document.querySelector(".roster [aria-pressed=true] .name"))),
+    axes: [inCloud(2, 2, 30, 300), inCloud(36, 312, 372, 16)].map(contrast),
+  }
+}
+
+// A full drop is solid, and an empty one is an outline. Anything else is a "?".
+function spell(row) {
+  return row.map(it => it.middle >= plain ? "●" : it.middle < 1.2 && it.whole >= plain ? "○" : "?").join("")
+}
+
+const drops = energy => "●".repeat(energy).padEnd(5, "○")
+
+for (const scheme of ["dark", "light"]) {
+  await withPage({ "forced-colors": "active", "prefers-color-scheme": scheme }, async page => {
+    for (const label of ["Rehearse everyone", "Fritz", "Rehearse", "Rehearse"]) await page.click(label)
+    const seen = await page.look(read)
+    assert.deepEqual(seen.roster.map(spell), [4, 4, 2, 4, 4, 4, 4, 4, 4, 4, 4, 4].map(drops))
+    assert.deepEqual(seen.card.map(spell), [drops(2)])
+    assert.deepEqual(seen.records.map(spell), [5, 4, 3].map(drops))
+    assert(seen.chosen >= legible, `in the ${scheme}, Fritz's name has a contrast of ${seen.chosen}`)
+    assert(Math.min(...seen.axes) >= legible, `in the ${scheme}, the axes have ${seen.axes}`)
+  })
+}
