@@ -21,12 +21,18 @@ function read(pixelsIn) {
     return { middle: ratio([middle, ground]), whole: ratio([...across, ground]) }
   }
 
-  function textBox(element) {
+  // The middle of a text's first line.
+  function textBox(node) {
     const range = new Range()
-    range.selectNodeContents(element)
-    const { x, y, width, height } = range.getBoundingClientRect()
+    range.selectNodeContents(node)
+    const { x, y, width, height } = range.getClientRects()[0] ?? new DOMRect()
     return { x: x + 1, y: y + height / 4, width: width - 2, height: height / 2 }
   }
+
+  // A button that's off is meant to be faint.
+  const texts = all(".circus *:not(:disabled, :disabled *, option, .sr-only, .sr-only *)")
+    .flatMap(element => [...element.childNodes])
+    .filter(node => node instanceof Text && /[\w♥]/.test(node.data) && textBox(node).width > 0)
 
   // The cloud is drawn 420 by 330, with its numbers left of 36 and below 308.
   const cloud = document.querySelector("#cloud").getBoundingClientRect()
@@ -42,6 +48,12 @@ function read(pixelsIn) {
     records: drops(".records"),
     chosen: contrast(textBox(document.querySelector(".roster [aria-pressed=true] .name"))),
     axes: [inCloud(2, 2, 30, 300), inCloud(36, 312, 372, 16)].map(contrast),
+    rows: all(".drops").map(row => ({ label: row.ariaLabel, drops: all("i", row).map(drop) })),
+    texts: texts.map(node => ({ text: node.data, contrast: contrast(textBox(node)) })),
+    keys: all(".legend i").map(key => {
+      const { x, y, width, height } = key.getBoundingClientRect()
+      return { key: key.className, contrast: contrast({ x: x - 1, y: y - 1, width: width + 2, height: height + 2 }) }
+    }),
   }
 }
 
@@ -61,5 +73,34 @@ for (const scheme of ["dark", "light"]) {
     assert.deepEqual(seen.records.map(spell), [5, 4, 3].map(drops))
     assert(seen.chosen >= legible, `in the ${scheme}, Fritz's name has a contrast of ${seen.chosen}`)
     assert(Math.min(...seen.axes) >= legible, `in the ${scheme}, the axes have ${seen.axes}`)
+  })
+}
+
+// All that's wrong on the page: a row of drops that doesn't show what its label says, a text that's
+// hard to read, or a key in the cloud's legend that has vanished.
+function faults(seen) {
+  assert(seen.rows.length >= 13 && seen.texts.length >= 50 && seen.keys.length >= 2)
+  return [
+    ...seen.rows.filter(row => spell(row.drops) !== drops(parseInt(row.label)))
+      .map(row => `${row.label} shows as ${spell(row.drops)}`),
+    ...seen.texts.filter(it => it.contrast < legible).map(it => `"${it.text}" is hard to read`),
+    ...seen.keys.filter(it => it.contrast < 1.2).map(it => `the ${it.key} key has vanished`),
+  ]
+}
+
+// These put a flea through every state and level of energy, and open each book.
+const tour = [
+  "Rehearse everyone", "Dot", "Pick as parent", "Keep", "Otto", "Pick as parent", "Ledger", "Fritz",
+  "Rehearse", "Rehearse", "Rehearse", "Rehearse", "Trace the jump on 4 drops", "Family tree", "Genes",
+  "Acts", "Aim at The Double",
+]
+
+for (const scheme of ["dark", "light"]) {
+  await withPage({ "forced-colors": "active", "prefers-color-scheme": scheme }, async page => {
+    for (const label of tour) {
+      await page.click(label)
+      const found = [...new Set(faults(await page.look(read)))]
+      assert(found.length === 0, `in the ${scheme}, after ${label}: ${found.join(", ")}`)
+    }
   })
 }
