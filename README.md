@@ -6,7 +6,7 @@ breaks the family pattern.
 
     stet run --watch    # serves it at http://127.0.0.1:8080
     stet prove          # proves the claims
-    stet test           # runs the tests, which need Chromium
+    stet test           # runs the tests, which need Chromium, and with --scripts those in test/
     stet release        # writes the site to site/dist
 
 It's written in Stet, whose pages are experimental. It has been tried only in Chromium.
@@ -45,7 +45,8 @@ There are twelve acts, and the last needs three triples at once. The game is sav
 
 On a sideways screen, from 667 wide and 340 high, the show keeps the act's title, the whole picture and
 its button in sight, and only the reviews scroll. If the screen is low or narrow, the words go beside
-the picture.
+the picture. With forced colors, as in high contrast, a full drop is solid and an empty one is an
+outline, and the cloud keeps its own paper.
 
 ### Look-alikes
 

@@ -10,5 +10,6 @@
 @import "./styles/show.css";
 @import "./styles/books.css";
 @import "./styles/small-screens.css";
+@import "./styles/forced-colors.css";
 
 @palette { color: #b3261e; gray: warm }

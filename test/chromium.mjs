@@ -47,14 +47,18 @@ export async function withPage(media, use) {
     { stdio: ["ignore", "ignore", "ignore", "pipe", "pipe"], timeout: 300_000 },
   )
   const [call, exited] = [connect(browser), once(browser, "exit")]
-  try {
+  async function session() {
     const { targetId } = await call("Target.createTarget", { url: "about:blank" })
     const { sessionId } = await call("Target.attachToTarget", { targetId, flatten: true })
     const page = pageOf((method, params) => call(method, params, sessionId))
     await page.open(`http://127.0.0.1:${server.address().port}/`, media)
     await use(page)
+  }
+
+  try {
+    await Promise.race([session(), exited.then(() => Promise.reject(Error("Chromium stopped")))])
   } finally {
-    call("Browser.close")
+    if (browser.stdio[3].writable) call("Browser.close")
     await exited
     server.close()
     await rm(profile, { recursive: true, maxRetries: 5 })
@@ -102,17 +106,20 @@ function pageOf(send) {
     return run(`async (...values) => (${code})(await (${readerOf})(...values))`, data)
   }
 
-  return { send, run, open, click, look }
+  return { open, click, look }
 }
 
 async function readerOf(png) {
-  const picture = await createImageBitmap(new Blob([Uint8Array.from(atob(png), it => it.charCodeAt())]))
+  const bytes = Uint8Array.from(atob(png), it => it.charCodeAt())
+  const picture = await createImageBitmap(new Blob([bytes]))
   const pen = new OffscreenCanvas(picture.width, picture.height).getContext("2d")
   pen.drawImage(picture, 0, 0)
   const linear = it => it <= 10 ? it / 3294.6 : ((it / 255 + 0.055) / 1.055) ** 2.4
   return ({ x, y, width, height }) => {
     const { data } = pen.getImageData(...[x, y, width, height].map(it => it * devicePixelRatio))
-    return Array.from({ length: data.length / 4 }, (_, i) =>
-      0.2126 * linear(data[4 * i]) + 0.7152 * linear(data[4 * i + 1]) + 0.0722 * linear(data[4 * i + 2]))
+    return Array.from({ length: data.length / 4 }, (_, i) => {
+      const [red, green, blue] = [...data.subarray(4 * i, 4 * i + 3)].map(linear)
+      return 0.2126 * red + 0.7152 * green + 0.0722 * blue
+    })
   }
 }

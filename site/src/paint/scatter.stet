@@ -2,7 +2,9 @@
 import browser
 import ./chart { Chart, bottom_right, top_left, trend }
 import ./figure { Look }
-import ./pen { Pen, Point, at, box, circle, dashes, disc, ink, line, outline, shape, star, write }
+import ./pen {
+  Pen, Point, at, box, circle, cream, dashes, disc, ink, line, outline, shape, star, write,
+}
 import ./target
 import ../rules/jump { most_poise }
 import ../rules/stunt { Stunt }
@@ -20,6 +22,8 @@ pub data Dot {
 }
 
 pub fn paint_paper(pen: Pen, plot: Chart) {
+  // The numbers have paper of their own, since forced colors may turn the panel black.
+  box(pen, at(0.0, 0.0), chart.frame.width, chart.frame.height, cream)
   box(pen, top_left, bottom_right.x - top_left.x, bottom_right.y - top_left.y, "#fffaf0")
   if plot.across.measure == :turns and plot.up.measure == :poise { paint_landings(pen, plot) }
   for mark in plot.across.marks() {

@@ -14,7 +14,9 @@ pub view Bill() {
   <section class="panel bill" aria-label="Tonight's bill">
     <header>
       // The focus rests here after a show, and a spare press of Space shouldn't scroll the page.
-      <h2 id="bill-heading" tabindex="-1" on.keydown.space={event.prevent_default()}>"Tonight's bill"</h2>
+      <h2 id="bill-heading" tabindex="-1" on.keydown.space={event.prevent_default()}>
+        "Tonight's bill"
+      </h2>
       <span class="hint">"the gate takes {gate_money}p"</span>
     </header>
     <div class="buttons">
