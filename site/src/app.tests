@@ -4,6 +4,7 @@ import ./helpers {
   all_stars, circus_of, engaged, letter_for, low_spinner, open_circus, pick_parent, saved_in,
   springy, text_of,
 }
+import ./rules/genes { Genome }
 
 with test_tabs
 
@@ -19,6 +20,13 @@ test "the score follows the best stuck jump, until the triple is landed before a
   tab.click("Start the show")
   tab.press("escape")
   expect text_of(tab, "#goal") == "★ Day 1" and text_of(tab, "#acts") == "4 of 12"
+}
+
+test "a stuck quadruple scores three of three, and its record has all its turns" {
+  tab = open_circus(circus_of([Genome { counts: [1, 0, 0, 2, 2, 0, 0, 2, 2, 2, 0, 0] }]))
+  tab.click("Rehearse")
+  expect text_of(tab, ".records td:is(:nth-child(4), :last-child)") == "4.05 | Stuck it"
+  expect text_of(tab, "#goal") == "3 of 3"
 }
 
 test "the sound stays off after a reload" {
