@@ -7,6 +7,14 @@ import ./words
 
 // The most somersaults that any flea has turned in rehearsal, and stuck.
 pub fn best_somersaults(circus: Circus) -> Int {
+  // The score is out of three, and has each point just when some stuck jump has earned it.
+  claim 0 <= result <= 3
+  claim every point in 1..=3 {
+    (result >= point) == any flea in circus.fleas {
+      any jump in flea.records { jump.degrees >= 360 * point and jump.tilt() <= jump.poise }
+    }
+  }
+
   stuck = circus.fleas.flat_map(flea => flea.records).filter(jump => jump.landing() == :stuck)
   stuck.map(jump => jump.somersaults()).max() else 0
 }
