@@ -41,7 +41,9 @@ The ringmaster says what to do next, at the top of the page. A day goes like thi
    failed in the same way. Once a show has closed, the focus rests on the bill's heading, so Enter and
    Space do nothing until you go to a button. Tab goes on to the bill's own.
 
-There are twelve acts, and the last needs three triples at once. The game is saved in the browser.
+There are twelve acts, and the last needs three triples at once. Until The Triple's premiere, the score
+is the most somersaults that have been stuck in rehearsal, and three or more read "3 of 3". The game is
+saved in the browser.
 
 On a sideways screen, from 667 wide and 340 high, the show keeps the act's title, the whole picture and
 its button in sight, and only the reviews scroll. If the screen is low or narrow, the words go beside

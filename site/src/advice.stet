@@ -5,7 +5,8 @@ import ./rules/flea { FleaId }
 import ./rules/names { name_of }
 import ./words
 
-// The most somersaults that any flea has turned in rehearsal, and stuck.
+// The most somersaults that any flea has turned in rehearsal and stuck, up to the three that the
+// owner wants.
 pub fn best_somersaults(circus: Circus) -> Int {
   // The score is out of three, and has each point just when some stuck jump has earned it.
   claim 0 <= result <= 3
@@ -16,7 +17,7 @@ pub fn best_somersaults(circus: Circus) -> Int {
   }
 
   stuck = circus.fleas.flat_map(flea => flea.records).filter(jump => jump.landing() == :stuck)
-  stuck.map(jump => jump.somersaults()).max() else 0
+  min(stuck.map(jump => jump.somersaults()).max() else 0, 3)
 }
 
 pub fn ambition(circus: Circus) -> Str {
