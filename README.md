@@ -215,7 +215,10 @@ breed within five shows.
 - Only tested: that the page saves the parents that you've picked, that a fair purchase goes
   through and retires just those that were named, that no more newcomers are kept than that takes, and
   that the troupe stays within 24. Who retires is compared with a plain search.
-- Neither proved nor tested in general: that a flea stays kept until you unkeep it.
+- Proved: a kept flea stays kept until you unkeep it. No other move keeps or unkeeps a flea that has
+  already joined, and that one changes only the flea that it's given. The compiler checks that only the
+  *Keep* button makes that move. That the button passes on its own flea, and that being kept outlasts
+  a reload, are only tested.
 - Picks are saved with the game, so every tab has the same ones. A show clears them.
 
 **Only spare look-alikes are cleared out, and it costs nothing.**

@@ -6,7 +6,7 @@ import ./game
 import ./rules/circus { Circus }
 import ./views/bill { Bill }
 import ./views/books { Books }
-import ./views/card { Card }
+import ./views/card { Card, KeepButton }
 import ./views/cloud { Cloud }
 import ./views/marquee { Marquee }
 import ./views/nursery { Nursery }
@@ -20,6 +20,9 @@ claim before game.replace_the_circus() { dialog.confirm returned true }
 
 // Nor do look-alikes retire without one.
 claim before Circus.retire_look_alikes(_) { dialog.confirm returned true }
+
+// Only the Keep button can unkeep a flea.
+claim never uses Circus.set_kept except [KeepButton]
 
 view Page() {
   <div class="circus light">

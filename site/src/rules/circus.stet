@@ -76,6 +76,11 @@ pub type Circus {
     every id, before in old @fleas { @fleas[id].is_retired == before.is_retired }
   }
 
+  // Only the owner's word keeps or unkeeps a flea that has already joined.
+  claim every method except [set_kept] {
+    every id, before in old @fleas { @fleas[id].is_kept == before.is_kept }
+  }
+
   // A flea that's kept never retires.
   claim every method {
     every id, before in old @fleas {
@@ -213,5 +218,10 @@ pub fn Circus.feast(edit self) {
 }
 
 pub fn Circus.set_kept(edit self, id: FleaId, is_kept: Bool) {
+  claim every other, before in old @fleas {
+    @fleas[other].is_kept
+      == if other == id and not before.is_retired { is_kept } else { before.is_kept }
+  }
+
   if @is_in_troupe(id) { @fleas[id].is_kept = is_kept }
 }

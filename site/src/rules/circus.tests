@@ -267,6 +267,17 @@ test "after any play, the game saves, the troupe fits, and a readied cast never 
   expect circus.hold_show().outcomes.all(outcome => outcome.came_off())
 }
 
+test "no play or reload unkeeps a flea" (seed: u32, kept: [Bool; 12], moves: List<Move>) {
+  var circus = rich(seed)
+  for id, is_kept in kept { circus.set_kept(id, is_kept) }
+  for move in moves {
+    before = circus.fleas.map(flea => flea.is_kept)
+    play(edit circus, move)
+    circus = json.try_decode<Circus>(json.encode(circus)) else panic("it can't be read")
+    expect circus.fleas[..before.size].map(flea => flea.is_kept) == before
+  }
+}
+
 // An owner who breeds each day from the fleas that turn most and land best.
 fn days_to_the_triple(seed: u32) -> Int {
   var circus = Circus(seed)

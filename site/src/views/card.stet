@@ -50,14 +50,18 @@ view Care(flea: Flea) {
     <button aria-pressed={game.is_parent(flea.id)} on.click={game.toggle_parent(flea.id)}>
       "Pick as parent"
     </button>
-    <button
-      aria-pressed={flea.is_kept}
-      data-tip="A kept flea never retires to make room"
-      on.click={game.set_kept(flea.id, not flea.is_kept)}
-    >
-      <Icon name={icons.heart}/>"Keep"
-    </button>
+    <KeepButton flea={flea}/>
   </div>
+}
+
+pub view KeepButton(flea: Flea) {
+  <button
+    aria-pressed={flea.is_kept}
+    data-tip="A kept flea never retires to make room"
+    on.click={game.set_kept(flea.id, not flea.is_kept)}
+  >
+    <Icon name={icons.heart}/>"Keep"
+  </button>
 }
 
 data RecordRow {

@@ -1,5 +1,7 @@
-import test_tabs { css }
-import ../helpers { circus_of, open_circus, saved_in, springy, text_of }
+import test_tabs { css, wait }
+import ../helpers {
+  circus_of, open_circus, saved_in, springy, text_of, village_double, with_patrons,
+}
 import ../rules/genes { Genome }
 
 with test_tabs
@@ -44,4 +46,38 @@ test "a flea can't be overfed, or rehearse when it's spent" {
   expect tab.is_enabled("Rehearse")
     and tab.is_disabled("Feed 1p")
     and text_of(tab, "#purse") == "0p"
+}
+
+test "a kept flea stays kept all day and after a reload, until it's unkept" {
+  set_time_limit(120s)
+  tab = open_circus(with_patrons(circus_of([], purse: 200), 3, letters: [village_double]))
+  tab.click("Keep")
+  for button in [
+    "Rehearse",
+    "Feed 1p",
+    "Rehearse everyone",
+    css("button", showing: "Feed everyone"),
+    "Pick as parent",
+    "Dot",
+    "Pick as parent",
+    css("#breed"),
+    css("#hire"),
+    css("button", showing: "Retire look-alikes"),
+    "Retire",
+    "Sign with Mrs. Apple",
+    "Rehearse everyone",
+    css("#ready"),
+    "Start the show",
+    "Skip to the bow",
+    "On to day 4",
+  ] {
+    tab.click(button)
+    wait(1s)
+    expect saved_in(tab).fleas[0].is_kept
+  }
+
+  tab.reload()
+  expect tab.is_visible(css("[aria-label='Pip'] .kept")) and saved_in(tab).fleas[0].is_kept
+  tab.click("Keep")
+  expect not tab.is_visible(css("[aria-label='Pip'] .kept")) and not saved_in(tab).fleas[0].is_kept
 }
