@@ -11,12 +11,6 @@ breaks the family pattern.
 
 It's written in Stet, whose pages are experimental. It has been tried only in Chromium.
 
-## Open question
-
-**Should *Retire look-alikes* take a spare flea that's kept, or picked as a parent?** Its ticket makes
-no exception for them, but the game's standing rule is that such a flea never retires. That rule holds,
-so the button leaves them, and doesn't count or name them. Unkeep or unpick one to let it go.
-
 ## How to play
 
 The ringmaster says what to do next, at the top of the page. A day goes like this.
@@ -61,8 +55,9 @@ them and asks first. A yes retires those that it named and that are still spare,
 nothing. It's free, and can be used any number of times a day. The fleas stay in the books, and free
 their beds.
 
-- A flea that's kept or picked as a parent stays, even if it's spare. It ranks like any other, so it
-  doesn't push a better look-alike out.
+- A flea that's kept or picked as a parent stays, even if it's spare, and the button doesn't count or
+  name it. Unkeep or unpick it to let it go. It ranks like any other, so it doesn't push a better
+  look-alike out.
 - If another tab has started a new circus since the question was asked, a yes retires nobody.
 
 ### Patrons
@@ -251,6 +246,8 @@ scenery is run by a test but was checked only by eye, and nobody has listened to
   say so, and has no way to restore it.
 - **The twelve founders aren't saved until your first move,** so a reload before that deals twelve
   others.
+- **The ringmaster casts from records alone,** and not from energy. So if the purse is too short to
+  ready the cast, he may give a commission to a hungry flea while a ready one plays another act.
 - **The cloud shows two measures at a time,** and each flea's jump on a full stomach. So a dot in the
   shade may still miss on another measure, and a flea outside it may pass when it's tired.
 - **The nursery's odds go through every possible child.** That takes about a second if both parents
