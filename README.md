@@ -238,6 +238,15 @@ isn't proved. Page tests read back its figures and lists, and some pixels of the
 Another test checks, on generated mornings, that the ringmaster asks for eggs or for the cast to be
 readied only when that can be done. A test reads back a commission's bands in the show. The rest of the
 scenery is run by a test but was checked only by eye, and nobody has listened to the sound.
+- Proved: the score is from 0 to 3, and has each point just when some flea has a record with that many
+  turns or more, and stuck.
+- Only tested: that the keys which skip and leave one show never start another, on each way of starting
+  and leaving it.
+- Only tested: that the show fits a sideways screen, on sizes from 667 by 340 to 1,280 by 720. Phones
+  were only emulated.
+- Only tested: forced colors, in Chromium's own dark and light schemes. A page test can't turn them on,
+  so test/forced-colors.mjs reads the drops and the text from the built page's pixels. It doesn't go
+  into the show or the other dialogs.
 
 ## Limits
 
@@ -261,7 +270,7 @@ scenery is run by a test but was checked only by eye, and nobody has listened to
 | src/paint | The canvas drawings, and the geometry under them |
 | src/views | The parts of the page |
 | src/game.stet | The saved game, and what's being looked at |
-| styles | A style sheet for each part of the page |
+| styles | A style sheet for each part of the page, and for small screens and forced colors |
 
 The page uses Stet's look, icons, dialogs, toasts, tabs and tooltips, and extra/data_table for its
 three tables. It leaves out these parts:
