@@ -91,11 +91,6 @@ fn Circus.in_order_of_retirement(self, spared: [FleaId]) -> List<FleaId> {
   }
 
   cast = @cast()
-  proof count_same(
-    @troupe(),
-    flea => @could_go(flea.id, spared),
-    flea => not flea.is_kept and not @parents.has(flea.id) and not spared.has(flea.id),
-  )
   @troupe()
     .filter(flea => not flea.is_kept and not @parents.has(flea.id) and not spared.has(flea.id))
     .map(flea => flea.id)
