@@ -66,7 +66,7 @@ export async function withPage(media, use) {
 }
 
 // The window holds the whole page, with this many of the screen's pixels across each of its own.
-const screen = { width: 1280, height: 1700, deviceScaleFactor: 2, mobile: false }
+const screen = { width: 1280, height: 2000, deviceScaleFactor: 2, mobile: false }
 
 function pageOf(send) {
   // Calls a function in the page.

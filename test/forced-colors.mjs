@@ -52,28 +52,28 @@ function read(pixelsIn) {
     texts: texts.map(node => ({ text: node.data, contrast: contrast(textBox(node)) })),
     keys: all(".legend i").map(key => {
       const { x, y, width, height } = key.getBoundingClientRect()
-      return { key: key.className, contrast: contrast({ x: x - 1, y: y - 1, width: width + 2, height: height + 2 }) }
+      const around = { x: x - 1, y: y - 1, width: width + 2, height: height + 2 }
+      return { key: key.className, contrast: contrast(around) }
     }),
   }
 }
 
 // A full drop is solid, and an empty one is an outline. Anything else is a "?".
 function spell(row) {
-  return row.map(it => it.middle >= plain ? "●" : it.middle < 1.2 && it.whole >= plain ? "○" : "?").join("")
+  const isOutline = drop => drop.middle < 1.2 && drop.whole >= plain
+  return row.map(drop => drop.middle >= plain ? "●" : isOutline(drop) ? "○" : "?").join("")
 }
 
 const drops = energy => "●".repeat(energy).padEnd(5, "○")
 
-for (const scheme of ["dark", "light"]) {
-  await withPage({ "forced-colors": "active", "prefers-color-scheme": scheme }, async page => {
-    for (const label of ["Rehearse everyone", "Fritz", "Rehearse", "Rehearse"]) await page.click(label)
-    const seen = await page.look(read)
-    assert.deepEqual(seen.roster.map(spell), [4, 4, 2, 4, 4, 4, 4, 4, 4, 4, 4, 4].map(drops))
-    assert.deepEqual(seen.card.map(spell), [drops(2)])
-    assert.deepEqual(seen.records.map(spell), [5, 4, 3].map(drops))
-    assert(seen.chosen >= legible, `in the ${scheme}, Fritz's name has a contrast of ${seen.chosen}`)
-    assert(Math.min(...seen.axes) >= legible, `in the ${scheme}, the axes have ${seen.axes}`)
-  })
+async function drillFritz(page, scheme) {
+  for (const label of ["Rehearse everyone", "Fritz", "Rehearse", "Rehearse"]) await page.click(label)
+  const seen = await page.look(read)
+  assert.deepEqual(seen.roster.map(spell), [4, 4, 2, 4, 4, 4, 4, 4, 4, 4, 4, 4].map(drops))
+  assert.deepEqual(seen.card.map(spell), [drops(2)])
+  assert.deepEqual(seen.records.map(spell), [5, 4, 3].map(drops))
+  assert(seen.chosen >= legible, `in the ${scheme}, Fritz's name has a contrast of ${seen.chosen}`)
+  assert(Math.min(...seen.axes) >= legible, `in the ${scheme}, the axes have ${seen.axes}`)
 }
 
 // All that's wrong on the page: a row of drops that doesn't show what its label says, a text that's
@@ -95,12 +95,18 @@ const tour = [
   "Acts", "Aim at The Double",
 ]
 
-for (const scheme of ["dark", "light"]) {
-  await withPage({ "forced-colors": "active", "prefers-color-scheme": scheme }, async page => {
-    for (const label of tour) {
-      await page.click(label)
-      const found = [...new Set(faults(await page.look(read)))]
-      assert(found.length === 0, `in the ${scheme}, after ${label}: ${found.join(", ")}`)
-    }
-  })
+async function takeTheTour(page, scheme) {
+  for (const label of tour) {
+    await page.click(label)
+    const found = [...new Set(faults(await page.look(read)))]
+    assert(found.length === 0, `in the ${scheme}, after ${label}: ${found.join(", ")}`)
+  }
 }
+
+// Both browsers are closed before a failure is reported.
+const runs = await Promise.allSettled(["dark", "light"].map(async scheme => {
+  const media = { "forced-colors": "active", "prefers-color-scheme": scheme }
+  for (const check of [drillFritz, takeTheTour]) await withPage(media, page => check(page, scheme))
+}))
+
+for (const run of runs) if (run.status === "rejected") throw run.reason
