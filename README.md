@@ -206,7 +206,8 @@ breed within five shows.
   purchase, each rare gene that a newcomer has is in some kept flea in the troupe.
 - Proved: a clutch or a stray never retires a flea that's in tonight's cast, or has a record that passes
   a running commission, while it leaves an idle flea that could have gone. The nursery names the oldest
-  of the idle, and then the oldest of the rest. It finds no room only if too many are kept or picked.
+  of the idle, and then the oldest of the rest. It finds room whenever the purse can pay, and enough
+  fleas are neither kept nor picked.
 - Only tested: that the page saves the parents that you've picked, that a fair purchase goes
   through and retires just those that were named, that no more newcomers are kept than that takes, and
   that the troupe stays within 24. Who retires is compared with a plain search.
