@@ -29,6 +29,26 @@ test "a stuck quadruple scores three of three, and its record has all its turns"
   expect text_of(tab, "#goal") == "3 of 3"
 }
 
+test "on day 3 the ringmaster suggests a stray, and once it has rehearsed, breeding from it" {
+  tab = open_circus(circus_of([], purse: 200))
+  tab.click("Rehearse everyone")
+  for _ in 0..2 {
+    tab.click("Start the show")
+    tab.press("escape")
+  }
+
+  expect text_of(tab, ".advice")
+    == "Ringmaster: No ordinary flea can turn three times. "
+      + "Keep hatching until a rare one comes, or hire a stray."
+  tab.click("Hire one 90p")
+  expect text_of(tab, ".flea-card hgroup > *") == "Alba | A stray, hired on day 3"
+  tab.click("Rehearse")
+  expect saved_in(tab).fleas[12].records[0].somersaults() < 3
+  expect text_of(tab, ".advice")
+    == "Ringmaster: The stars in the cloud break the family pattern. "
+      + "Breed them with your best spinners."
+}
+
 test "the sound stays off after a reload" {
   tab = open_circus(circus_of([]))
   tab.click("Turn the sound off")

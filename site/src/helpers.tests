@@ -88,6 +88,18 @@ pub const village_double = Letter {
   distance: 20,
 }
 
+pub const tumbler = Genome {}.with_copies(:tuck, 2)
+
+// A tumbler passes this when it's fed.
+pub const town_single = Letter {
+  day: 3,
+  patron: "Mayor Tubbs",
+  rank: :town,
+  somersaults: 1,
+  height: 9,
+  distance: 16,
+}
+
 // The same circus on another day, with these letters, commissions and renown.
 pub fn with_patrons(
   circus: Circus,

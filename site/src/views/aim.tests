@@ -1,6 +1,7 @@
 import test_tabs { BrowserTab, css, wait }
 import ../helpers {
-  circus_of, open_circus, pick_parent, saved_in, springy, text_of, village_double, with_patrons,
+  circus_of, open_circus, pick_parent, saved_in, springy, text_of, town_single, tumbler,
+  village_double, with_patrons,
 }
 
 with test_tabs
@@ -83,4 +84,22 @@ test "the nursery gives the picked pair's odds for the target, only while there 
     .starts_with("About 100 in 100 of their children could do The Pratfall")
   tab.click("Stop aiming")
   expect tab.count(css(".odds")) == 0
+}
+
+test "a letter and its aim give the same order, and the odds call it a commission once it's signed" {
+  circus = circus_of([tumbler, tumbler], purse: 1150)
+  tab = open_circus(with_patrons(circus, 3, letters: [town_single], renown: 2))
+  pick_parent(tab, "Pip")
+  pick_parent(tab, "Dot")
+  aim_at(tab, "Mayor Tubbs's letter")
+  order = "2 fleas: exactly 1 somersault, 9 to 12 cm high, 16 to 22 cm long, stick the landing"
+  expect text_of(tab, ".letter h3 + p") == order and text_of(tab, ".sights .hint") == order
+  expect text_of(tab, ".odds")
+    == "About 100 in 100 of their children could do Mayor Tubbs's letter, untrained, at some energy."
+
+  tab.click("Sign with Mayor Tubbs")
+  expect text_of(tab, ".odds")
+    == "About 100 in 100 of their children could do Mayor Tubbs's commission, untrained, at some energy."
+  expect tab.is_visible("Aim at Mayor Tubbs's commission") and text_of(tab, "#purse") == "1,000p"
+  expect text_of(tab, ".patrons > .hint") == "No letters are waiting. The post comes each morning."
 }

@@ -1,4 +1,4 @@
-import test_tabs { css }
+import test_tabs { css, role, wait }
 import ../helpers { circus_of, open_circus, saved_in, springy, text_of }
 import ../rules/genes { Genome }
 
@@ -52,4 +52,12 @@ test "a flea that did its stunt only when tired is exercised, for nothing" {
   expect text_of(tab, ".player") == "Pip ready" and saved_in(tab).fleas[0].energy == 3
   tab.click("Pip ready")
   expect tab.has_text(css(".caption"), "Pip on 3 drops")
+}
+
+test "a player's tip gives the energy that it did its stunt on, and what it has now" {
+  tab = open_circus(circus_of([springy]))
+  for _ in 0..2 { tab.click("Rehearse") }
+  tab.hover(css(".player"))
+  wait(1s)
+  expect tab.texts(role(:tooltip)) == ["Pip did this on 5 drops, and has 3 now"]
 }

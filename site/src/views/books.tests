@@ -23,6 +23,16 @@ test "a poster says why its act isn't on" {
   expect poster(tab, 2).ends_with("Only 1 of the 3 that it needs")
 }
 
+test "each hidden poster says what will open it" {
+  expect open_circus(circus_of([])).texts(css(".mystery p")) == [
+    "Opens when a rare Velvet flea rehearses",
+    "Opens when a rare Amber flea rehearses",
+    "Opens when a rare Comet flea rehearses",
+    "Opens when a rare Pillbug flea rehearses",
+    "Opens once the Triple has been landed",
+  ]
+}
+
 test "rare fleas reveal their acts, and a premiere earns a rosette" {
   tab = open_circus(circus_of(all_stars))
   tab.click("Rehearse everyone")
@@ -89,4 +99,21 @@ test "the family tree has both sides of the family, and can be climbed" {
   expect text_of(tab, ".forebear strong") == "Edie | Alba | Pip | Dot | Otto"
   tab.click(css(".forebear", text: "Alba"))
   expect text_of(tab, ".forebear strong") == "Alba | Pip | Dot"
+}
+
+test "the family tree stops at the great-grandparents, and has a flea in each place that it holds" {
+  var circus = circus_of([], purse: 200)
+  circus.breed(0, 1)
+  for eldest in [12, 16, 20] {
+    _ = circus.hold_show()
+    circus.breed(eldest, eldest + 1)
+  }
+
+  tab = open_circus(circus)
+  tab.click("Paco")
+  expect text_of(tab, ".flea-card hgroup p") == "Generation 5, child of Inez and Jinx"
+  tab.click("Family tree")
+  tree = tab.texts(css(".forebear strong"))
+  expect tree.size == 15
+  expect ["Alba", "Bingo", "Pip", "Dot"].map(name => tree.count(it => it == name)) == [4, 4, 0, 0]
 }

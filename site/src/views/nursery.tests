@@ -2,11 +2,10 @@ import json
 import test_tabs { BrowserTab, becomes_true, css, open_tab, wait }
 import ../helpers {
   all_stars, circus_of, engaged, low_spinner, open_circus, pick_parent, saved_in, springy, text_of,
-  with_patrons,
+  town_single, tumbler, with_patrons,
 }
 import ../rules/circus { Circus }
 import ../rules/genes { Genome }
-import ../rules/letters { Letter }
 
 with test_tabs
 
@@ -120,6 +119,22 @@ test "no stray can be hired if only the parents could make room" {
   expect tab.is_disabled(css("#hire")) and tab.has_text(css(".stray"), "kept or picked as parents")
 }
 
+test "with every bed kept, a short purse is the reason given first, though not beside the stray" {
+  no_room = "There's room for 24 fleas, and too many are kept or picked as parents."
+  strays = "The dog next door has strays, each with a rare gene."
+  (purse, beside_clutch, beside_stray) = each(
+    (9, Text("The purse won't stretch to it before tonight's show."), Text(strays)),
+    (10, Text(no_room), Text(strays)),
+    (90, Text(no_room), "{strays} {no_room}"),
+  )
+  var circus = circus_of(List.filled(24, Genome {}), purse: purse)
+  for id in 0..24 { circus.set_kept(id, true) }
+  for id in 0..2 { circus.set_parent(id, true) }
+  tab = open_circus(circus)
+  expect text_of(tab, ".terms") == beside_clutch and text_of(tab, ".stray .hint") == beside_stray
+  expect tab.is_disabled(css("#breed")) and tab.is_disabled(css("#hire"))
+}
+
 test "a stray spares the picked parents after a reload, and in another tab" {
   is_reloaded = each(true, false)
   tab = paired(purse: 200)
@@ -172,18 +187,9 @@ fn retired_in(tab: BrowserTab) -> List<Size> {
   saved_in(tab).fleas.filter(flea => flea.is_retired).map(flea => flea.id)
 }
 
-const town_single = Letter {
-  day: 3,
-  patron: "Mayor Tubbs",
-  rank: :town,
-  somersaults: 1,
-  height: 9,
-  distance: 16,
-}
-
 // Every bed is full, and Nero and Ivy are picked. Only Pip has done the town's single.
 fn waiting_on_pip(is_signed: Bool) -> Circus {
-  troupe = [Genome {}.with_copies(:tuck, 2)] + List.filled(23, Genome {})
+  troupe = [tumbler] + List.filled(23, Genome {})
   var circus = engaged(troupe, 3, [], purse: 200)
   for id in [10, 11] { circus.set_parent(id, true) }
   if is_signed { return with_patrons(circus, 3, commissions: [town_single]) }
@@ -253,6 +259,21 @@ test "tonight's cast aren't retired as look-alikes, and the ring shows who is le
   retire_look_alikes(tab, 6)
   expect roster(tab) == "Pip Dot Fritz Tilly Nero Ivy" and text_of(tab, ".bill") == bill
   expect text_of(tab, ".caption") == "6 fleas, waiting for your word"
+}
+
+test "a record that passes a commission doesn't save a look-alike that has no part" {
+  tab = open_circus(engaged(List.filled(12, tumbler), 3, [town_single]))
+  expect saved_in(tab).fleas.all(flea => town_single.stunt().is_met_by(flea.records[0]))
+  expect text_of(tab, ".bill li strong")
+    == "Mayor Tubbs's commission | The Matchbox Parade | The Tumbling Twins"
+  players = [1, 2, 3].map(place => text_of(tab, ".bill li:nth-child({place}) .player"))
+  expect players.map(it => it.replace(" hungry", ""))
+    == ["Bruno | Mabel", "Ivy | Nero | Tilly", "Gus | Olive"]
+
+  bill = text_of(tab, ".bill")
+  retire_look_alikes(tab, 2)
+  expect roster(tab) == "Pip Dot Fritz Mabel Bruno Olive Gus Tilly Nero Ivy"
+  expect text_of(tab, ".bill") == bill
 }
 
 test "the most practiced look-alikes stay" {

@@ -33,6 +33,20 @@ test "the acts play in turn, and each is reviewed only once it has landed" {
   expect text_of(tab, ".bill .fee") == "12p | 20p"
 }
 
+test "with less motion, the show opens at the bow, with every review" {
+  tab = open_circus(circus_of([springy]))
+  tab.set_reduced_motion(true)
+  for button in ["Rehearse everyone", "Ready the cast 4p", "Start the show"] { tab.click(button) }
+  expect text_of(tab, ".show header > *") == "The end of day 1 | Bravo!"
+  expect tab.texts(css(".reviews :is(span, b)")) == [
+    "Ivy, Nero and Tilly brought it off, in a premiere",
+    "24p",
+    "Pip brought it off, in a premiere",
+    "40p",
+  ]
+  expect text_of(tab, "#takings strong") == "74p" and text_of(tab, ".show button") == "On to day 2"
+}
+
 test "a hungry player flops and isn't paid, and the review says why" {
   tab = rehearsed()
   tab.click("Ready the cast 4p")
