@@ -57,7 +57,7 @@ test "the goal moves on from the triple to the dynasty" {
 }
 
 test "the ringmaster doesn't ask for a cast to be readied that the purse can't feed" {
-  var circus = circus_of([each(springy, all_stars[0])], purse: 0)
+  var circus = circus_of([each(springy, triple_turner)], purse: 0)
   rehearse_all(edit circus)
   expect said(circus).ends_with("The purse won't feed the whole cast. Start the show, and hope.")
 }

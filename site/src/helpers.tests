@@ -1,5 +1,6 @@
 import json
 import test_tabs { BrowserTab, css, open_blank_tab }
+import ./rules/acts { Act }
 import ./rules/body { grow }
 import ./rules/circus { Circus }
 import ./rules/genes { Genome }
@@ -60,23 +61,53 @@ pub fn pick_parent(tab: BrowserTab, name: Str) {
   if tab.count(css(".roster .is-parent[aria-label='{name}']")) == 0 { tab.click("Pick as parent") }
 }
 
+// These fleas are all described as they jump when they're fed and untrained. This one sticks a
+// triple, with 1,107° of turn.
 pub const triple_turner = Genome { counts: [2, 2, 2, 1, 2, 1, 1, 2, 1, 2, 0, 0] }
+
+// It sticks a double that's low enough for The Catherine Wheels.
 pub const low_spinner = Genome { counts: [1, 1, 1, 1, 2, 2, 2, 1, 0, 2, 0, 0] }
 
-// Between them, these can do every act. Pip, Dot and Fritz turn 1,107°, which is a triple.
-pub const all_stars = [
-  triple_turner,
-  triple_turner,
-  triple_turner,
-  low_spinner,
-  low_spinner,
-  Genome { counts: [2, 2, 2, 2, 1, 2, 2, 0, 2, 0, 0, 0] },
-  Genome { counts: [1, 2, 2, 1, 2, 0, 2, 0, 1, 0, 2, 0] },
-  Genome { counts: [1, 2, 1, 1, 0, 1, 1, 0, 0, 0, 0, 2] },
-  Genome { counts: [2, 2, 0, 0, 2, 2, 2, 2, 0, 1, 0, 0] },
-  Genome { counts: [1, 0, 0, 0, 1, 0, 2, 2, 0, 0, 0, 0] },
-  Genome { counts: [1, 1, 2, 1, 1, 0, 1, 0, 0, 0, 0, 0] },
+// It does Over the Moon.
+pub const moon_jumper = Genome { counts: [2, 2, 2, 2, 1, 2, 2, 0, 2, 0, 0, 0] }
+
+// It does Angel on a Pinhead.
+pub const pinhead_lander = Genome { counts: [1, 2, 2, 1, 2, 0, 2, 0, 1, 0, 2, 0] }
+
+// It does The Channel Crossing.
+pub const channel_crosser = Genome { counts: [1, 2, 1, 1, 0, 1, 1, 0, 0, 0, 0, 2] }
+
+// These stick a double, a single, and a single that's long enough for The Teacup Leap.
+const double_turner = Genome { counts: [2, 2, 0, 0, 2, 2, 2, 2, 0, 1, 0, 0] }
+const single_turner = Genome { counts: [1, 0, 0, 0, 1, 0, 2, 2, 0, 0, 0, 0] }
+const teacup_leaper = Genome { counts: [1, 1, 2, 1, 1, 0, 1, 0, 0, 0, 0, 0] }
+
+// No two of these have the same genes.
+pub const soloists: List<Genome> = [
+  moon_jumper,
+  pinhead_lander,
+  channel_crosser,
+  double_turner,
+  single_turner,
+  teacup_leaper,
 ]
+
+// Between them, these can do every act. Pip, Dot and Fritz are the three who turn triples.
+pub const all_stars = List.filled(3, triple_turner) + List.filled(2, low_spinner) + soloists
+
+test "each of the stars can do the act that it's there for" {
+  (genome, act) = each(
+    (triple_turner, Act.triple),
+    (low_spinner, Act.wheels),
+    (moon_jumper, Act.moon),
+    (pinhead_lander, Act.pinhead),
+    (channel_crosser, Act.channel),
+    (double_turner, Act.double),
+    (single_turner, Act.twins),
+    (teacup_leaper, Act.teacup),
+  )
+  expect act.stunt().is_met_by(leap(grow(genome, 0), 5))
+}
 
 // Two somersaults, 12 to 15 cm high and 20 to 26 cm long.
 pub const village_double = Letter {

@@ -1,8 +1,8 @@
 import ./aim
 import ./forecast { able_in_100 }
 import ../helpers {
-  all_stars, circus_of, engaged, letter_for, low_spinner, springy, triple_turner, village_double,
-  with_patrons,
+  channel_crosser, circus_of, engaged, letter_for, low_spinner, pinhead_lander, springy,
+  triple_turner, village_double, with_patrons,
 }
 
 fn on_day(day: Int, seed: u32 = 1) -> Circus {
@@ -96,7 +96,7 @@ fn cast_for(circus: Circus, booking: Booking) -> List<Int> {
 
 test "a commission takes Pip from The Double, and one of the bill's four places" {
   village = letter_for(low_spinner, 3)
-  var circus = engaged([low_spinner, all_stars[6], all_stars[7], springy], 3, [village])
+  var circus = engaged([low_spinner, pinhead_lander, channel_crosser, springy], 3, [village])
   expect circus.troupe().count(flea => casting.has_rehearsed(flea.records, :act(:double))) == 1
   var without_pip = Circus { ..circus, commissions: [] }
   without_pip.fleas[0].is_retired = true
@@ -160,7 +160,7 @@ test "the Royal Appointment dates from the first morning with 8 renown, and outl
 
 test "a Court commission for triples pays 3,000p, and is no premiere of The Triple" {
   court = letter_for(triple_turner, 3, rank: :court)
-  var circus = engaged(all_stars[..3], 3, [court], renown: 5)
+  var circus = engaged(List.filled(3, triple_turner), 3, [court], renown: 5)
   show = readied_show(edit circus)
   expect pay_of(show, court) == 3000 and not show.outcomes[0].is_premiere
   expect circus.premiere_of(:triple) is none and circus.fee_for(:triple) == 200
@@ -168,7 +168,7 @@ test "a Court commission for triples pays 3,000p, and is no premiere of The Trip
 }
 
 test "the last penny readies a Village commission before an act that pays 100p or less" {
-  (rival, drops) = each((all_stars[6], 5), (all_stars[7], 4))
+  (rival, drops) = each((pinhead_lander, 5), (channel_crosser, 4))
   village = letter_for(low_spinner, 3)
   var circus = engaged([low_spinner, rival], 3, [village], purse: 1)
 

@@ -1,5 +1,5 @@
 import ./genes { Gene, Genome }
-import ../helpers { all_stars, circus_of, letter_for, low_spinner, springy, with_patrons }
+import ../helpers { circus_of, letter_for, low_spinner, springy, triple_turner, with_patrons }
 
 fn ids_in_troupe(circus: Circus) -> List<FleaId> { circus.troupe().map(flea => flea.id) }
 
@@ -90,7 +90,7 @@ table genome_of(kind: Kind) -> Genome {
   :plain   => Genome {}
   :springy => springy
   :spinner => low_spinner
-  :star    => all_stars[0]
+  :star    => triple_turner
 }
 
 type Jumps = Int where 0 <= it <= 5
@@ -106,7 +106,7 @@ test "the same fleas go as by a plain ranking, and the bill and all else stay as
 ) {
   signed = [
     commissioned.0.map(rank => letter_for(low_spinner, 3, rank: rank)),
-    commissioned.1.map(rank => letter_for(all_stars[0], 3, rank: rank, patron: "Miss Cherry")),
+    commissioned.1.map(rank => letter_for(triple_turner, 3, rank: rank, patron: "Miss Cherry")),
   ]
   var circus = Circus {
     ..with_patrons(circus_of([]), 3, commissions: signed.filter_map(it => it)),

@@ -1,7 +1,7 @@
 import json
 import test_tabs { BrowserTab, becomes_true, css, open_tab, wait }
 import ../helpers {
-  all_stars, circus_of, engaged, low_spinner, open_circus, pick_parent, saved_in, springy, text_of,
+  circus_of, engaged, low_spinner, open_circus, pick_parent, saved_in, soloists, springy, text_of,
   town_single, tumbler, with_patrons,
 }
 import ../rules/circus { Circus }
@@ -286,14 +286,14 @@ test "the most practiced look-alikes stay" {
 
 test "three of a kind aren't too many, whatever a fourth nearly is" {
   coil = Genome {}.with_copies(:coil, 1)
-  tab = open_circus(circus_of([coil, coil, coil, coil.with_copies(:coil, 2)] + all_stars[4..]))
+  tab = open_circus(
+    circus_of([coil, coil, coil, coil.with_copies(:coil, 2), low_spinner] + soloists)
+  )
   expect tab.is_disabled("Retire look-alikes 0")
 }
 
 test "a kept flea and a picked parent aren't counted, named or retired as look-alikes" {
-  tab = open_circus(
-    circus_of([springy, springy, springy, springy, springy, springy] + all_stars[5..])
-  )
+  tab = open_circus(circus_of(List.filled(6, springy) + soloists))
   expect tab.is_enabled("Retire look-alikes 3")
   pick_parent(tab, "Zelda")
   tab.click("Mabel")

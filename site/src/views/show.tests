@@ -2,7 +2,7 @@ import json
 import test_tabs { BoundingBox, BrowserTab, becomes_true, css, wait }
 import ../helpers {
   all_stars, circus_of, color_in, engaged, letter_for, low_spinner, open_circus, pick_parent,
-  saved_in, springy, text_of, triple_turner, village_double,
+  saved_in, soloists, springy, text_of, triple_turner, village_double,
 }
 import ../rules/acts { Act }
 import ../rules/jump { Jump }
@@ -320,7 +320,8 @@ fn wordiest_show(is_readied: Bool) -> BrowserTab {
     letter_for(triple_turner, 3, rank: :court, patron: "Duchess Ottilie"),
     letter_for(low_spinner, 3, rank: :court, patron: "Queen Adelaide"),
   ]
-  var circus = engaged(all_stars[..4] + all_stars[3..], 7, commissions, renown: 5)
+  troupe = List.filled(3, triple_turner) + List.filled(3, low_spinner) + soloists
+  var circus = engaged(troupe, 7, commissions, renown: 5)
   if is_readied { circus.ready_the_cast() }
   tab = open_circus(circus)
   tab.click("Start the show")
