@@ -1,12 +1,12 @@
-import json
 import ./helpers {
-  all_stars, circus_of, engaged, letter_for, springy, triple_turner, village_double,
+  all_stars, circus_of, engaged, ids_in_troupe, letter_for, springy, triple_turner, village_double,
+  with_purse,
 }
 import ./rules/genes { Genome }
 
 fn said(circus: Circus) -> Text { advise(circus, circus.cast()) }
 
-fn rehearse_all(edit circus: Circus) { _ = circus.rehearse(circus.troupe().map(flea => flea.id)) }
+fn rehearse_all(edit circus: Circus) { _ = circus.rehearse(ids_in_troupe(circus)) }
 
 test "the ringmaster walks a new owner through a day" {
   var circus = circus_of([])
@@ -107,9 +107,4 @@ test "whatever the ringmaster asks for can be done, and he says all's set only i
     after.ready_the_cast()
     expect after == circus and circus.cast().any(part => not circus.is_on_cue(part))
   }
-}
-
-fn with_purse(circus: Circus, purse: Int) -> Circus {
-  saved = json.encode(circus).replace("\"purse\":{circus.purse},", "\"purse\":{purse},")
-  json.try_decode<Circus>(saved) else panic("the saved game has another form")
 }

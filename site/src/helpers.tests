@@ -3,6 +3,7 @@ import test_tabs { BrowserTab, css, open_blank_tab }
 import ./rules/acts { Act }
 import ./rules/body { grow }
 import ./rules/circus { Circus }
+import ./rules/flea { FleaId }
 import ./rules/genes { Genome }
 import ./rules/jump { leap }
 import ./rules/letters { Letter, Rank }
@@ -32,10 +33,20 @@ pub fn circus_of(stars: [Genome], purse: Int = 40) -> Circus {
   json.try_decode<Circus>(saved) else panic("the saved game has another form")
 }
 
+pub fn ids_in_troupe(circus: Circus) -> List<FleaId> { circus.troupe().map(flea => flea.id) }
+
+pub fn ids_retired(circus: Circus) -> List<FleaId> {
+  circus.fleas.filter(flea => flea.is_retired).map(flea => flea.id)
+}
+
+// As many drops as a flea can hold, and so as many jumps as it can make without a meal.
+pub type Drops = Int where 0 <= it <= 5
+
 pub fn text_of(tab: BrowserTab, selector: Str) -> Text { tab.texts(css(selector)).join(" | ") }
 
 // It has 128 spring, 88 legs, 104 curl, 68 balance and 88 weight. Fed and untrained, it jumps 16.4
-// cm high and 27.7 long, turns 1.74 times, and has 20° of poise.
+// cm high and 27.7 long, turns 1.74 times, and has 20° of poise. That just rings the bell, which
+// it can't do on four drops.
 pub const springy = Genome { counts: [2, 2, 0, 0, 2, 2, 0, 0, 0, 0, 0, 0] }
 
 // Points at a place in the cloud, given in the units that it's drawn in.
@@ -131,21 +142,44 @@ pub const town_single = Letter {
   distance: 16,
 }
 
-// The same circus on another day, with these letters, commissions and renown.
+// Only the circus's own module can set its fields, so this sets them in the saved game, each from
+// its JSON. Reading that back also checks it, as the page would.
+fn with_fields(circus: Circus, fields: [(Str, Text)]) -> Circus {
+  var saved = json.Tree.read_json(json.encode(circus)) else panic("the saved game isn't JSON")
+  for (name, value) in fields {
+    if saved.get(name) is none { panic("the saved game has no {name}") }
+    _ = saved.put(name, json.Tree.read_json(value) else panic("its {name} isn't JSON"))
+  }
+
+  json.try_decode<Circus>(saved.json()) else panic("no circus could be like this")
+}
+
+pub fn with_purse(circus: Circus, purse: Int) -> Circus {
+  with_fields(circus, [("purse", json.encode(purse))])
+}
+
+// The same circus on another day, with these letters, commissions and renown in place of its own.
 pub fn with_patrons(
   circus: Circus,
   day: Int,
-  letters: [Letter] = [],
-  commissions: [Letter] = [],
+  letters: List<Letter> = [],
+  commissions: List<Letter> = [],
   renown: Int = 0,
 ) -> Circus {
-  (unsigned, signed): (List<Letter>, List<Letter>) = (letters, commissions)
-  saved = json.encode(circus)
-    .replace("\"day\":{circus.day},\"purse\"", "\"day\":{day},\"purse\"")
-    .replace(`"letters":` + json.encode(circus.letters), `"letters":` + json.encode(unsigned))
-    .replace(`"commissions":[]`, `"commissions":` + json.encode(signed))
-    .replace(`"renown":0`, "\"renown\":{renown}")
-  json.try_decode<Circus>(saved) else panic("the saved game has another form")
+  with_fields(circus, [
+    ("day", json.encode(day)),
+    ("letters", json.encode(letters)),
+    ("commissions", json.encode(commissions)),
+    ("renown", json.encode(renown)),
+  ])
+}
+
+test "with_patrons replaces the letters, commissions and renown that a circus already has" {
+  before =
+    with_patrons(circus_of([]), 3, letters: [town_single], commissions: [village_double], renown: 1)
+  after = with_patrons(before, 4, commissions: [town_single], renown: 2)
+  expect after.day == 4 and after.letters == [] and after.commissions == [town_single]
+  expect after.renown == 2
 }
 
 // A letter that a flea with these genes meets when it's fed.
@@ -164,11 +198,11 @@ pub fn letter_for(
 pub fn engaged(
   stars: [Genome],
   day: Int,
-  commissions: [Letter],
+  commissions: List<Letter>,
   renown: Int = 0,
   purse: Int = 40,
 ) -> Circus {
   var circus = circus_of(stars, purse: purse)
-  _ = circus.rehearse(circus.troupe().map(flea => flea.id))
+  _ = circus.rehearse(ids_in_troupe(circus))
   with_patrons(circus, day, commissions: commissions, renown: renown)
 }

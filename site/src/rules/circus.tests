@@ -1,4 +1,4 @@
-fn everyone(circus: Circus) -> List<FleaId> { circus.troupe().map(flea => flea.id) }
+import ../helpers { circus_of, ids_in_troupe, springy }
 
 fn energies(circus: Circus) -> List<Int> { circus.troupe().map(flea => Int(flea.energy)) }
 
@@ -13,7 +13,7 @@ test "a rehearsal leaves out the spent, and anyone who isn't there" {
 }
 
 test "a rehearsal gives the jumps that were just made, each more tired than the last" {
-  var circus = with_stars([bell_ringer])
+  var circus = circus_of([springy])
   jumps =
     circus.rehearse([0, 1, 0]).map(it => (Int(it.flea), Int(it.jump.energy), Int(it.jump.height)))
   expect jumps == [(0, 5, 164), (1, 5, 102), (0, 4, 154)]
@@ -39,7 +39,7 @@ test "drilled and starved parents have the very same children as idle ones" (see
   var idle = Circus(seed), drilled = Circus(seed)
   for _ in 0..8 {
     drilled.feed(0)
-    _ = drilled.rehearse(everyone(drilled))
+    _ = drilled.rehearse(ids_in_troupe(drilled))
   }
 
   idle.breed(0, 1)
@@ -52,7 +52,7 @@ test "each game has its own founders, and each child its own luck" {
   mixed = genes.Genome { counts: [1; 12] }
   var children = List<genes.Genome>()
   for seed in [u32(1), 2] {
-    var circus = Circus { ..with_stars([mixed, mixed]), seed }
+    var circus = Circus { ..circus_of([mixed, mixed]), seed }
     circus.breed(0, 1)
     children.extend(genomes(circus)[12..])
   }
@@ -92,7 +92,7 @@ test "the oldest make room, but not the parents or the kept" {
   circus.set_kept(1, true)
   expect circus.clutch_terms(0, 3) == Terms { price: 10, leavers: [2, 4, 5, 6] }
   circus.breed(0, 3)
-  expect everyone(circus)[..4] == [0, 1, 3, 7] and circus.troupe().size == 24
+  expect ids_in_troupe(circus)[..4] == [0, 1, 3, 7] and circus.troupe().size == 24
   expect circus.breed(0, 2) fails Refusal.needs_two
   expect not circus.feed(2) and circus.rehearse([2]) == []
 }
@@ -112,7 +112,7 @@ test "a stray takes neither parent's bed, even if it's the last that's free" {
   expect circus.hire_stray() fails Refusal.no_room
   circus.set_parent(1, false)
   circus.hire_stray()
-  expect everyone(circus)[..2] == [0, 2]
+  expect ids_in_troupe(circus)[..2] == [0, 2]
 }
 
 test "strays bring each rare gene in turn, are kept, and can breed at once" {
@@ -125,7 +125,7 @@ test "strays bring each rare gene in turn, are kept, and can breed at once" {
 
 test "a rare line is saved by keeping one flea, and doesn't fill the beds with kept ones" {
   amber = genes.Genome {}.with_copies(:amber, 2)
-  var circus = Circus { ..with_stars([amber, amber]), purse: 1000 }
+  var circus = circus_of([amber, amber], purse: 1000)
   for _ in 0..10 {
     for _ in 0..3 { circus.breed(0, 1) }
     _ = circus.hold_show()
@@ -134,15 +134,6 @@ test "a rare line is saved by keeping one flea, and doesn't fill the beds with k
   kept = circus.troupe().filter(flea => flea.is_kept)
   expect kept[0].id == 12 and kept.size <= genes.rare_genes.size
 }
-
-// A circus whose first fleas have these genes. The rest have none, and never rehearse.
-fn with_stars(stars: [genes.Genome]) -> Circus {
-  fleas = List.filled_by(12, id => Flea(id, stars.get(id) else genes.Genome {}, :founder, 1, 1))
-  Circus { seed: 1, fleas }
-}
-
-// At full energy it jumps 164 mm, which just rings the bell, and on four drops it doesn't.
-const bell_ringer = genes.Genome { counts: [2, 2, 0, 0, 2, 2, 0, 0, 0, 0, 0, 0] }
 
 test "a show with nobody rehearsed takes only the gate, and starts a new day" {
   var circus = Circus(1)
@@ -153,7 +144,7 @@ test "a show with nobody rehearsed takes only the gate, and starts a new day" {
 }
 
 test "a flea that's cast from its record fails if it goes on tired" {
-  var circus = with_stars([bell_ringer])
+  var circus = circus_of([springy])
   _ = circus.rehearse([0])
   expect circus.cast() == [Part { booking: :act(:bell), flea: 0 }]
   show = circus.hold_show()
@@ -161,7 +152,7 @@ test "a flea that's cast from its record fails if it goes on tired" {
 }
 
 test "a spent flea doesn't jump, and has two drops by the morning" {
-  var circus = with_stars([bell_ringer])
+  var circus = circus_of([springy])
   _ = circus.rehearse([0, 0, 0, 0, 0])
   show = circus.hold_show()
   expect show.outcomes[0].players[0].jump is none and show.takings() == 10
@@ -169,7 +160,7 @@ test "a spent flea doesn't jump, and has two drops by the morning" {
 }
 
 test "a flea on its cue brings the act off, for double pay the first time" {
-  var circus = with_stars([bell_ringer])
+  var circus = circus_of([springy])
   _ = circus.rehearse([0])
   circus.ready_the_cast()
   expect circus.purse == 39
@@ -179,7 +170,7 @@ test "a flea on its cue brings the act off, for double pay the first time" {
 }
 
 test "a rare flea opens its act by rehearsing, and not by being born" {
-  var circus = with_stars([genes.Genome {}.with_copies(:amber, 1)])
+  var circus = circus_of([genes.Genome {}.with_copies(:amber, 1)])
   expect Act.all.count(act => circus.is_open(act)) == 7 and not circus.is_open(:moon)
   _ = circus.rehearse([0])
   expect Act.all.count(act => circus.is_open(act)) == 8 and circus.is_open(:moon)
@@ -192,7 +183,7 @@ test "each rare gene opens just its own act, which stays open when its last flea
     (genes.Gene.velvet, Act.pinhead),
     (genes.Gene.comet, Act.channel),
   )
-  var circus = Circus { ..with_stars([genes.Genome {}.with_copies(gene, 1)]), purse: 1000 }
+  var circus = circus_of([genes.Genome {}.with_copies(gene, 1)], purse: 1000)
   shut = Act.all.filter(it => not circus.is_open(it))
   _ = circus.rehearse([0])
   expect shut.filter(it => circus.is_open(it)) == [act]
@@ -213,7 +204,7 @@ test "the ringmaster wants new acts first, and then the best paid" {
 }
 
 test "tonight's cast are the last to retire" {
-  var circus = Circus { ..with_stars([bell_ringer]), purse: 1000 }
+  var circus = circus_of([springy], purse: 1000)
   for _ in 0..3 { circus.breed(1, 2) }
   circus = Circus { ..circus, clutches_today: 0 }
   _ = circus.rehearse([0])
@@ -233,7 +224,7 @@ type Move =
   | show
 
 fn play(edit circus: Circus, move: Move) {
-  ids = everyone(circus)
+  ids = ids_in_troupe(circus)
   match move {
     :rehearse_all => _ = circus.rehearse(ids)
     :rehearse(n) => _ = circus.rehearse([ids[n % ids.size]])

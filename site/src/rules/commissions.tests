@@ -1,8 +1,8 @@
 import ./aim
 import ./forecast { able_in_100 }
 import ../helpers {
-  channel_crosser, circus_of, engaged, letter_for, low_spinner, pinhead_lander, springy,
-  triple_turner, village_double, with_patrons,
+  channel_crosser, circus_of, engaged, ids_in_troupe, letter_for, low_spinner, pinhead_lander,
+  springy, triple_turner, village_double, with_patrons,
 }
 
 fn on_day(day: Int, seed: u32 = 1) -> Circus {
@@ -20,7 +20,7 @@ test "three Village letters come from day 3, and nothing done that day changes t
   var circus = on_day(3, seed: seed)
   morning = copy circus.letters
   expect morning.map(letter => letter.rank) == [:village, :village, :village]
-  _ = circus.rehearse(circus.troupe().map(flea => flea.id))
+  _ = circus.rehearse(ids_in_troupe(circus))
   circus.breed(0, 1)
   expect json.try_decode<Circus>(json.encode(circus))?.letters == morning
 }

@@ -1,4 +1,4 @@
-import ../helpers { all_stars, circus_of, springy }
+import ../helpers { Drops, all_stars, circus_of, springy }
 
 // The second evening of a troupe of stars, which has The Flying Dynasty on the bill, all on cue.
 fn eve_of_the_dynasty() -> Circus {
@@ -87,8 +87,6 @@ test "with no money, a player is exercised down to a good record that's further 
   circus.ready_the_cast()
   expect takings_by_act(edit circus) == [(:act(:double), 80)]
 }
-
-type Drops = Int where 0 <= it <= 5
 
 fn drops_fed(before: Circus, after: Circus, players: [Part]) -> Int {
   players.sum(part => max(after.fleas[part.flea].energy - before.fleas[part.flea].energy, 0))

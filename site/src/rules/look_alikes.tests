@@ -1,7 +1,7 @@
 import ./genes { Gene, Genome }
-import ../helpers { circus_of, letter_for, low_spinner, springy, triple_turner, with_patrons }
-
-fn ids_in_troupe(circus: Circus) -> List<FleaId> { circus.troupe().map(flea => flea.id) }
+import ../helpers {
+  Drops, circus_of, ids_in_troupe, letter_for, low_spinner, springy, triple_turner, with_patrons,
+}
 
 fn clear_out(edit circus: Circus) { circus.retire_look_alikes(circus.spare_leavers()) }
 
@@ -93,11 +93,10 @@ table genome_of(kind: Kind) -> Genome {
   :star    => triple_turner
 }
 
-type Jumps = Int where 0 <= it <= 5
 type Berth = Int where 0 <= it < 24
 
 test "the same fleas go as by a plain ranking, and the bill and all else stay as they were" (
-  troupe: [(Kind, Jumps); 24],
+  troupe: [(Kind, Drops); 24],
   gone: Berth?,
   kept: Berth?,
   picked: Berth?,

@@ -1,6 +1,6 @@
 import ./genes { Gene, Genome }
 import ./letters { Rank }
-import ../helpers { all_stars, circus_of, with_patrons }
+import ../helpers { all_stars, circus_of, ids_retired, tumbler, with_patrons }
 
 fn carrying(rarities: [Gene]) -> Genome {
   var genome = Genome {}
@@ -58,10 +58,6 @@ fn leavers_by_hand(circus: Circus, newcomers: Int, parents: [FleaId]) -> List<Fl
   leavers
 }
 
-fn retired(circus: Circus) -> List<FleaId> {
-  circus.fleas.filter(flea => flea.is_retired).map(flea => flea.id)
-}
-
 type Bed = Int where 0 <= it < 20
 
 test "a clutch or a stray retires the same fleas as a plain search, whoever is kept or cast" (
@@ -88,8 +84,8 @@ data Order { flea: Bed, rank: Rank, is_signed: Bool }
 // A plain flea can't turn a somersault, and the others turn theirs at different heights.
 table Build | genome: Genome {
   plain     | Genome {}
-  tumbler   | Genome {}.with_copies(:tuck, 2)
-  vaulter   | Genome {}.with_copies(:tuck, 2).with_copies(:brawn, 1)
+  tumbler   | tumbler
+  vaulter   | tumbler.with_copies(:brawn, 1)
 }
 
 test "and so it does whichever fleas the commissions and the unsigned letters ask for" (
@@ -143,5 +139,5 @@ fn expect_a_plain_search(before: Circus, first: Bed, second: Bed, is_clutch: Boo
     return
   }
 
-  expect leavers.map(ids => ids.sorted()) == retired(circus)
+  expect leavers.map(ids => ids.sorted()) == ids_retired(circus)
 }

@@ -1,5 +1,5 @@
 import test_tabs { BrowserTab, css }
-import ../helpers { all_stars, circus_of, open_circus, springy, text_of }
+import ../helpers { all_stars, circus_of, ids_in_troupe, open_circus, springy, text_of }
 import ../rules/genes { Genome }
 
 with test_tabs
@@ -46,7 +46,7 @@ test "rare fleas reveal their acts, and a premiere earns a rosette" {
 
 test "the posters give every act's players, demands and fee" {
   var circus = circus_of(all_stars)
-  _ = circus.rehearse(circus.troupe().map(flea => flea.id))
+  _ = circus.rehearse(ids_in_troupe(circus))
   circus.ready_the_cast()
   _ = circus.hold_show()
   tab = open_circus(circus)

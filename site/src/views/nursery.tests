@@ -1,8 +1,8 @@
 import json
 import test_tabs { BrowserTab, becomes_true, css, open_tab, wait }
 import ../helpers {
-  circus_of, engaged, low_spinner, open_circus, pick_parent, saved_in, soloists, springy, text_of,
-  town_single, tumbler, with_patrons,
+  circus_of, engaged, ids_retired, low_spinner, open_circus, pick_parent, saved_in, soloists,
+  springy, text_of, town_single, tumbler, with_patrons,
 }
 import ../rules/circus { Circus }
 import ../rules/genes { Genome }
@@ -104,7 +104,7 @@ test "hiring a stray doesn't retire a flea that's picked as a parent" {
   tab = paired(purse: 200)
   for _ in 0..3 { hatch(tab) }
   tab.click("Hire one 90p")
-  expect saved_in(tab).fleas.filter(flea => flea.is_retired).map(flea => flea.id) == [2]
+  expect ids_retired(saved_in(tab)) == [2]
   expect text_of(tab, ".parent strong") == "Pip | Dot"
 }
 
@@ -144,7 +144,7 @@ test "a stray spares the picked parents after a reload, and in another tab" {
   hirer.set_frame_rate(4)
   hirer.click("Hire one 90p")
   wait(1s)
-  expect saved_in(tab).fleas.filter(flea => flea.is_retired).map(flea => flea.id) == [2]
+  expect ids_retired(saved_in(tab)) == [2]
   expect text_of(tab, ".parent strong") == "Pip | Dot"
 }
 
@@ -183,10 +183,6 @@ test "a stray's first rehearsal announces its act, and its second doesn't" {
 
 fn roster(tab: BrowserTab) -> Text { tab.texts(css(".roster .name")).join(" ") }
 
-fn retired_in(tab: BrowserTab) -> List<Size> {
-  saved_in(tab).fleas.filter(flea => flea.is_retired).map(flea => flea.id)
-}
-
 // Every bed is full, and Nero and Ivy are picked. Only Pip has done the town's single.
 fn waiting_on_pip(is_signed: Bool) -> Circus {
   troupe = [tumbler] + List.filled(23, Genome {})
@@ -203,9 +199,9 @@ test "a clutch and a stray spare the flea that a commission is waiting on" {
   expect text_of(tab, ".terms") == "To make room, Dot, Fritz, Zelda and Otto will retire."
   expect tab.has_text(css(".stray"), "To make room, Dot will retire.")
   hatch(tab)
-  expect retired_in(tab) == [1, 2, 3, 4]
+  expect ids_retired(saved_in(tab)) == [1, 2, 3, 4]
   tab.click("Hire one 90p")
-  expect retired_in(tab) == [1, 2, 3, 4, 5]
+  expect ids_retired(saved_in(tab)) == [1, 2, 3, 4, 5]
   expect text_of(tab, ".commission .hint") == "Only 1 of the 2 that it needs"
 }
 
@@ -225,7 +221,7 @@ test "when the idle fleas run out, a commission's flea goes with the cast, oldes
   expect tab.has_text(css(".stray"), "To make room, Dot will retire.")
   expect text_of(tab, ".terms") == "To make room, Dot, Pip, Jinx and Kiki will retire."
   hatch(tab)
-  expect retired_in(tab) == [0, 1, 21, 22]
+  expect ids_retired(saved_in(tab)) == [0, 1, 21, 22]
 }
 
 fn retire_look_alikes(tab: BrowserTab, count: Int) {
@@ -302,12 +298,12 @@ test "a kept flea and a picked parent aren't counted, named or retired as look-a
   expect tab.is_visible("Retire 1 look-alike?")
   expect tab.is_visible("Otto will retire for good, and stay in the books.")
   tab.click("Retire")
-  expect retired_in(tab) == [4] and text_of(tab, ".parent strong") == "Zelda"
+  expect ids_retired(saved_in(tab)) == [4] and text_of(tab, ".parent strong") == "Zelda"
 
   // It can be used again the same day.
   tab.click("Keep")
   retire_look_alikes(tab, 1)
-  expect retired_in(tab) == [4, 5] and tab.is_visible("Retired")
+  expect ids_retired(saved_in(tab)) == [4, 5] and tab.is_visible("Retired")
 }
 
 test "beds that look-alikes have left take a clutch, with nobody else retiring" {
@@ -322,7 +318,7 @@ test "beds that look-alikes have left take a clutch, with nobody else retiring" 
   pick_parent(tab, "Pip")
   pick_parent(tab, "Dot")
   hatch(tab)
-  expect tab.is_visible("24 of 24 beds") and retired_in(tab) == [8, 9, 10, 11]
+  expect tab.is_visible("24 of 24 beds") and ids_retired(saved_in(tab)) == [8, 9, 10, 11]
 }
 
 test "a yes spares a flea that has since rehearsed in another tab, and one that wasn't named" {
@@ -356,7 +352,7 @@ test "look-alikes can be retired on a phone and by keyboard, and the focus stays
   tab.resize(360, 740)
   tab.press_in("Retire look-alikes 9", "enter")
   tab.press("escape")
-  expect tab.is_focused("Retire look-alikes 9") and retired_in(tab) == []
+  expect tab.is_focused("Retire look-alikes 9") and ids_retired(saved_in(tab)) == []
   tab.press("enter")
   expect tab.is_focused("Not now") and not tab.overflows_horizontally(css("html"))
   tab.press("tab")
