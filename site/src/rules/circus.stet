@@ -9,7 +9,7 @@ import ./genes
 import ./jump { Effort, Jump, full_energy, leap }
 import ./letters { Letter }
 
-part nursery, look_alikes, evening, commissions
+part nursery, look_alikes, repertoire, bill, readying, show, night, commissions
 
 pub const founders = 12
 pub const starting_purse = 40

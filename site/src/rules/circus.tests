@@ -135,74 +135,6 @@ test "a rare line is saved by keeping one flea, and doesn't fill the beds with k
   expect kept[0].id == 12 and kept.size <= genes.rare_genes.size
 }
 
-test "a show with nobody rehearsed takes only the gate, and starts a new day" {
-  var circus = Circus(1)
-  circus.breed(0, 1)
-  expect circus.hold_show() == Show { day: 1, outcomes: [] }
-  expect circus.day == 2 and circus.purse == 40 and circus.clutches_today == 0
-  circus.breed(12, 13)
-}
-
-test "a flea that's cast from its record fails if it goes on tired" {
-  var circus = circus_of([springy])
-  _ = circus.rehearse([0])
-  expect circus.cast() == [Part { booking: :act(:bell), flea: 0 }]
-  show = circus.hold_show()
-  expect not show.outcomes[0].came_off() and show.takings() == 10 and circus.premieres == []
-}
-
-test "a spent flea doesn't jump, and has two drops by the morning" {
-  var circus = circus_of([springy])
-  _ = circus.rehearse([0, 0, 0, 0, 0])
-  show = circus.hold_show()
-  expect show.outcomes[0].players[0].jump is none and show.takings() == 10
-  expect circus.fleas[0].energy == 2
-}
-
-test "a flea on its cue brings the act off, for double pay the first time" {
-  var circus = circus_of([springy])
-  _ = circus.rehearse([0])
-  circus.ready_the_cast()
-  expect circus.purse == 39
-  expect circus.hold_show().takings() == 10 + 40
-  expect circus.hold_show().takings() == 10 + 20
-  expect circus.premieres == [Premiere { act: :bell, day: 1, fleas: [0] }]
-}
-
-test "a rare flea opens its act by rehearsing, and not by being born" {
-  var circus = circus_of([genes.Genome {}.with_copies(:amber, 1)])
-  expect Act.all.count(act => circus.is_open(act)) == 7 and not circus.is_open(:moon)
-  _ = circus.rehearse([0])
-  expect Act.all.count(act => circus.is_open(act)) == 8 and circus.is_open(:moon)
-}
-
-test "each rare gene opens just its own act, which stays open when its last flea has retired" {
-  (gene, act) = each(
-    (genes.Gene.amber, Act.moon),
-    (genes.Gene.pillbug, Act.wheels),
-    (genes.Gene.velvet, Act.pinhead),
-    (genes.Gene.comet, Act.channel),
-  )
-  var circus = circus_of([genes.Genome {}.with_copies(gene, 1)], purse: 1000)
-  shut = Act.all.filter(it => not circus.is_open(it))
-  _ = circus.rehearse([0])
-  expect shut.filter(it => circus.is_open(it)) == [act]
-
-  while circus.is_in_troupe(0) {
-    _ = circus.hold_show()
-    circus.breed(1, 2)
-  }
-
-  expect shut.filter(it => circus.is_open(it)) == [act]
-}
-
-test "the ringmaster wants new acts first, and then the best paid" {
-  staged = [Act.triple, :bell].map(act => Premiere { act, day: 1, fleas: [] })
-  circus = Circus { ..Circus(1), premieres: staged }
-  expect circus.wanted_acts()
-    == [:dynasty, :double, :teacup, :twins, :parade, :pratfall, :triple, :bell]
-}
-
 test "tonight's cast are the last to retire" {
   var circus = circus_of([springy], purse: 1000)
   for _ in 0..3 { circus.breed(1, 2) }
