@@ -1,14 +1,7 @@
 // Tonight's bill: what can be booked, what it pays, and who is cast in it.
 part of circus
 
-// An act pays double until it has come off once.
-pub fn Circus.fee_for(self, act: Act) -> Int {
-  claim result == act.fee * if @has_staged(act) { 1 } else { 2 }
-
-  if @premiere_of(act) is none { 2 * act.fee } else { act.fee }
-}
-
-// What a booking brings in if it comes off tonight.
+// What a booking brings in if it comes off tonight. An act pays double until it has come off once.
 pub fn Circus.pay_for(self, booking: Booking) -> Int {
   claim if booking is :act(act) {
     result == act.fee * if @has_staged(act) { 1 } else { 2 }
@@ -17,7 +10,7 @@ pub fn Circus.pay_for(self, booking: Booking) -> Int {
   claim if booking is :commission(letter) { result == letter.rank.fee + letter.rank.deposit }
 
   match booking {
-    :act(act) => @fee_for(act)
+    :act(act) => if @premiere_of(act) is none { 2 * act.fee } else { act.fee }
     :commission(letter) => letter.rank.fee + letter.rank.deposit
   }
 }
@@ -32,7 +25,8 @@ pub fn Circus.can_book(self, booking: Booking) -> Bool {
   }
 }
 
-fn Circus.commissions_before(self, acts: [Act]) -> List<Booking> {
+// The running commissions, in the order signed, and then these acts.
+fn Circus.commissions_then_acts(self, acts: [Act]) -> List<Booking> {
   claim every booking: Booking {
     result.has(booking) == match booking {
       :act(act) => acts.has(act)
@@ -71,7 +65,7 @@ pub fn Circus.cast(self) -> List<Part> {
     @can_book(part.booking) and casting.players_in(result, part.booking) == part.booking.players()
   }
 
-  casting.cast(@commissions_before(@wanted_acts()), @rehearsal_book())
+  casting.cast(@commissions_then_acts(@wanted_acts()), @rehearsal_book())
 }
 
 // A cast's running order, which opens with the commissions and saves the best act for last.
@@ -86,5 +80,5 @@ pub fn Circus.running_order(self, cast: [Part]) -> List<Booking> {
     every earlier in 0..later { result[earlier] != result[later] }
   }
 
-  @commissions_before(Act.all).filter(booking => cast.any(part => part.booking == booking))
+  @commissions_then_acts(Act.all).filter(booking => cast.any(part => part.booking == booking))
 }

@@ -1,4 +1,4 @@
-// What can take a place on an evening's bill.
+// A booking is what takes a place on an evening's bill: an act, or a patron's commission.
 import ./acts { Act }
 import ./letters { Letter }
 import ./stunt { Stunt }

@@ -3,7 +3,8 @@
 import ./bookings { Booking }
 import ./jump { Jump }
 
-pub const most_acts = 4
+// The places on an evening's bill, which acts and commissions share.
+pub const most_bookings = 4
 
 // One flea's rehearsal records. In a list of them, a flea's number is its position.
 pub type Records = List<Jump>
@@ -45,7 +46,7 @@ pub fn cast(wanted: [Booking], book: [Records]) -> List<Part> {
 
   var parts = List<Part>(), taken = 0
   for booking in wanted {
-    if taken == most_acts { break }
+    if taken == most_bookings { break }
     if players_in(parts, booking) > 0 { continue }
     parts = with_booking(parts, booking, book) else continue
     taken += 1

@@ -163,7 +163,7 @@ test "a Court commission for triples pays 3,000p, and is no premiere of The Trip
   var circus = engaged(List.filled(3, triple_turner), 3, [court], renown: 5)
   show = readied_show(edit circus)
   expect pay_of(show, court) == 3000 and not show.outcomes[0].is_premiere
-  expect circus.premiere_of(:triple) is none and circus.fee_for(:triple) == 200
+  expect circus.premiere_of(:triple) is none and circus.pay_for(:act(:triple)) == 200
   expect not circus.is_open(:dynasty)
 }
 

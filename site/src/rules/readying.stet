@@ -44,19 +44,19 @@ pub fn Circus.price_of_cue(self, part: Part) -> Int {
   max(Int(@cue_for(part)) - @fleas[part.flea].energy, 0) * drop_price
 }
 
-// What it costs to bring all of an act's players to their cues.
+// What it costs to bring all of a booking's players to their cues.
 pub fn Circus.price_of_booking(self, cast: [Part], booking: Booking) -> Int {
   claim result == least_price_of_booking(cast, booking, @fleas)
 
   cast.filter(part => part.booking == booking).sum(part => @price_of_cue(part))
 }
 
-// Whether some act needs readying, and the purse can pay for it.
+// Whether some booking needs readying, and the purse can pay for it.
 pub fn Circus.can_ready(self, cast: [Part]) -> Bool {
   cast.any(part => not @is_on_cue(part) and @price_of_booking(cast, part.booking) <= @purse)
 }
 
-// Each of the act's players is on the energy of a good record, so it can't fail.
+// Each of the booking's players is on the energy of a good record, so it can't fail.
 spec fn Circus.is_sure_of(self, cast: [Part], booking: Booking) -> Bool {
   every part in cast {
     part.booking != booking or @fleas[part.flea].is_primed_for(booking.stunt())
@@ -91,18 +91,18 @@ proof fn same_players_cost_the_same(cast: [Part], booking: Booking, one: [Flea],
   claim least_price_of_booking(cast, booking, one) == least_price_of_booking(cast, booking, other)
 }
 
-// Readies the cast an act at a time, since an act pays only if all its players bring it off. If the
-// money won't stretch to them all, those that pay most tonight come first.
+// Readies the cast a booking at a time, since each pays only if all its players bring it off. If
+// the money won't stretch to them all, those that pay most tonight come first.
 pub fn Circus.ready_the_cast(edit self) {
   claim @cast() == old @cast() and @purse <= old @purse
 
-  // An act is left in doubt only if what's left in the purse couldn't make it sure.
+  // A booking is left in doubt only if what's left in the purse couldn't make it sure.
   claim every part in old @cast() {
     @is_sure_of(old @cast(), part.booking)
       or @purse < least_price_of_booking(old @cast(), part.booking, old @fleas)
   }
 
-  // No flea is fed or exercised for an act that's still left in doubt.
+  // No flea is fed or exercised for a booking that's still left in doubt.
   claim every id, before in old @fleas {
     @fleas[id] == before
       or any part in old @cast() { part.flea == id and @is_sure_of(old @cast(), part.booking) }
@@ -125,7 +125,7 @@ pub fn Circus.ready_the_cast(edit self) {
         or any part in cast { part.flea == id and @is_sure_of(cast, part.booking) }
     }
 
-    // An act that's still in doubt hasn't been touched, so it costs what it did at the start.
+    // A booking that's still in doubt hasn't been touched, so it costs what it did at the start.
     prove @is_sure_of(cast, booking)
         or least_price_of_booking(cast, booking, @fleas)
           == least_price_of_booking(cast, booking, old @fleas) by {
@@ -140,7 +140,7 @@ pub fn Circus.ready_the_cast(edit self) {
   proof same_books_give_the_same_cast(self, old self)
 }
 
-// Brings each of an act's players to its cue, with a meal or a turn on the treadmill.
+// Brings each of a booking's players to its cue, with a meal or a turn on the treadmill.
 fn Circus.ready_booking(edit self, cast: [Part], booking: Booking) {
   proved require every part in cast { part.flea < @fleas.size }
   proved require casting.has_one_part_each(cast)

@@ -1,7 +1,7 @@
 // The evening show: how each booking goes, and what the audience pays.
 part of circus
 
-// The gate takes this much however the acts go, so a circus can always afford to breed again.
+// The gate takes this much however the show goes, so a circus can always afford to breed again.
 pub const gate_money = 10
 
 // A player's jump is none if it was too tired to leave the floor.
@@ -31,7 +31,7 @@ spec fn has_each_booking_once(outcomes: [Outcome]) -> Bool {
   }
 }
 
-// No flea is in two of the acts, or in two places in one of them.
+// No flea is in two of the bookings, or in two places in one of them.
 spec fn has_each_flea_once(outcomes: [Outcome]) -> Bool {
   every i, one in outcomes {
     every j, other in outcomes {
@@ -42,7 +42,7 @@ spec fn has_each_flea_once(outcomes: [Outcome]) -> Bool {
   }
 }
 
-// An act's players are just those who were cast for it.
+// A booking's players are just those who were cast for it.
 spec fn has_its_cast(outcome: Outcome, cast: [Part]) -> Bool {
   outcome.players.size == casting.players_in(cast, outcome.booking)
     and (every player in outcome.players {
@@ -94,7 +94,7 @@ pub fn Circus.hold_show(edit self) -> Show {
         or any outcome in result.outcomes { outcome.booking == :act(act) and outcome.came_off() })
   }
 
-  // Each act that was cast is played once, by all of its cast and nobody else.
+  // Each booking that was cast is played once, by all of its cast and nobody else.
   claim every part in old @cast() {
     any outcome in result.outcomes { outcome.booking == part.booking }
   }
@@ -119,7 +119,7 @@ pub fn Circus.hold_show(edit self) -> Show {
     }
   }
 
-  // The audience never pays for an act if anyone who was cast for it fails.
+  // The audience never pays for a booking if anyone who was cast for it fails.
   claim every outcome in result.outcomes {
     outcome.takings == 0 or every part in old @cast() {
       part.booking != outcome.booking
@@ -205,7 +205,7 @@ fn Circus.perform(edit self, cast: [Part]) -> List<Performance> {
   performances
 }
 
-// An act is paid only if every one of its players brings it off.
+// A booking is paid only if every one of its players brings it off. Only an act has a premiere.
 fn Circus.judge(self, booking: Booking, performances: [Performance]) -> Outcome {
   claim result.booking == booking and every player in result.players { performances.has(player) }
 

@@ -4,7 +4,7 @@ import ../game
 import ../paint/figure
 import ../rules/acts { Act }
 import ../rules/bookings { Booking }
-import ../rules/casting { has_rehearsed, most_acts }
+import ../rules/casting { has_rehearsed, most_bookings }
 import ../words
 
 pub fn standing_of(booking: Booking) -> Text {
@@ -16,13 +16,13 @@ pub fn standing_of(booking: Booking) -> Text {
   }
 
   if booking is :commission(_) { return "Its fleas are needed for the other commission" }
-  if game.bill.size == most_acts { return "Tonight's bill is full" }
+  if game.bill.size == most_bookings { return "Tonight's bill is full" }
   "Its fleas are needed in other acts"
 }
 
 pub view Playbills() {
   <p class="hint">
-    "The ringmaster takes up to {most_acts} acts a night: commissions first, then new ones, and "
+    "The ringmaster takes up to {most_bookings} acts a night: commissions first, then new ones, and "
     "then the best paid. A premiere pays double, and no flea gets two parts."
   </p>
   <ul class="playbills">
