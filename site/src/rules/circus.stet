@@ -9,7 +9,7 @@ import ./genes
 import ./jump { Effort, Jump, full_energy, leap }
 import ./letters { Letter }
 
-part nursery, look_alikes, repertoire, bill, readying, show, night, commissions
+part nursery, retirement, look_alikes, repertoire, bill, readying, show, night, commissions
 
 pub const founders = 12
 pub const starting_purse = 40
@@ -72,7 +72,7 @@ pub type Circus {
   claim every method except [set_parent, hold_show, sleep] { @parents == old @parents }
 
   // A flea leaves only to make room for a newcomer, or as a spare look-alike.
-  claim every method except [breed, hire_stray, retire_look_alikes, accept] {
+  claim every method except [breed, hire_stray, retire_look_alikes, retire] {
     every id, before in old @fleas { @fleas[id].is_retired == before.is_retired }
   }
 

@@ -17,6 +17,7 @@ spec fn has_three_above(flea: Flea, fleas: [Flea]) -> Bool {
   fleas.count(other => ranks_above(other, flea)) >= 3
 }
 
+// Unlike an idle flea, a spare one may have a record that passes a commission.
 spec fn Circus.is_spare(self, id: FleaId) -> Bool {
   @is_in_troupe(id)
     and has_three_above(@fleas[id], @fleas)
@@ -46,7 +47,7 @@ fn Circus.is_outranked(self, flea: Flea) -> Bool {
   above >= enough_of_a_kind
 }
 
-// The spare fleas that are free to go, oldest first. One that's kept or picked never retires.
+// The spare fleas that aren't protected, oldest first.
 pub fn Circus.spare_leavers(self) -> List<FleaId> {
   claim every id: FleaId {
     result.has(id) == (@is_spare(id) and not @fleas[id].is_kept and not @parents.has(id))
@@ -63,7 +64,7 @@ pub fn Circus.spare_leavers(self) -> List<FleaId> {
           and not @parents.has(other))
     }
 
-    if flea.is_retired or flea.is_kept or @parents.has(id) { continue }
+    if flea.is_retired or @is_protected(id) { continue }
     if @is_outranked(flea) and not cast.any(part => part.flea == id) { leavers.push(id) }
   }
 
@@ -117,5 +118,5 @@ pub fn Circus.retire_look_alikes(edit self, named: [FleaId]) {
   claim every part in old @cast() { @is_in_troupe(part.flea) }
   tested claim @cast() == old @cast()
 
-  @accept(Terms { price: 0, leavers: @spare_leavers().filter(id => named.has(id)) })
+  @retire(@spare_leavers().filter(id => named.has(id)))
 }

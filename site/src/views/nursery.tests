@@ -135,7 +135,7 @@ test "with every bed kept, a short purse is the reason given first, though not b
   expect tab.is_disabled(css("#breed")) and tab.is_disabled(css("#hire"))
 }
 
-test "a stray spares the picked parents after a reload, and in another tab" {
+test "a stray doesn't retire the picked parents after a reload, and in another tab" {
   is_reloaded = each(true, false)
   tab = paired(purse: 200)
   for _ in 0..3 { hatch(tab) }
@@ -192,7 +192,7 @@ fn waiting_on_pip(is_signed: Bool) -> Circus {
   with_patrons(circus, 3, letters: [town_single])
 }
 
-test "a clutch and a stray spare the flea that a commission is waiting on" {
+test "a clutch and a stray pass over the flea that a commission is waiting on" {
   tab = open_circus(waiting_on_pip(true))
   expect text_of(tab, ".bill li strong") == "The Matchbox Parade"
   expect text_of(tab, ".commission .hint") == "Only 1 of the 2 that it needs"
@@ -205,7 +205,7 @@ test "a clutch and a stray spare the flea that a commission is waiting on" {
   expect text_of(tab, ".commission .hint") == "Only 1 of the 2 that it needs"
 }
 
-test "a letter spares nobody until it's signed" {
+test "a letter makes no flea needed until it's signed" {
   tab = open_circus(waiting_on_pip(false))
   expect text_of(tab, ".terms") == "To make room, Pip, Dot, Fritz and Zelda will retire."
   expect tab.has_text(css(".stray"), "To make room, Pip will retire.")
@@ -321,7 +321,7 @@ test "beds that look-alikes have left take a clutch, with nobody else retiring" 
   expect tab.is_visible("24 of 24 beds") and ids_retired(saved_in(tab)) == [8, 9, 10, 11]
 }
 
-test "a yes spares a flea that has since rehearsed in another tab, and one that wasn't named" {
+test "a yes doesn't retire a flea that has since rehearsed in another tab, or one that wasn't named" {
   tab = open_circus(circus_of([]))
   tab.click("Retire look-alikes 9")
   other = open_tab("/")
