@@ -147,7 +147,7 @@ test "no run of clicks breaks the page" {
   open_circus(circus_of(all_stars, purse: 500)).run_random_steps(120)
 }
 
-test "nor does one among letters and commissions" {
+test "no run of clicks breaks a page that has letters and commissions" {
   set_time_limit(120s)
   var circus =
     engaged(all_stars, 6, [letter_for(low_spinner, 4, rank: :town)], renown: 2, purse: 500)

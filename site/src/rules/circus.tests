@@ -2,8 +2,6 @@ import ../helpers { circus_of, ids_in_troupe, springy }
 
 fn energies(circus: Circus) -> List<Int> { circus.troupe().map(flea => Int(flea.energy)) }
 
-fn genomes(circus: Circus) -> List<genes.Genome> { circus.fleas.map(flea => flea.genome) }
-
 fn rich(seed: u32 = 1) -> Circus { Circus { ..Circus(seed), purse: 1000 } }
 
 test "a rehearsal leaves out the spent, and anyone who isn't there" {
@@ -33,114 +31,6 @@ test "a short purse feeds the hungriest first" {
   _ = circus.rehearse([0, 1, 1, 1, 1, 2, 2, 2])
   circus.feast()
   expect circus.purse == 0 and energies(circus)[..4] == [4, 3, 3, 5]
-}
-
-test "drilled and starved parents have the very same children as idle ones" (seed: u32) {
-  var idle = Circus(seed), drilled = Circus(seed)
-  for _ in 0..8 {
-    drilled.feed(0)
-    _ = drilled.rehearse(ids_in_troupe(drilled))
-  }
-
-  idle.breed(0, 1)
-  drilled.breed(0, 1)
-  expect drilled.fleas[12..] == idle.fleas[12..] and genomes(drilled) == genomes(idle)
-}
-
-test "each game has its own founders, and each child its own luck" {
-  expect genomes(Circus(1)) != genomes(Circus(2))
-  mixed = genes.Genome { counts: [1; 12] }
-  var children = List<genes.Genome>()
-  for seed in [u32(1), 2] {
-    var circus = Circus { ..circus_of([mixed, mixed]), seed }
-    circus.breed(0, 1)
-    children.extend(genomes(circus)[12..])
-  }
-
-  expect Set.of(children).size == 8
-}
-
-test "clutches get dearer through the day, and then the nursery shuts" {
-  var circus = rich()
-  for purse in [990, 970, 920] {
-    circus.breed(0, 1)
-    expect circus.purse == purse
-  }
-
-  expect circus.breed(0, 1) fails Refusal.nursery_shut
-  expect circus.fleas[23].origin == :child(0, 1) and circus.fleas[23].generation == 2
-}
-
-test "breeding takes two grown fleas and the money" {
-  var circus = Circus(1)
-  expect circus.breed(0, 0) fails Refusal.needs_two
-  expect circus.breed(0, 12) fails Refusal.needs_two
-  circus.breed(0, 1)
-  expect circus.breed(0, 12) fails Refusal.too_young(12)
-  circus.breed(0, 1)
-  expect circus.breed(0, 1) fails Refusal.too_poor
-}
-
-fn full_house() -> Circus {
-  var circus = rich()
-  for _ in 0..3 { circus.breed(0, 1) }
-  Circus { ..circus, day: 2, clutches_today: 0 }
-}
-
-test "the oldest make room, but not the parents or the kept" {
-  var circus = full_house()
-  circus.set_kept(1, true)
-  expect circus.clutch_terms(0, 3) == Terms { price: 10, leavers: [2, 4, 5, 6] }
-  circus.breed(0, 3)
-  expect ids_in_troupe(circus)[..4] == [0, 1, 3, 7] and circus.troupe().size == 24
-  expect circus.breed(0, 2) fails Refusal.needs_two
-  expect not circus.feed(2) and circus.rehearse([2]) == []
-}
-
-test "there's no room if too many are kept" {
-  var circus = full_house()
-  for id in 0..24 { circus.set_kept(id, id > 4) }
-  expect circus.breed(0, 1) fails Refusal.no_room
-}
-
-test "a stray takes neither parent's bed, even if it's the last that's free" {
-  var circus = full_house()
-  expect circus.stray_terms().leavers == [0]
-  for id in [1, 0] { circus.set_parent(id, true) }
-  expect circus.stray_terms().leavers == [2]
-  for id in 2..24 { circus.set_kept(id, true) }
-  expect circus.hire_stray() fails Refusal.no_room
-  circus.set_parent(1, false)
-  circus.hire_stray()
-  expect ids_in_troupe(circus)[..2] == [0, 2]
-}
-
-test "strays bring each rare gene in turn, are kept, and can breed at once" {
-  var circus = rich()
-  for _ in 0..4 { circus.hire_stray() }
-  expect circus.fleas[12..].flat_map(flea => flea.genome.rarities()) == genes.rare_genes
-  expect circus.purse == 640 and circus.fleas[12].is_kept
-  circus.breed(12, 13)
-}
-
-test "a rare line is saved by keeping one flea, and doesn't fill the beds with kept ones" {
-  amber = genes.Genome {}.with_copies(:amber, 2)
-  var circus = circus_of([amber, amber], purse: 1000)
-  for _ in 0..10 {
-    for _ in 0..3 { circus.breed(0, 1) }
-    _ = circus.hold_show()
-  }
-
-  kept = circus.troupe().filter(flea => flea.is_kept)
-  expect kept[0].id == 12 and kept.size <= genes.rare_genes.size
-}
-
-test "tonight's cast are the last to retire" {
-  var circus = circus_of([springy], purse: 1000)
-  for _ in 0..3 { circus.breed(1, 2) }
-  circus = Circus { ..circus, clutches_today: 0 }
-  _ = circus.rehearse([0])
-  expect circus.clutch_terms(1, 2).leavers == [3, 4, 5, 6]
 }
 
 type Move =

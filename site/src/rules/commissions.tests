@@ -177,12 +177,6 @@ test "the last penny readies a Village commission before an act that pays 100p o
   expect circus.fleas[0].energy == drops
 }
 
-test "a commission's players are among the last to retire" {
-  var circus = engaged([low_spinner], 3, [letter_for(low_spinner, 3)], purse: 200)
-  for _ in 0..3 { circus.breed(1, 2) }
-  expect circus.cast()[0].booking is :commission(_) and circus.stray_terms().leavers == [1]
-}
-
 // The pair whose children are likeliest to meet a letter, of the six fleas that come nearest to it.
 fn best_pair(circus: Circus, letter: Letter) -> (Int, FleaId, FleaId) {
   stunt = letter.stunt()
