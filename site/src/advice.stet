@@ -1,4 +1,5 @@
 // What the ringmaster says to do next, which is how the game teaches itself.
+import ./rules/bookings { Booking }
 import ./rules/casting { Part, has_rehearsed }
 import ./rules/circus { Circus, clutch_prices }
 import ./rules/flea { FleaId }
@@ -32,7 +33,7 @@ pub fn ambition(circus: Circus) -> Str {
 // He gives these all day, whatever else he has to say.
 pub fn warnings(circus: Circus) -> List<Text> {
   circus.commissions.filter(it => circus.shows_left(it) == 1).map(it => {
-    "Tonight is the last show for {it.patron}'s commission. "
+    "Tonight is the last show for {Booking.commission(it).title()}. "
       + "Bring it off, or we lose the {words.pence(it.rank.deposit)} deposit."
   })
 }

@@ -1,4 +1,8 @@
-// What the pictures need to know about the device.
+// What the page needs to know about the device.
+
+// The page waits this long before it moves, or the second half of a double click could land on
+// anything.
+pub const double_click = 400ms
 
 pub var is_narrow = measure_is_narrow()
 

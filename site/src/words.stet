@@ -1,6 +1,8 @@
 // How the page puts numbers and rules into words.
 import ./rules/aim { Miss }
-import ./rules/circus { Obstacle }
+import ./rules/bookings { Booking }
+import ./rules/casting { has_rehearsed, most_bookings }
+import ./rules/circus { Circus, Obstacle }
 import ./rules/flea { Flea }
 import ./rules/genes { Gene }
 import ./rules/jump { Jump }
@@ -83,7 +85,35 @@ pub fn miss(it: Miss) -> Text {
   }
 }
 
-// What an act asks of each of its players.
+// A commission is called a letter until it's signed.
+pub fn title(booking: Booking, circus: Circus) -> Text {
+  if booking is :commission(letter) and circus.letters.has(letter) {
+    return "{letter.patron}'s letter"
+  }
+
+  booking.title()
+}
+
+// That a booking is on tonight's bill, or else what's holding it up.
+pub fn standing(booking: Booking, bill: [Booking], troupe: [Flea]) -> Text {
+  if bill.has(booking) { return "On tonight's bill" }
+  able = troupe.count(flea => has_rehearsed(flea.records, booking))
+  if able == 0 { return "Nobody in the troupe has done it" }
+  if able < booking.players() {
+    return "Only {able} of the {booking.players()} that it needs"
+  }
+
+  if booking is :commission(_) { return "Its fleas are needed for the other commission" }
+  if bill.size == most_bookings { return "Tonight's bill is full" }
+  "Its fleas are needed in other acts"
+}
+
+// "2 fleas: 1 somersault, stick the landing".
+pub fn players_and_demands(booking: Booking) -> Text {
+  "{booking.players().with_noun("flea")}: {demands(booking.stunt())}"
+}
+
+// What a booking asks of each of its players.
 pub fn demands(stunt: Stunt) -> Text {
   var parts = List<Text>()
   if stunt.somersaults > 0 {

@@ -4,39 +4,28 @@ import ../game
 import ../rules/aim { Nearest, misses }
 import ../rules/bookings { Booking }
 import ../rules/names { name_of }
+import ../screen
 import ../words
-
-// The page waits this long before it moves, or the second half of a double click could land on
-// anything.
-pub const double_click = 400ms
 
 action toggle_aim(target: Booking) {
   skip if running
 
   is_new = game.target != target
   game.aim_at(if is_new { some(target) } else { none })
-  await sleep(double_click)
+  await sleep(screen.double_click)
   if not is_new { return }
   Window.focus("sights")
   Window.scroll_into_view("measurements")
 }
 
-pub view AimButton(target: Booking, name: Str) {
+pub view AimButton(target: Booking) {
   <button
-    aria-label="Aim at {name}"
+    aria-label="Aim at {words.title(target, game.current)}"
     aria-pressed={game.target == target}
     on.click={toggle_aim(target)}
   >
     <Icon name={icons.crosshair}/>"Aim"
   </button>
-}
-
-pub fn title_of(target: Booking) -> Text {
-  if target is :commission(letter) and game.current.letters.has(letter) {
-    return "{letter.patron}'s letter"
-  }
-
-  target.title()
 }
 
 fn describe(nearest: Nearest, target: Booking) -> Text {
@@ -49,7 +38,7 @@ fn describe(nearest: Nearest, target: Booking) -> Text {
 pub view Sights(target: Booking) {
   <div class="sights" id="sights" role="group" tabindex="-1" aria-label="Your aim">
     <header>
-      <h2>"Aiming at {title_of(target)}"</h2>
+      <h2>"Aiming at {words.title(target, game.current)}"</h2>
       <button
         class="small"
         on.click={
@@ -60,7 +49,7 @@ pub view Sights(target: Booking) {
         "Stop aiming"
       </button>
     </header>
-    <p class="hint">"{target.players().with_noun("flea")}: {words.demands(target.stunt())}"</p>
+    <p class="hint">{words.players_and_demands(target)}</p>
     <p class="nearest" role="status">
       if game.nearest is some(nearest) {
         {describe(nearest, target)}

@@ -17,7 +17,7 @@ pub view Bill() {
       <h2 id="bill-heading" tabindex="-1" on.keydown.space={event.prevent_default()}>
         "Tonight's bill"
       </h2>
-      <span class="hint">"the gate takes {gate_money}p"</span>
+      <span class="hint">"the gate takes {words.pence(gate_money)}"</span>
     </header>
     <div class="buttons">
       <button
@@ -26,7 +26,9 @@ pub view Bill() {
         data-tip="Feeds or exercises each player to the energy at which it did its stunt"
         on.click={game.ready_the_cast()}
       >
-        <Icon name={icons.droplet}/>"Ready the cast " <span class="price">"{@price}p"</span>
+        <Icon name={icons.droplet}/>
+        "Ready the cast "
+        <span class="price">{words.pence(@price)}</span>
       </button>
       <button class="primary" on.click={game.start_show()}>
         <Icon name={icons.tent}/>"Start the show"

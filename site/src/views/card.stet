@@ -45,7 +45,7 @@ view Care(flea: Flea) {
       disabled={flea.energy == full_energy or game.current.purse < drop_price}
       on.click={game.feed(flea.id)}
     >
-      "Feed " <span class="price">"{drop_price}p"</span>
+      "Feed " <span class="price">{words.pence(drop_price)}</span>
     </button>
     <button aria-pressed={game.is_parent(flea.id)} on.click={game.toggle_parent(flea.id)}>
       "Pick as parent"

@@ -7,6 +7,7 @@ import ../band
 import ../game
 import ../rules/acts { Act }
 import ../rules/circus { first_letters_day, nights_rest, royal_renown }
+import ../words
 
 pub view Marquee() {
   var shows_rules = false
@@ -23,7 +24,7 @@ pub view Marquee() {
     <WaitingLetters/>
     <dl>
       <div><dt>"Day"</dt><dd id="day">"{game.current.day}"</dd></div>
-      <div><dt>"Purse"</dt><dd id="purse">"{game.current.purse.with_commas()}p"</dd></div>
+      <div><dt>"Purse"</dt><dd id="purse">{words.pence(game.current.purse)}</dd></div>
       <div><dt>"Renown"</dt><dd id="renown">"{game.current.renown}"</dd></div>
       <div><dt>"Acts"</dt><dd id="acts">"{game.current.premieres.size} of {Act.all.size}"</dd></div>
       if game.current.premiere_of(:triple) is some(premiere) {

@@ -1,6 +1,5 @@
 // Where parents are paired and eggs are hatched.
 import icons { Icon }
-import ./aim { title_of }
 import ./portrait { Portrait }
 import ../game
 import ../rules/circus { Refusal, Terms, clutch_prices, clutch_size, stray_price, troupe_limit }
@@ -77,8 +76,9 @@ pub view Nursery() {
       <p class="forecast">{describe_children(first, second, game.prospects)}</p>
     }
     if @able is some(able) and game.target is some(target) {
+      title = words.title(target, game.current)
       <p class="odds">
-        "About {able} in 100 of their children could do {title_of(target)}, untrained, at some energy."
+        "About {able} in 100 of their children could do {title}, untrained, at some energy."
       </p>
     }
     if not @note.is_empty() { <p class="hint terms">{@note}</p> }
@@ -90,7 +90,7 @@ pub view Nursery() {
         on.click={game.breed()}
       >
         <Icon name={icons.egg}/>"Hatch {clutch_size} eggs"
-        if @price is some(pence) { <span class="price">"{pence}p"</span> }
+        if @price is some(price) { <span class="price">{words.pence(price)}</span> }
       </button>
       if not game.beginners.is_empty() {
         <button on.click={game.rehearse_beginners()}>"Try out {game.beginners.size} new"</button>
@@ -134,7 +134,7 @@ view Stray() {
       disabled={@offer is :refused(_) or game.hire_stray.running}
       on.click={game.hire_stray()}
     >
-      "Hire one " <span class="price">"{stray_price}p"</span>
+      "Hire one " <span class="price">{words.pence(stray_price)}</span>
     </button>
   </div>
 }

@@ -1,16 +1,16 @@
 // The commissions that are running, and this morning's letters.
 import icons { Icon }
-import ./aim { AimButton, double_click }
-import ./playbills { standing_of }
+import ./aim { AimButton }
 import ../game
 import ../rules/circus { first_letters_day, most_commissions }
 import ../rules/letters { Letter }
+import ../screen
 import ../words
 
 action go_to_letters() {
   skip if running
 
-  await sleep(double_click)
+  await sleep(screen.double_click)
   Window.scroll_into_view("first-letter")
   Window.focus("first-letter")
 }
@@ -48,7 +48,7 @@ pub view Patrons() {
 
 view Order(letter: Letter) {
   <h3>{letter.patron} " " <small>{letter.rank.title}</small></h3>
-  <p>"{letter.rank.players.with_noun("flea")}: {words.demands(letter.stunt())}"</p>
+  <p>{words.players_and_demands(:commission(letter))}</p>
   <p class="fee">
     "{words.pence(letter.rank.fee)} fee, {words.pence(letter.rank.deposit)} deposit"
   </p>
@@ -59,9 +59,9 @@ view Commission(letter: Letter) {
 
   <li class="commission">
     <Order letter={letter}/>
-    <p class="hint">{standing_of(:commission(letter))}</p>
+    <p class="hint">{words.standing(:commission(letter), game.bill, game.troupe)}</p>
     <footer>
-      <AimButton target={:commission(letter)} name="{letter.patron}'s commission"/>
+      <AimButton target={:commission(letter)}/>
       <strong class="shows-left" class.is-last={@left == 1}>
         "{@left.with_noun("show")} left"
       </strong>
@@ -76,7 +76,7 @@ view Unsigned(letter: Letter, is_first: Bool) {
     <Order letter={letter}/>
     if @obstacle is some(why) { <p class="hint">{words.obstacle(why, letter)}</p> }
     <footer>
-      <AimButton target={:commission(letter)} name="{letter.patron}'s letter"/>
+      <AimButton target={:commission(letter)}/>
       <button
         class="sign"
         aria-label="Sign with {letter.patron}"

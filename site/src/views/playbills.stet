@@ -3,22 +3,8 @@ import ./aim { AimButton }
 import ../game
 import ../paint/figure
 import ../rules/acts { Act }
-import ../rules/bookings { Booking }
-import ../rules/casting { has_rehearsed, most_bookings }
+import ../rules/casting { most_bookings }
 import ../words
-
-pub fn standing_of(booking: Booking) -> Text {
-  if game.bill.has(booking) { return "On tonight's bill" }
-  able = game.troupe.count(flea => has_rehearsed(flea.records, booking))
-  if able == 0 { return "Nobody in the troupe has done it" }
-  if able < booking.players() {
-    return "Only {able} of the {booking.players()} that it needs"
-  }
-
-  if booking is :commission(_) { return "Its fleas are needed for the other commission" }
-  if game.bill.size == most_bookings { return "Tonight's bill is full" }
-  "Its fleas are needed in other acts"
-}
 
 pub view Playbills() {
   <p class="hint">
@@ -35,13 +21,13 @@ pub view Playbills() {
 view Playbill(act: Act) {
   <li class.is-staged={game.current.premiere_of(act) is not none}>
     <h3>{act.title}</h3>
-    <p>"{act.players.with_noun("flea")}: {words.demands(act.stunt())}"</p>
-    <p class="fee">"{act.fee}p a night"</p>
-    <p class="hint">{standing_of(:act(act))}</p>
+    <p>{words.players_and_demands(:act(act))}</p>
+    <p class="fee">"{words.pence(act.fee)} a night"</p>
+    <p class="hint">{words.standing(:act(act), game.bill, game.troupe)}</p>
     if game.current.premiere_of(act) is some(premiere) {
       <p class="rosette">"★ Day {premiere.day}, by {words.names(premiere.fleas)}"</p>
     }
-    <AimButton target={:act(act)} name={act.title}/>
+    <AimButton target={:act(act)}/>
   </li>
 }
 

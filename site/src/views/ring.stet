@@ -140,7 +140,7 @@ pub view Ring() {
       </button>
       <button disabled={@feast_price == 0 or game.current.purse == 0} on.click={game.feast()}>
         <Icon name={icons.droplet}/>"Feed everyone"
-        <span class="price">"{min(@feast_price, game.current.purse)}p"</span>
+        <span class="price">{words.pence(min(@feast_price, game.current.purse))}</span>
       </button>
       <p class="caption" role="status">{@caption}</p>
     </div>

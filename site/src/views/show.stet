@@ -169,7 +169,7 @@ pub view Evening(show: Show) {
         <p id="takings">
           "Takings: "
           <strong>{words.pence(show.takings())}</strong>
-          ", with {gate_money}p from the gate"
+          ", with {words.pence(gate_money)} from the gate"
         </p>
         // This is a button of its own, so that a double click on Skip doesn't press it too.
         <button class="primary" autofocus on.click={game.leave_show()}>
