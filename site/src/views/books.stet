@@ -1,6 +1,7 @@
 // The owner's books, below the day's work.
 import widgets/tabs
-import ./ledger { GeneBook, Ledger }
+import ./gene_book { GeneBook }
+import ./ledger { Ledger }
 import ./pedigree { Pedigree }
 import ./playbills { Playbills }
 

@@ -2,7 +2,8 @@
 import fields
 import icons { Icon }
 import extra/data_table
-import ./portrait { Drops, Portrait }
+import ./drops { Drops }
+import ./portrait { Portrait }
 import ../game
 import ../paint/figure
 import ../rules/body

@@ -1,9 +1,8 @@
-// The small pictures that stand for a flea in a list.
+// The small picture that stands for a flea in a list.
 import browser
 import ../paint/figure { Look, Pose, look_of }
 import ../paint/pen { Frame, at }
 import ../rules/flea { Flea }
-import ../rules/jump { full_energy }
 
 const frame = Frame { width: 110.0, height: 100.0 }
 
@@ -23,12 +22,4 @@ pub view Portrait(flea: Flea) {
     aria-hidden="true"
     on.mount={paint(element, look_of(flea))}
   ></canvas>
-}
-
-pub view Drops(energy: Int) {
-  <span class="drops" role="img" aria-label="{energy} of {full_energy} drops">
-    for drop in 0..full_energy {
-      <i class.full={drop < energy}></i>
-    }
-  </span>
 }

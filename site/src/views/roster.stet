@@ -1,5 +1,6 @@
 // The whole troupe at a glance, with how much energy each flea has.
-import ./portrait { Drops, Portrait }
+import ./drops { Drops }
+import ./portrait { Portrait }
 import ../game
 import ../rules/names { name_of }
 
