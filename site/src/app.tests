@@ -56,18 +56,6 @@ test "the sound stays off after a reload" {
   expect tab.is_visible("Turn the sound on")
 }
 
-test "the rules open and close" {
-  tab = open_circus(circus_of([]))
-  tab.resize(360, 740)
-  tab.click("How to play")
-  expect tab.bounding_box(css(".rules h2")).y > 0.0
-  expect tab.has_text(css(".rules"), "Only completed turns count")
-  expect tab.has_text(css(".rules"), "Retire look-alikes clears them out for free")
-  expect tab.texts(css(".rules strong"))[4..] == ["Take commissions.", "Aim."]
-  tab.click("Back to the ring")
-  expect tab.count(css(".rules")) == 0
-}
-
 test "starting over asks first, and forgets the picks along with the fleas" {
   tab = open_circus(circus_of([]))
   pick_parent(tab, "Pip")

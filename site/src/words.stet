@@ -14,6 +14,16 @@ pub fn centimeters(millimeters: Size) -> Text { "{millimeters / 10}.{millimeters
 
 pub fn pence(amount: Int) -> Text { "{amount.with_commas()}p" }
 
+// A small number, as it's written in a sentence.
+pub table spelled(number: Int) -> Text {
+  1    => "one"
+  2    => "two"
+  3    => "three"
+  4    => "four"
+  5    => "five"
+  else => "{number}"
+}
+
 // This rounds down, so that a turn that wasn't completed never looks as if it was.
 pub fn turns(degrees: Size) -> Text {
   hundredths = degrees * 100 / 360

@@ -2,7 +2,7 @@
 part of circus
 
 // No stunt needs more fleas than this.
-const enough_of_a_kind = 3
+pub const enough_of_a_kind = 3
 
 spec fn is_of_kind(flea: Flea, genome: genes.Genome) -> Bool {
   not flea.is_retired and flea.genome == genome
