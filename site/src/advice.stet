@@ -6,21 +6,6 @@ import ./rules/flea { FleaId }
 import ./rules/names { name_of }
 import ./words
 
-// The most somersaults that any flea has turned in rehearsal and stuck, up to the three that the
-// owner wants.
-pub fn best_somersaults(circus: Circus) -> Int {
-  // The score is out of three, and has each point just when some stuck jump has earned it.
-  claim 0 <= result <= 3
-  claim every point in 1..=3 {
-    (result >= point) == any flea in circus.fleas {
-      any jump in flea.records { jump.degrees >= 360 * point and jump.tilt() <= jump.poise }
-    }
-  }
-
-  stuck = circus.fleas.flat_map(flea => flea.records).filter(jump => jump.landing() == :stuck)
-  min(stuck.map(jump => jump.somersaults()).max() else 0, 3)
-}
-
 pub fn ambition(circus: Circus) -> Str {
   if circus.premiere_of(:triple) is none { return "Wanted: a triple somersault" }
   if circus.premiere_of(:dynasty) is none {

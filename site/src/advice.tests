@@ -23,10 +23,10 @@ test "the ringmaster walks a new owner through a day" {
   expect said(circus).starts_with("All set")
 }
 
-test "a triple that isn't landed doesn't count as the best, and gets advice of its own" {
+test "a triple that isn't landed doesn't score, and gets advice of its own" {
   var circus = circus_of([Genome { counts: [2, 0, 0, 2, 2, 2, 0, 0, 0, 2, 0, 0] }])
   rehearse_all(edit circus)
-  expect circus.fleas[0].records[0].somersaults() == 3 and best_somersaults(circus) == 0
+  expect circus.fleas[0].records[0].somersaults() == 3 and circus.score() == 0
   expect said(circus).starts_with("Pip turns three times but can't land it")
 }
 
@@ -47,7 +47,7 @@ test "he warns of each commission on its last day, and not before" {
 test "the goal moves on from the triple to the dynasty" {
   var circus = circus_of(all_stars)
   rehearse_all(edit circus)
-  expect said(circus).starts_with("Fritz has landed the triple") and best_somersaults(circus) == 3
+  expect said(circus).starts_with("Fritz has landed the triple") and circus.score() == 3
   for expected in ["One triple makes a star", "Three triples at once!"] {
     circus.ready_the_cast()
     _ = circus.hold_show()

@@ -97,9 +97,9 @@ pub fn choose(id: FleaId, energy: Int = full_energy) {
   start_scene(:study(energy))
 }
 
-// The first click on a flea studies it, and a second picks it as a parent.
-pub fn pick(id: FleaId) {
-  if id == @chosen.id and @scene is :study(_) { toggle_parent(id) } else { choose(id) }
+// The first click on a flea studies it, and the next picks it as a parent, or unpicks it.
+pub fn study_then_pick(id: FleaId) {
+  if id == @chosen.id and @scene is :study(_) { pick_or_unpick(id) } else { choose(id) }
 }
 
 fn is_on_offer(booking: Booking) -> Bool {
@@ -110,7 +110,7 @@ pub fn aim_at(take booking: Booking?) { @aimed_at = booking }
 
 pub fn is_parent(id: FleaId) -> Bool { @current.parents.has(id) }
 
-pub fn toggle_parent(id: FleaId) {
+pub fn pick_or_unpick(id: FleaId) {
   is_picked = not is_parent(id)
   @saved.change(it => it.set_parent(id, is_picked))
 }

@@ -9,8 +9,8 @@ import ./tent
 import ./traces { Flyer, paint_flyer, paint_trace, paint_turns }
 import ../rules/bookings { Booking }
 
-// An act as it's played. `idlers` are the players that were too tired to jump.
-pub data Number { booking: Booking, flyers: List<Flyer>, idlers: List<Look>, came_off: Bool }
+// An act or a commission as it's played. `idlers` are the players that were too tired to jump.
+pub data PlayedBooking { booking: Booking, flyers: List<Flyer>, idlers: List<Look>, came_off: Bool }
 
 // These are in seconds.
 pub const drum_roll = 1.3
@@ -19,31 +19,31 @@ pub const applause = 2.2
 // Players stand this far apart.
 const spacing = 52.0
 
-pub fn Number.lands_at(self) -> F64 {
+pub fn PlayedBooking.lands_at(self) -> F64 {
   drum_roll + (@flyers.map(flyer => seconds_aloft(flyer.jump)).max() else 0.5)
 }
 
 // How long the audience has been cheering. It's negative before the landing, and after a flop.
-fn Number.cheering(self, seconds: F64) -> F64 {
+fn PlayedBooking.cheering(self, seconds: F64) -> F64 {
   if @came_off { seconds - @lands_at() } else { -1.0 }
 }
 
-test "the audience cheers only an act that came off, and only once it's over" {
-  number = Number { booking: :act(:bell), flyers: [], idlers: [], came_off: true }
-  expect number.cheering(drum_roll) < 0.0 and number.cheering(9.0) > 0.0
-  expect Number { ..number, came_off: false }.cheering(9.0) < 0.0
+test "the audience cheers only a booking that came off, and only once it's over" {
+  played = PlayedBooking { booking: :act(:bell), flyers: [], idlers: [], came_off: true }
+  expect played.cheering(drum_roll) < 0.0 and played.cheering(9.0) > 0.0
+  expect PlayedBooking { ..played, came_off: false }.cheering(9.0) < 0.0
 }
 
-// The camera takes in both what the act asks for and what its players do.
-fn camera_of(number: Number, frame: Frame) -> Camera {
-  stunt = number.booking.stunt()
+// The camera takes in both what the booking asks for and what its players do.
+fn camera_of(played: PlayedBooking, frame: Frame) -> Camera {
+  stunt = played.booking.stunt()
   var height = max(stunt.height, stunt.ceiling else 0)
   var distance = stunt.farthest else stunt.distance
-  for flyer in number.flyers {
+  for flyer in played.flyers {
     (height, distance) = (max(height, flyer.jump.height), max(distance, flyer.jump.distance))
   }
 
-  width = frame.width - spacing * F64(number.booking.players() - 1)
+  width = frame.width - spacing * F64(played.booking.players() - 1)
   camera_for(Frame { width, height: frame.height - 14.0 }, height + height / 8, distance)
 }
 
@@ -51,36 +51,36 @@ fn lane(camera: Camera, player: Int) -> Camera {
   Camera { ..camera, origin: at(camera.origin.x + spacing * F64(player), camera.origin.y) }
 }
 
-pub fn paint_number(pen: Pen, frame: Frame, number: Number, seconds: F64) {
-  (camera, since_takeoff) = (camera_of(number, frame), seconds - drum_roll)
+pub fn paint_booking(pen: Pen, frame: Frame, played: PlayedBooking, seconds: F64) {
+  (camera, since_takeoff) = (camera_of(played, frame), seconds - drum_roll)
   tent.paint(pen, frame, camera)
-  if number.flyers.get(number.flyers.size / 2) is some(lead) {
-    middle = lane(camera, number.flyers.size / 2)
+  if played.flyers.get(played.flyers.size / 2) is some(lead) {
+    middle = lane(camera, played.flyers.size / 2)
     paint_spotlight(pen, frame, middle.along(lead.jump, share_done(lead.jump, since_takeoff)))
-    if number.booking is :act(act) { props.paint_marks(pen, middle, act.stunt(), lead.jump) }
+    if played.booking is :act(act) { props.paint_marks(pen, middle, act.stunt(), lead.jump) }
   }
 
-  if number.booking is :commission(letter) {
+  if played.booking is :commission(letter) {
     lanes = List.filled_by(letter.rank.players, i => lane(camera, i))
     props.paint_bands(pen, frame, lanes, letter.stunt())
   }
 
-  for i, flyer in number.flyers {
+  for i, flyer in played.flyers {
     share = share_done(flyer.jump, since_takeoff)
-    props.paint(pen, lane(camera, i), number.booking, flyer.jump, share, seconds)
+    props.paint(pen, lane(camera, i), played.booking, flyer.jump, share, seconds)
     paint_trace(pen, lane(camera, i), flyer, share, 2.0)
     paint_turns(pen, lane(camera, i), flyer.jump, share, 11.0)
   }
 
-  for i, flyer in number.flyers {
+  for i, flyer in played.flyers {
     paint_flyer(pen, lane(camera, i), flyer, since_takeoff, 1.35)
   }
 
-  for i, look in number.idlers {
-    paint_sleeper(pen, lane(camera, number.flyers.size + i), look)
+  for i, look in played.idlers {
+    paint_sleeper(pen, lane(camera, played.flyers.size + i), look)
   }
 
-  paint_house(pen, frame, number.cheering(seconds))
+  paint_house(pen, frame, played.cheering(seconds))
 }
 
 fn paint_sleeper(pen: Pen, camera: Camera, look: Look) {

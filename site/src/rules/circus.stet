@@ -9,7 +9,7 @@ import ./genes
 import ./jump { Effort, Jump, full_energy, leap }
 import ./letters { Letter }
 
-part nursery, retirement, look_alikes, repertoire, bill, readying, show, night, commissions
+part nursery, retirement, look_alikes, repertoire, bill, readying, show, night, commissions, score
 
 pub const founders = 12
 pub const starting_purse = 40

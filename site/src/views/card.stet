@@ -48,7 +48,7 @@ view Care(flea: Flea) {
     >
       "Feed " <span class="price">{words.pence(drop_price)}</span>
     </button>
-    <button aria-pressed={game.is_parent(flea.id)} on.click={game.toggle_parent(flea.id)}>
+    <button aria-pressed={game.is_parent(flea.id)} on.click={game.pick_or_unpick(flea.id)}>
       "Pick as parent"
     </button>
     <KeepButton flea={flea}/>

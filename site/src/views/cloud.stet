@@ -114,9 +114,9 @@ pub view Cloud() {
         on.mount={@context = element.get_context("2d")}
         on.pointermove={@hovered = flea_under(event)}
         on.pointerleave={@hovered = none}
-        on.click={if flea_under(event) is some(id) { game.pick(id) }}
+        on.click={if flea_under(event) is some(id) { game.study_then_pick(id) }}
         on.keydown.left.prevent={step(-1)}
-        on.keydown.enter={game.pick(game.chosen.id)}
+        on.keydown.enter={game.study_then_pick(game.chosen.id)}
         on.keydown.right.prevent={step(1)}
       ></canvas>
       if @dots.is_empty() {

@@ -6,11 +6,12 @@ import ../advice
 import ../band
 import ../game
 import ../rules/acts { Act }
+import ../rules/circus { top_score }
 import ../words
 
 pub view Marquee() {
   var shows_rules = false
-  live best = advice.best_somersaults(game.current)
+  live score = game.current.score()
   live sound_label = if band.is_on { "Turn the sound off" } else { "Turn the sound on" }
 
   <header class="marquee">
@@ -29,7 +30,7 @@ pub view Marquee() {
       if game.current.premiere_of(:triple) is some(premiere) {
         <div><dt>"The Triple"</dt><dd id="goal">"★ Day {premiere.day}"</dd></div>
       } else {
-        <div><dt>"Somersaults"</dt><dd id="goal">"{@best} of 3"</dd></div>
+        <div><dt>"Somersaults"</dt><dd id="goal">"{@score} of {top_score}"</dd></div>
       }
     </dl>
     <div class="controls">

@@ -113,7 +113,7 @@ view Parent(flea: Flea?) {
       <button
         class="ghost icon small"
         aria-label="Unpick {name_of(parent.id)}"
-        on.click={game.toggle_parent(parent.id)}
+        on.click={game.pick_or_unpick(parent.id)}
       >
         <Icon name={icons.x}/>
       </button>

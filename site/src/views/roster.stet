@@ -13,7 +13,7 @@ pub view Roster() {
           class.is-parent={game.is_parent(flea.id)}
           aria-label={name_of(flea.id)}
           aria-pressed={flea.id == game.chosen.id}
-          on.click={game.pick(flea.id)}
+          on.click={game.study_then_pick(flea.id)}
         >
           <Portrait flea={flea}/>
           if flea.is_kept { <span class="kept" aria-hidden="true">"♥"</span> }

@@ -5,7 +5,7 @@ import widgets/dialog
 import ../band
 import ../game
 import ../paint/figure { look_of }
-import ../paint/gala { Number, applause }
+import ../paint/gala { PlayedBooking, applause }
 import ../paint/pen { Frame, sharpness }
 import ../paint/traces { Flyer }
 import ../rules/circus { Forfeit, Outcome, Performance, Show, gate_money }
@@ -17,8 +17,8 @@ import ../words
 
 live frame = Frame { width: if screen.is_narrow { 480.0 } else { 900.0 }, height: 420.0 }
 
-fn number_of(outcome: Outcome) -> Number {
-  var number = Number {
+fn as_played(outcome: Outcome) -> PlayedBooking {
+  var played = PlayedBooking {
     booking: outcome.booking,
     flyers: [],
     idlers: [],
@@ -28,13 +28,13 @@ fn number_of(outcome: Outcome) -> Number {
   for player in outcome.players {
     look = look_of(game.current.fleas.get(player.flea) else continue)
     if player.jump is some(jump) {
-      number.flyers.push(Flyer { look, jump })
+      played.flyers.push(Flyer { look, jump })
     } else {
-      number.idlers.push(look)
+      played.idlers.push(look)
     }
   }
 
-  number
+  played
 }
 
 fn banner_for(show: Show) -> Str {
@@ -92,19 +92,19 @@ fn review_of(outcome: Outcome) -> Text {
 }
 
 pub view Evening(show: Show) {
-  // The act that's on, which is one past the last during the bow, and how many have landed.
+  // The booking that's on, which is one past the last during the bow, and how many have landed.
   var playing = if screen.prefers_stillness() { show.outcomes.size } else { 0 }
   var landed = @playing
-  live numbers = show.outcomes.map(outcome => number_of(outcome))
-  live cast = @numbers.flat_map(number => number.flyers.map(flyer => flyer.look) + number.idlers)
+  live bookings = show.outcomes.map(outcome => as_played(outcome))
+  live cast = @bookings.flat_map(played => played.flyers.map(flyer => flyer.look) + played.idlers)
   live is_over = @playing >= show.outcomes.size
 
   task introduce {
     restart on @playing
 
-    number = @numbers.get(@playing) else return
+    played = @bookings.get(@playing) else return
     band.drum_roll(gala.drum_roll)
-    for flyer in number.flyers { band.boing(flyer.jump.height, gala.drum_roll) }
+    for flyer in played.flyers { band.boing(flyer.jump.height, gala.drum_roll) }
   }
 
   task react {
@@ -124,15 +124,15 @@ pub view Evening(show: Show) {
       if not screen.prefers_stillness() { seconds += min(now - last_frame, 250.0) / 1000.0 }
       last_frame = now
       pen.start(context, @frame)
-      number = @numbers.get(@playing) else {
-        is_cheered = @numbers.any(it => it.came_off)
+      played = @bookings.get(@playing) else {
+        is_cheered = @bookings.any(it => it.came_off)
         gala.paint_bow(context, @frame, @cast, banner_for(show), is_cheered, seconds)
         continue
       }
 
-      gala.paint_number(context, @frame, number, seconds)
-      if seconds >= number.lands_at() { @landed = @playing + 1 }
-      if seconds >= number.lands_at() + applause { (@playing, seconds) = (@playing + 1, 0.0) }
+      gala.paint_booking(context, @frame, played, seconds)
+      if seconds >= played.lands_at() { @landed = @playing + 1 }
+      if seconds >= played.lands_at() + applause { (@playing, seconds) = (@playing + 1, 0.0) }
     }
   }
 
