@@ -42,7 +42,7 @@ view Page() {
     </main>
     if game.show is some(show) { <Evening show={show}/> }
     <dialog.ConfirmDialog/>
-    <toasts.ToastList/>
+    <toasts.ToastList class.during-show={game.show is not none}/>
     <tooltips.Tooltips/>
   </div>
 }

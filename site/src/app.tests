@@ -1,8 +1,8 @@
 import json
 import test_tabs { BrowserTab, css, open_tab, wait }
 import ./helpers {
-  all_stars, circus_of, engaged, letter_for, low_spinner, open_circus, pick_parent, saved_in,
-  springy, text_of,
+  all_stars, circus_of, engaged, letter_for, low_spinner, moon_jumper, open_circus, pick_parent,
+  saved_in, springy, text_of,
 }
 import ./rules/genes { Genome }
 
@@ -178,4 +178,33 @@ test "news of an act never covers the button that starts the show, or those in i
   expect not is_under_a_toast(tab, "Skip to the bow")
   tab.click("Skip to the bow")
   expect not is_under_a_toast(tab, "On to day 2")
+}
+
+test "news of an act is hidden for the show, and is back if the show is left in time" {
+  tab = open_circus(circus_of([moon_jumper]))
+  tab.click("Rehearse")
+  expect tab.is_visible(css(".toast"))
+  tab.click("Start the show")
+  expect not tab.is_visible(css(".toast"))
+  tab.press("escape")
+  expect tab.is_visible(css(".toast"))
+}
+
+test "the pictures and the styles turn narrow at the same width" {
+  (width, is_narrow) = each((760, true), (761, false))
+  tab = open_circus(circus_of([springy]))
+  tab.resize(width, 900)
+  (ring, cloud) = (tab.bounding_box(css("#ring")), tab.bounding_box(css(".cloud")))
+  expect (ring.width < 2.0 * ring.height) == is_narrow
+  expect (cloud.width > F64(width) / 2.0) == is_narrow
+
+  for button in ["Rehearse", "Start the show", "Skip to the bow"] { tab.click(button) }
+  picture = tab.bounding_box(css("#gala"))
+  expect (picture.width < 2.0 * picture.height) == is_narrow
+  title = tab.bounding_box(css(".reviews strong"))
+  expect (tab.bounding_box(css(".reviews span")).x == title.x) == is_narrow
+
+  tab.resize(width, 600)
+  is_beside = tab.bounding_box(css(".reviews")).x > tab.bounding_box(css("#gala")).x
+  expect is_beside == is_narrow
 }

@@ -4,9 +4,12 @@
 // anything.
 pub const double_click = 400ms
 
+// The styles change at this width too, so it must match each 760 in small-screens.css and show.css.
+const narrow_width = 760
+
 pub var is_narrow = measure_is_narrow()
 
-fn measure_is_narrow() -> Bool { Window.size().0 <= 760 }
+fn measure_is_narrow() -> Bool { Window.size().0 <= narrow_width }
 
 task follow_width {
   loop {

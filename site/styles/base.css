@@ -23,6 +23,9 @@ html {
 
 body { background: none; font-variant-numeric: lining-nums }
 
+/* The page doesn't scroll behind a dialog. */
+:root:has(:modal) { overflow: hidden }
+
 .circus {
   max-width: 1440px;
   margin: 0 auto;
@@ -65,3 +68,8 @@ button:not(.plain, .primary, .danger, .link, .ghost, [role="tab"], th *) {
 .panel p { margin: 0 }
 .panel hgroup p, .hint { color: var(--faded-ink); font-size: 0.92rem; font-style: italic }
 .buttons { display: flex; flex-wrap: wrap; gap: 6px }
+
+.toast { color: var(--ink) }
+
+/* News of an act would cover the show's button, and the acts' posters will still have it. */
+.during-show .toast[data-kind="success"] { display: none }

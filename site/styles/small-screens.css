@@ -1,4 +1,4 @@
-/* Smaller screens */
+/* Smaller screens. The show has its own rules for them, in show.css. */
 
 /* The advice is given room for its longest sentence, so that nothing moves between two clicks. */
 @media (max-width: 1250px) {
@@ -17,6 +17,7 @@
   .toasts { --toasts-inset: auto auto 1rem 8px; max-width: calc(100vw - 12.5rem) }
 }
 
+/* This 760 must match narrow_width in src/screen.stet, at which the pictures change shape. */
 @media (max-width: 760px) {
   .circus { padding-inline: 8px }
   main { grid-template-columns: minmax(0, 1fr) }
@@ -32,9 +33,6 @@
   .last-call { font-size: 0.95rem }
   .caption { width: 100%; text-align: center }
   .toolbar button { flex: 1; padding-inline: 6px }
-  .reviews li { grid-template-columns: 1fr auto }
-  .reviews span { grid-row: 2; grid-column: 1 / -1 }
-  .show footer { flex-wrap: wrap }
 }
 
 /* On a phone the ring stays in view, since buttons far down the page start things there. */
@@ -43,38 +41,4 @@
   #first-letter { scroll-margin-top: 0 }
   .ring > canvas { position: sticky; top: 0; z-index: 5; box-shadow: 0 2px 8px #1d0507 }
   .toasts { --toasts-inset: 4px 8px auto auto; max-width: none; max-height: 57vw; overflow-y: auto }
-}
-
-/* On a sideways screen, only the show's reviews ever scroll. */
-@media (orientation: landscape) {
-  dialog.show[open] { display: flex; flex-direction: column; gap: 0 }
-  .show > * { flex: none }
-  .show .reviews { flex: initial; overflow-y: auto }
-}
-
-/* If it's low, or narrow enough for the tall picture, the words go beside the picture. */
-@media (orientation: landscape) and ((height < 540px) or (max-width: 760px)) {
-  dialog.show[open] {
-    display: grid;
-    grid-template: auto minmax(0, 1fr) auto / auto minmax(0, 1fr);
-    gap: 6px 12px;
-    width: calc(100vw - 16px);
-    height: calc(100dvh - 12px);
-    padding: 10px;
-  }
-
-  .show canvas {
-    grid-area: 1 / 1 / -1;
-    align-self: center;
-    width: auto;
-    max-width: 60vw;
-    max-height: calc(100dvh - 36px);
-    margin: 0;
-  }
-
-  .show h2 { font-size: 1.2rem }
-  .show :is(header p, .reviews) { font-size: 0.9rem; line-height: 1.3 }
-  .show footer { flex-wrap: wrap; margin: 0 }
-  .reviews li { grid-template-columns: 1fr auto }
-  .reviews span { grid-row: 2; grid-column: 1 / -1 }
 }

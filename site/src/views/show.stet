@@ -15,6 +15,7 @@ import ../rules/stunt { Fault }
 import ../screen
 import ../words
 
+// The layout in styles/show.css is worked out from these sizes.
 live frame = Frame { width: if screen.is_narrow { 480.0 } else { 900.0 }, height: 420.0 }
 
 fn as_played(outcome: Outcome) -> PlayedBooking {
