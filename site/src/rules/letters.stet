@@ -9,18 +9,22 @@ import ./stunt { Stunt }
 pub const letters_a_morning = 3
 
 // The bands' widths are in centimeters, and money is in pence.
-pub table Rank | title: Str | least_renown: Size | players: Size | height_band: Size
-    | length_band: Size | deposit: Size | fee: Size {
-  village | "Village" | 0 | 1 | 3 | 6 | 20   | 80
-  town    | "Town"    | 2 | 2 | 3 | 6 | 150  | 300
-  court   | "Court"   | 5 | 3 | 2 | 4 | 1000 | 2000
+pub table Rank | title: Str | players: Size | height_band: Size | length_band: Size | deposit: Size
+    | fee: Size {
+  village | "Village" | 1 | 3 | 6 | 20   | 80
+  town    | "Town"    | 2 | 3 | 6 | 150  | 300
+  court   | "Court"   | 3 | 2 | 4 | 1000 | 2000
 }
 
 pub Rank is Json
 
+// The least renown at which the Town writes, and the Court.
+pub const town_renown = 2
+pub const court_renown = 5
+
 pub fn rank_at(renown: Size) -> Rank {
-  if renown >= Rank.court.least_renown { return :court }
-  if renown >= Rank.town.least_renown { :town } else { :village }
+  if renown >= court_renown { return :court }
+  if renown >= town_renown { :town } else { :village }
 }
 
 table Rank.patrons(self) -> List<Text> {

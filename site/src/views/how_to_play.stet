@@ -4,7 +4,7 @@ import ../rules/circus {
   drop_price, enough_of_a_kind, first_letters_day, most_commissions, nights_rest, royal_renown,
   shows_to_a_commission,
 }
-import ../rules/letters { Rank }
+import ../rules/letters { court_renown, town_renown }
 import ../words { spelled }
 
 const price_of_a_drop: Text = if drop_price == 1 { "a penny" } else { words.pence(drop_price) }
@@ -47,9 +47,9 @@ pub view HowToPlay(on.close) {
         "somersaults, a band of height, a band of length and a stuck landing. Signing pays a "
         "deposit, and {spelled(most_commissions)} commissions can run at once. They're cast before "
         "any act. Bring one off within {spelled(shows_to_a_commission)} shows for its fee, your "
-        "deposit and 1 renown, or lose the deposit and 1 renown. The Town writes at "
-        "{Rank.town.least_renown} renown and the Court at {Rank.court.least_renown}, for more fleas "
-        "and more money, and {royal_renown} earns a Royal Appointment."
+        "deposit and 1 renown, or lose the deposit and 1 renown. The Town writes at {town_renown} "
+        "renown and the Court at {court_renown}, for more fleas and more money, and {royal_renown} "
+        "earns a Royal Appointment."
       </li>
       <li>
         <strong>"Aim. "</strong>
